@@ -10,11 +10,14 @@ pub type Shape {
   // The squares inside the outline, holes and all.
   pub readonly outer_squares: Int,
   pub readonly hole_squares: Int,
+  pub readonly moment: Point,
 }
   // The counts are the exact areas. Nothing is rounded to make a weight whole.
   claim @outer_squares * twice_square == @outline.twice_area()
   claim @hole_squares * twice_square == @holes.sum(hole => hole.twice_area())
   claim 0 <= @hole_squares < @outer_squares
+  claim @moment.x == @outline.moment().x - @holes.sum(hole => hole.moment().x)
+  claim @moment.y == @outline.moment().y - @holes.sum(hole => hole.moment().y)
   claim is_sound(@outline, @holes)
 
 // Returns none unless the rings make a real piece that covers whole squares.
@@ -24,7 +27,14 @@ pub fn Shape.of(outline: Ring, holes: List<Ring> = []) -> Shape? {
   (outer, hollow) = (outline.twice_area(), holes.sum(hole => hole.twice_area()))
   if outer % twice_square != 0 or hollow % twice_square != 0 { return none }
   if not (0 <= hollow < outer and is_sound(outline, holes)) { return none }
-  Shape { outline, holes, outer_squares: outer / twice_square, hole_squares: hollow / twice_square }
+
+  moment = Point {
+    x: outline.moment().x - holes.sum(hole => hole.moment().x),
+    y: outline.moment().y - holes.sum(hole => hole.moment().y),
+  }
+
+  (outer_squares, hole_squares) = (outer / twice_square, hollow / twice_square)
+  Shape { outline, holes, outer_squares, hole_squares, moment }
 }
 
 // The area formulas only match the picture if no line crosses another, and each hole is by itself
@@ -46,11 +56,3 @@ fn is_within(inner: Ring, outer: Ring) -> Bool {
 fn overlap(a: Ring, b: Ring) -> Bool { a.meets(b) or is_within(a, b) or is_within(b, a) }
 
 pub fn Shape.solid_squares(self) -> Int { @outer_squares - @hole_squares }
-
-// The outline's moment, less the holes'.
-pub fn Shape.moment(self) -> Point {
-  Point {
-    x: @outline.moment().x - @holes.sum(hole => hole.moment().x),
-    y: @outline.moment().y - @holes.sum(hole => hole.moment().y),
-  }
-}

@@ -6,7 +6,7 @@ test "holes are subtracted" {
   expect (shape.outer_squares, shape.hole_squares, shape.solid_squares()) == (15, 3, 12)
 
   // A moment is six times the area times the middle.
-  expect shape.moment() == Point { x: 6 * (6000 * 50 - 800 * 20 - 400 * 70), y: 6 * 4800 * 30 }
+  expect shape.moment == Point { x: 6 * (6000 * 50 - 800 * 20 - 400 * 70), y: 6 * 4800 * 30 }
 }
 
 test "a shape that doesn't cover whole squares is refused" {
