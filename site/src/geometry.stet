@@ -12,6 +12,8 @@ pub fn Point.dot(self, other: Point) -> Int { @x * other.x + @y * other.y }
 pub fn Point.cross(self, other: Point) -> Int { @x * other.y - @y * other.x }
 
 pub fn distance_squared(a: Point, b: Point) -> Int {
+  claim result >= 0
+
   (a.x - b.x) * (a.x - b.x) + (a.y - b.y) * (a.y - b.y)
 }
 

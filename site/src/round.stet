@@ -1,0 +1,110 @@
+// One bundle as it's put to the player, and what a pin in it can be taken to show.
+import ./bundle { Bundle }
+import ./geometry { Point, distance_squared, square }
+import ./habit { Habit }
+
+// A pin that's within this distance of the balance point is a good one.
+pub const good_miss = square
+
+// A habit's spot is clearly different if it's at least this far from the balance point.
+pub const clear_gap = 3 * square
+
+// The habit that a bundle tests, and where that habit would put the pin.
+pub data Lure { habit: Habit, spot: Point }
+
+pub type Round {
+  pub readonly bundle: Bundle,
+  pub readonly balance: Point,
+  pub readonly lure: Lure?,
+}
+  claim @balance == @bundle.balance_point()
+  // A bundle tests a habit only if that habit predicts a clearly different spot: far from the
+  // balance point, and in another direction than the other habits' spots.
+  claim if @lure is some(lure) {
+    lure.habit.spot(@bundle) == some(lure.spot)
+      and distance_squared(lure.spot, @balance) >= clear_gap * clear_gap
+      and every other: Habit {
+        other == lure.habit or is_ruled_out(other.spot(@bundle), lure.spot, @balance)
+      }
+  }
+
+// A round that tests no habit.
+pub fn Round.lesson(bundle: Bundle) -> Round {
+  Round { bundle, balance: bundle.balance_point(), lure: none }
+}
+
+// Returns none if the bundle can't tell this habit from a true eye, or from another habit.
+pub fn Round.trial(bundle: Bundle, habit: Habit) -> Round? {
+  claim if result is some(round) { round.bundle == bundle and round.lure?.habit == some(habit) }
+
+  balance = bundle.balance_point()
+  spot = try habit.spot(bundle)
+  if distance_squared(spot, balance) < clear_gap * clear_gap { return none }
+  if Habit.all.any(
+    other => other != habit and not is_ruled_out(other.spot(bundle), spot, balance)
+  ) {
+    return none
+  }
+
+  Round { bundle, balance, lure: Lure { habit, spot } }
+}
+
+// A rival habit can't be mistaken for the lure if its own spot is a good pin, or is at least 60°
+// round from the lure. One with no spot could send a pin anywhere.
+fn is_ruled_out(rival: Point?, spot: Point, balance: Point) -> Bool {
+  other = rival else return false
+  is_good(other, balance) or not is_within_angle(other, spot, balance, 1)
+}
+
+fn is_good(pin: Point, balance: Point) -> Bool {
+  distance_squared(pin, balance) <= good_miss * good_miss
+}
+
+// Whether the angle between `a` and `b`, as seen from `corner`, is so small that its cosine squared
+// is over this many quarters. One quarter is 60°, and three are 30°.
+fn is_within_angle(a: Point, b: Point, corner: Point, quarters: Int) -> Bool {
+  along = a.minus(corner).dot(b.minus(corner))
+  lengths = distance_squared(a, corner) * distance_squared(b, corner)
+  along > 0 and 4 * along * along > quarters * lengths
+}
+
+// Whether the pin counts against the habit that's being tested. It has to be a real miss, to head
+// within 30° of the habit's spot, and to end nearer that spot than the balance point is.
+pub fn Round.is_lured(self, pin: Point) -> Bool {
+  // Nobody is blamed in a lesson, for a good pin, or for following some other habit.
+  claim if result {
+    @lure is not none and distance_squared(pin, @balance) > square * square
+  }
+
+  claim if result and @lure is some(lure) {
+    every other: Habit { other == lure.habit or other.spot(@bundle) != some(pin) }
+  }
+
+  // Whoever does just what the habit says is caught.
+  claim if @lure?.spot == some(pin) { result }
+
+  spot = (@lure else return false).spot
+  not is_good(pin, @balance)
+    and is_within_angle(pin, spot, @balance, 3)
+    and distance_squared(pin, spot) < distance_squared(@balance, spot)
+}
+
+// How far a pin is from the balance point, in tenths of a square. It's rounded up, so that a miss
+// that's shown as 1.0 is always a good one.
+pub fn Round.miss(self, pin: Point) -> Int {
+  (F64(distance_squared(pin, @balance)).sqrt() * 10.0 / F64(square)).ceil().to_int_clamped()
+}
+
+pub table Grade | label: Str          | mark: Str {
+  dead_on       | "Dead on"           | "🎯"
+  good          | "A good eye"        | "🟩"
+  lopsided      | "Lopsided"          | "🟨"
+  spilled       | "The camel objects" | "🟥"
+}
+
+pub table grade_of(miss: Int) -> Grade {
+  0..=3   => :dead_on
+  4..=10  => :good
+  11..=25 => :lopsided
+  else    => :spilled
+}

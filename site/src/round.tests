@@ -1,0 +1,65 @@
+import ./bundle { block, bundle_of }
+
+// The slab weighs 96 at (0, 0), and the two sheaves weigh 4 each, at (0, -135) and (0, 135). So it
+// balances at the origin, where its outline's middle and its biggest piece are too.
+fn mast() -> Bundle {
+  bundle_of([
+    block(:white_salt, -40, -40, 4, 4),
+    block(:charred_straw, -20, -155, 2, 2),
+    block(:straw, -20, 115, 2, 2),
+  ])
+}
+
+fn dark_trial() -> Round { Round.trial(mast(), :darkest) else panic("refused") }
+
+test "a bundle only tests a habit that would miss" {
+  expect dark_trial().lure == Lure { habit: :darkest, spot: Point { x: 0, y: -135 } }
+  expect Round.trial(mast(), :outline) is none and Round.trial(mast(), :biggest) is none
+}
+
+test "the spot has to be three squares from the balance point" {
+  (top, is_fair) = each((-79, false), (-80, true))
+  bundle = bundle_of([
+    block(:white_salt, -40, -20, 4, 2),
+    block(:charred_straw, -20, top, 2, 2),
+    block(:straw, -20, -top - 40, 2, 2),
+  ])
+
+  expect (Round.trial(bundle, :darkest) is not none) == is_fair
+}
+
+test "a bundle can't test habits that pull the same way" {
+  bundle = bundle_of([block(:white_salt, 0, 0, 4, 4), block(:charred_straw, 200, 0, 6, 4)])
+  expect Habit.all.all(habit => Round.trial(bundle, habit) is none)
+}
+
+test "only a real miss toward the spot counts against the habit" {
+  (x, y, is_lured) = each(
+    (0, -135, true),
+    (0, -21, true),
+    (0, -20, false),
+    (0, 60, false),
+    (34, -60, true),
+    (35, -60, false),
+    (-35, -60, false),
+    (0, -269, true),
+    (0, -270, false),
+  )
+
+  expect dark_trial().is_lured(Point { x, y }) == is_lured
+  expect not Round.lesson(mast()).is_lured(Point { x, y })
+}
+
+test "a miss is rounded up to a tenth of a square, and graded by that" {
+  (x, y, miss, grade) = each(
+    (0, 0, 0, Grade.dead_on),
+    (6, 0, 3, :dead_on),
+    (6, 1, 4, :good),
+    (-12, 16, 10, :good),
+    (20, 1, 11, :lopsided),
+    (30, -40, 25, :lopsided),
+    (51, 0, 26, :spilled),
+  )
+
+  expect dark_trial().miss(Point { x, y }) == miss and grade_of(miss) == grade
+}
