@@ -14,8 +14,16 @@ pub table Material | label: Str      | form: Form | heaviness: Int | darkness: I
   white_salt       | "White salt"    | :slab      | 6              | 3             | "#faf6ef"
 }
 
-// The shape's corners are measured from `at`.
-pub data Piece { shape: Shape, material: Material, at: Point = Point {} }
+// A line on a piece's surface, such as a layer in the salt or a band of paint. It weighs nothing.
+pub data Marking { points: List<Point>, is_band: Bool }
+
+// The shape and its markings are measured from `at`.
+pub data Piece {
+  shape: Shape,
+  material: Material,
+  at: Point = Point {},
+  markings: List<Marking> = [],
+}
 
 pub fn Piece.weight(self) -> Int {
   claim result >= 1
