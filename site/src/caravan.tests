@@ -1,0 +1,73 @@
+import ./sketch { Dot }
+
+test "a caravan has three lessons, and then tests each habit three times" (number: CaravanNumber) {
+  habits = List.filled_by(9, trial => habit_tested(number, trial))
+  expect Habit.all.all(habit => habits.count(it => it == habit) == trials_per_habit)
+  expect lesson_count + habits.size == round_count
+}
+
+test "a number always deals the same bundles, and another number deals others" {
+  expect deal(7, 4) == deal(7, 4)
+  expect deal(7, 4) != deal(8, 4) and deal(7, 4) != deal(7, 5)
+}
+
+// A piece as a plain model sees it: some closed lines, which are filled by the even-odd rule.
+pub data Patch { lines: List<List<Dot>>, heaviness: Int }
+
+// The stretches of a horizontal line that are inside the patch.
+fn Patch.stretches(self, y: F64) -> List<(F64, F64)> {
+  var crossings = List<F64>()
+  for line in @lines {
+    for i, a in line {
+      b = line[(i + 1) % line.size]
+      if (a.y < y) != (b.y < y) { crossings.push(a.x + (b.x - a.x) * (y - a.y) / (b.y - a.y)) }
+    }
+  }
+
+  crossings.sort()
+  List.filled_by(crossings.size / 2, i => (crossings[2 * i], crossings[2 * i + 1]))
+}
+
+// Weighs the patches in thin strips, with none of the page's own formulas, and checks that no two
+// of them cover the same place. It returns their weight and where they balance.
+pub fn weigh_in_strips(patches: [Patch]) -> (F64, Dot) {
+  var weight = 0.0, moment = Dot {}
+  for row in -500..500 {
+    y = F64(row) + 0.5
+    var covered = List<(F64, F64)>()
+    for patch in patches {
+      for (left, right) in patch.stretches(y) {
+        expect covered.all(((from, to)) => to <= left or right <= from)
+        covered.push((left, right))
+        strip = F64(patch.heaviness) * (right - left) / 400.0
+        weight += strip
+        moment = moment + Dot { x: (left + right) / 2.0, y } * strip
+      }
+    }
+  }
+
+  (weight, moment / weight)
+}
+
+fn patch_of(piece: Piece) -> Patch {
+  rings = piece.shape.holes + [piece.shape.outline]
+  Patch {
+    lines: rings.map(ring => ring.moved(piece.at).corners.map(corner => Dot.of(corner))),
+    heaviness: piece.material.heaviness,
+  }
+}
+
+pub fn expect_true_weights(round: Round) {
+  (weight, balance) = weigh_in_strips(round.bundle.pieces.map(piece => patch_of(piece)))
+  expect weight.is_near(F64(round.bundle.weight()), 0.001)
+  expect balance.x.is_near(F64(round.balance.x), 0.51)
+    and balance.y.is_near(F64(round.balance.y), 0.51)
+
+  // The player has to be able to pin the balance point.
+  expect round.bundle.outline().contains(round.balance)
+}
+
+test "a bundle weighs and balances as a plain model says" {
+  set_time_limit(120s)
+  expect_true_weights(deal(each(1, 2, 500, 999), each(0..round_count)))
+}
