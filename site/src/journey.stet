@@ -1,0 +1,36 @@
+// How far a player has come with one caravan, and where they've put their pins.
+import ./caravan { CaravanNumber, RoundIndex, round_count }
+import ./geometry { Point }
+
+pub type Journey {
+  pub readonly number: CaravanNumber,
+  pub readonly pins: List<Point> = [],
+  // How many bundles have been left behind.
+  pub readonly loaded: Int = 0,
+}
+  // Each bundle that's been left behind has one pin, and the one in hand has at most one.
+  claim 0 <= @loaded <= @pins.size <= min(@loaded + 1, round_count)
+
+pub fn Journey.new(number: CaravanNumber) -> Journey { Journey { number } }
+
+// Which bundle is in hand. There's none once the caravan has arrived.
+pub fn Journey.current(self) -> RoundIndex? { RoundIndex.of(@loaded) }
+
+pub fn Journey.current_pin(self) -> Point? { @pins.get(@loaded) }
+
+// Only a bundle's first pin counts, so nobody can move theirs after seeing the answer.
+pub fn Journey.pin(edit self, point: Point) {
+  spec is_open = old @loaded < round_count and old @pins.size == old @loaded
+  claim @pins == if is_open { old @pins + [point] } else { old @pins }
+  claim @loaded == old @loaded and @number == old @number
+
+  if @current() is not none and @current_pin() is none { @pins.push(point) }
+}
+
+// A bundle can't be skipped.
+pub fn Journey.move_on(edit self) {
+  claim @loaded == old @pins.size
+  claim @pins == old @pins and @number == old @number
+
+  @loaded = @pins.size
+}
