@@ -4,8 +4,9 @@
 
 :root {
   --font-heading: "Iowan Old Style", "Palatino Linotype", Palatino, Georgia, "Liberation Serif", serif;
-  --caption: 600 0.72rem/1.3 var(--font-sans);
   --paper: #f7eedd;
+  --rule: #dfd0b5;
+  --pin: #e0245e;
   --night: #1d2142;
   --rope: #ead2a2;
   --rope-shadow: #94744a;
@@ -14,29 +15,46 @@
 
 body { margin: 0; background: var(--paper); }
 
+.caption { margin: 0; font: 600 0.72rem/1.3 var(--font-sans); letter-spacing: 0.09em; text-transform: uppercase; color: var(--muted-foreground); }
+
+/* Each grade has a color for text on paper, and a brighter one for marks in the dusk. */
+.dead_on { --grade: #0b6e63; --grade-bright: #6fe3d0; }
+.good { --grade: #3d6b1f; --grade-bright: #a8db76; }
+.lopsided { --grade: #8f5a00; --grade-bright: #f5c452; }
+.spilled { --grade: #b0263f; --grade-bright: #ff8290; }
+
+@keyframes fade-in { from { opacity: 0; } }
+
+@media (prefers-reduced-motion: reduce) {
+  * { animation: none !important; transition: none !important; }
+}
+
 .yard {
   --panel-width: 25rem;
+  --gutter: 1.6rem;
   --dune-height: 11rem;
-  --stage-size: min(100%, 100dvh - 6rem);
+  --route-height: 4.5rem;
+  --label-size: 15px;
+  --stage-size: min(100%, 100dvh - var(--route-height));
   display: grid;
   grid-template: "scene title" auto "scene panel" minmax(0, 1fr) / minmax(0, 1fr) var(--panel-width);
   height: 100dvh;
   background: var(--paper);
 }
 
-.yard > h1 { grid-area: title; margin: 0; padding: 1.4rem 1.6rem 0; font-size: 1.75rem; }
-.scene { grid-area: scene; position: relative; display: flex; flex-direction: column; overflow: hidden; background: var(--sky); }
-.panel { grid-area: panel; display: flex; flex-direction: column; gap: 1.2rem; padding: 1.1rem 1.6rem 1.4rem; overflow-y: auto; }
+.yard > h1 { grid-area: title; margin: 0; padding: 1.2rem var(--gutter) 1rem; font-size: 1.75rem; }
 
 @media (max-aspect-ratio: 1/1) {
   .yard {
-    --dune-height: 7rem;
+    --gutter: 1rem;
+    --dune-height: 6.5rem;
+    --route-height: 3rem;
+    --label-size: 21px;
     --stage-size: min(100%, 56dvh);
     grid-template: "title" auto "scene" auto "panel" 1fr / minmax(0, 1fr);
     height: auto;
     min-height: 100dvh;
   }
 
-  .yard > h1 { padding: 0.55rem 1rem; font-size: 1.2rem; }
-  .panel { gap: 0.9rem; padding: 0.8rem 1rem 1.2rem; }
+  .yard > h1 { padding: 0.55rem var(--gutter); font-size: 1.2rem; }
 }

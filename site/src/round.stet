@@ -53,10 +53,10 @@ pub fn Round.trial(bundle: Bundle, habit: Habit) -> Round? {
 // round from the lure. One with no spot could send a pin anywhere.
 fn is_ruled_out(rival: Point?, spot: Point, balance: Point) -> Bool {
   other = rival else return false
-  is_good(other, balance) or not is_within_angle(other, spot, balance, 1)
+  is_near(other, balance) or not is_within_angle(other, spot, balance, 1)
 }
 
-fn is_good(pin: Point, balance: Point) -> Bool {
+fn is_near(pin: Point, balance: Point) -> Bool {
   distance_squared(pin, balance) <= good_miss * good_miss
 }
 
@@ -67,6 +67,8 @@ fn is_within_angle(a: Point, b: Point, corner: Point, quarters: Int) -> Bool {
   lengths = distance_squared(a, corner) * distance_squared(b, corner)
   along > 0 and 4 * along * along > quarters * lengths
 }
+
+pub fn Round.is_good(self, pin: Point) -> Bool { is_near(pin, @balance) }
 
 // Whether the pin counts against the habit that's being tested. It has to be a real miss, to head
 // within 30° of the habit's spot, and to end nearer that spot than the balance point is.
@@ -84,7 +86,7 @@ pub fn Round.is_lured(self, pin: Point) -> Bool {
   claim if @lure?.spot == some(pin) { result }
 
   spot = (@lure else return false).spot
-  not is_good(pin, @balance)
+  not @is_good(pin)
     and is_within_angle(pin, spot, @balance, 3)
     and distance_squared(pin, spot) < distance_squared(@balance, spot)
 }
@@ -94,6 +96,8 @@ pub fn Round.is_lured(self, pin: Point) -> Bool {
 pub fn Round.miss(self, pin: Point) -> Int {
   (F64(distance_squared(pin, @balance)).sqrt() * 10.0 / F64(square)).ceil().to_int_clamped()
 }
+
+pub fn Round.grade(self, pin: Point) -> Grade { grade_of(@miss(pin)) }
 
 pub table Grade | label: Str          | mark: Str {
   dead_on       | "Dead on"           | "🎯"

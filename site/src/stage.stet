@@ -1,12 +1,65 @@
-// The bundle, as large as it will go.
+// The bundle, first to be aimed at and then hanging.
 import ./cargo { Cargo }
+import ./geometry { Point }
+import ./marks { Answer, Crosshair, Pin, Rope, Slings }
 import ./pose { Pose, stage_size }
 import ./round { Round }
+import ./sketch { Dot }
 
-pub view Stage(round: Round) {
-  live pose = Pose.framing(round.bundle.outline())
+// A press only aims, and the pin goes in where it's let go. `on.stray` says that this was outside
+// the net, where a pin has nothing to hold.
+pub view Stage(round: Round, pose: Pose, pin: Point?, is_revealed: Bool, on.pin: Point, on.stray) {
+  var aim: Point? = none
+  var pressing: Int? = none
 
-  <svg class="stage" viewBox="0 0 {stage_size} {stage_size}" role="img" aria-label="The bundle">
-    <g class="bundle" transform={@pose.transform()}><Cargo bundle={round.bundle} serial={0}/></g>
+  live outline = round.bundle.outline()
+
+  fn follow(event: PointerEvent) {
+    if @pressing is some(id) and id != event.id { return }
+    @aim = pose.to_bundle(Dot { x: event.x, y: event.y } * (stage_size / event.width))
+  }
+
+  fn press(event: PointerEvent) {
+    if event.button != 0 or (@pressing is not none and event.touch) { return }
+    @pressing = event.id
+    follow(event)
+  }
+
+  fn release(event: PointerEvent) {
+    if @pressing != event.id { return }
+    follow(event)
+    @pressing = none
+    drive_pin()
+  }
+
+  fn let_go() { (@aim, @pressing) = (none, none) }
+
+  fn drive_pin() {
+    point = @aim else return
+    if pin is not none { return }
+    if @outline.contains(point) { on.pin(point) } else { on.stray() }
+  }
+
+  <svg
+    class="stage"
+    class.aiming={pin is none}
+    viewBox="0 0 {stage_size} {stage_size}"
+    role="img"
+    aria-label="The bundle"
+    on.pointerdown={press(event)}
+    on.pointermove={follow(event)}
+    on.pointerup={release(event)}
+    on.pointercancel={let_go()}
+    on.pointerleave={if @pressing is none { let_go() }}
+  >
+    if pin is none { <Slings outline={@outline} pose={pose}/> }
+    <g class="bundle" transform={pose.transform()}><Cargo bundle={round.bundle} serial={0}/></g>
+    if pin is some(point) {
+      <Rope from={pose.place}/>
+      if is_revealed { <Answer round={round} pin={point} pose={pose}/> }
+      <Pin place={pose.to_stage(point)}/>
+    } else if @aim is some(point) {
+      <Crosshair place={pose.to_stage(point)} is_allowed={@outline.contains(point)}/>
+    }
   </svg>
 }

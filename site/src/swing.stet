@@ -2,7 +2,7 @@
 import math { pi, tau }
 import ./geometry { Point }
 import ./pose { Pose }
-import ./round { Round, grade_of }
+import ./round { Round }
 import ./sketch { Dot }
 
 const hoist_seconds = 1.1
@@ -25,7 +25,7 @@ pub fn Swing.new(round: Round, pin: Point, from: Pose) -> Swing {
   lever = Dot.of(round.balance.minus(pin))
 
   // If the pin's head covers the balance point, the bundle has no reason to tip, and stays level.
-  is_level = grade_of(round.miss(pin)) == :dead_on
+  is_level = round.grade(pin) == :dead_on
   rest = nearest_turn(if is_level { 0.0 } else { lever.x.atan2(lever.y) }, from.angle)
 
   Swing {

@@ -1,0 +1,33 @@
+.rope { stroke: var(--rope); stroke-width: 4; }
+.twist { stroke: var(--rope-shadow); stroke-dasharray: 1.8 4.8; }
+
+.crosshair { fill: var(--pin); stroke: #fff; stroke-width: 2; stroke-linecap: round; }
+.crosshair .halo { stroke: var(--night); stroke-width: 5; }
+.crosshair.outside { opacity: 0.25; }
+
+.head { fill: var(--pin); stroke: #fff; stroke-width: 2.5; filter: drop-shadow(0 1px 2px rgb(0 0 0 / 0.6)); }
+.glint { fill: #fff; opacity: 0.55; }
+.ripple { fill: none; stroke: #fff; opacity: 0; animation: ripple 0.6s ease-out; }
+
+.true-point circle { fill: #fff; stroke: var(--night); stroke-width: 2.5; }
+.true-point path { fill: var(--night); }
+
+.answer { animation: fade-in 0.5s; }
+.error { stroke: var(--pin); stroke-width: 3; }
+.error.halo { stroke: #fff; stroke-width: 6; }
+.bait { fill: none; stroke: #7ff0e0; stroke-width: 3; stroke-dasharray: 7 4.5; }
+.bait .halo { stroke: var(--night); stroke-width: 7; stroke-dasharray: none; }
+
+.label {
+  font: 700 var(--label-size) var(--font-sans);
+  fill: #fff;
+  stroke: var(--night);
+  stroke-width: 6;
+  stroke-linejoin: round;
+  paint-order: stroke;
+  dominant-baseline: central;
+}
+
+.label.left { text-anchor: end; }
+
+@keyframes ripple { from { opacity: 1; } to { scale: 6; } }

@@ -1,0 +1,82 @@
+// What the page tests share. These know a bundle only by what's drawn, as a player does.
+import test_tabs { BrowserTab, css, open_tab, wait }
+import ./caravan { Patch, weigh_in_strips }
+import ./sketch { Dot }
+
+pub const stage = ".stage"
+
+pub fn open_caravan() -> BrowserTab {
+  tab = open_tab("/")
+  tab.set_frame_rate(10)
+  tab
+}
+
+fn numbers_in(text: Str) -> List<F64> {
+  text
+    .replace("(", " ")
+    .replace(")", " ")
+    .replace(",", " ")
+    .words()
+    .list()
+    .filter_map(word => word.to_float())
+}
+
+pub fn numbers_of(tab: BrowserTab, selector: Str, attribute: Str) -> List<F64> {
+  numbers_in(tab.attribute(css(selector), attribute) else panic("{selector} has no {attribute}"))
+}
+
+pub fn place_of(tab: BrowserTab, selector: Str) -> Dot {
+  numbers = numbers_of(tab, selector, "transform")
+  Dot { x: numbers[0], y: numbers[1] }
+}
+
+// Follows the bundle's own transform, which is a move, a scale, a turn and another move.
+pub fn on_stage(tab: BrowserTab, dot: Dot) -> Dot {
+  [x, y, zoom, degrees, first_x, first_y] =
+    numbers_of(tab, ".bundle", "transform") else panic("another form")
+  Dot { x, y } + (dot + Dot { x: first_x, y: first_y }).turned(degrees.to_radians()) * zoom
+}
+
+// Each piece as it's drawn, with the heaviness that the key gives for its color.
+pub fn drawn_pieces(tab: BrowserTab) -> List<Patch> {
+  List.filled_by(tab.count(css(".bundle .piece")), i => {
+    piece = ".bundle .piece:nth-of-type({i + 1})"
+    offset = place_of(tab, piece)
+    path = tab.attribute(css("{piece} .body"), "d") else ""
+    lines = path.split('Z').list().filter(line => not line.is_blank()).map(line => {
+      numbers = numbers_in(line)
+      List.filled_by(
+        numbers.size / 2,
+        j => offset + Dot { x: numbers[2 * j], y: numbers[2 * j + 1] },
+      )
+    })
+
+    color = tab.attribute(css("{piece} .body"), "fill") else ""
+    heaviness =
+      tab.texts(css(".key li:has([fill='{color}']) b"))[0].to_int() else panic("not whole")
+    Patch { lines, heaviness }
+  })
+}
+
+// Where the picture says that the bundle balances, before its transform.
+pub fn drawn_balance(tab: BrowserTab) -> Dot {
+  balance = weigh_in_strips(drawn_pieces(tab)).1
+  Dot { x: balance.x.round(), y: balance.y.round() }
+}
+
+pub fn aim_at(tab: BrowserTab, dot: Dot) {
+  place = on_stage(tab, dot)
+  tab.point_at(css(stage), place.x, place.y)
+}
+
+pub fn pin_at(tab: BrowserTab, dot: Dot) {
+  aim_at(tab, dot)
+  tab.pointer_down()
+  tab.pointer_up()
+}
+
+pub fn pin_and_move_on(tab: BrowserTab, dot: Dot) {
+  pin_at(tab, dot)
+  wait(2s)
+  tab.click(css(".story .primary"))
+}

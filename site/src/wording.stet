@@ -1,0 +1,33 @@
+// What the page says about a bundle, before and after it's hung.
+import ./geometry { Point }
+import ./round { Round }
+
+pub table brief(index: Int) -> (Str, Str) {
+  0    => ("Mind the hole", "Tap the one point where this bundle would balance. It will hang from your pin, and show how far off you were.")
+  1    => ("Salt against straw", "A square of white salt weighs as much as six of straw. Tap where the two sides even out.")
+  2    => ("Mostly air", "A jar is only its walls, and black straw is still straw. Tap where it all balances.")
+  else => ("Where does it balance?", "This bundle was packed to tempt one habit of the eye. You’ll hear which once your pin is in.")
+}
+
+// Takes a distance in tenths of a square.
+pub fn squares(tenths: Int) -> Text { "{tenths / 10}.{tenths % 10} squares" }
+
+pub fn confession(round: Round, pin: Point) -> Text {
+  miss = round.miss(pin)
+  if miss == 0 { return "Your pin went right through the true point." }
+  "Your pin was {squares(miss)} from the true point."
+}
+
+// There's nothing to say in a lesson, since it tests no habit.
+pub fn diagnosis(round: Round, pin: Point) -> Text? {
+  lure = try round.lure
+  outcome = if round.is_lured(pin) {
+    "Your pin was drawn that way."
+  } else if round.is_good(pin) {
+    "You didn’t take it."
+  } else {
+    "You missed, but not for that reason."
+  }
+
+  "The bait was {lure.habit.label}, {squares(round.miss(lure.spot))} from the true point. {outcome}"
+}

@@ -1,0 +1,20 @@
+.scene { grid-area: scene; position: relative; display: flex; padding-bottom: var(--route-height); overflow: hidden; background: var(--sky); }
+.panel { grid-area: panel; display: flex; flex-direction: column; gap: 1.1rem; padding: 0 var(--gutter) 1.2rem; overflow-y: auto; }
+.panel > :global(*) { flex: none; padding-top: 1.1rem; border-top: 1px solid var(--rule); }
+
+/* There's room for the longest verdict, so that the key doesn't jump about. */
+.story { display: flex; flex-direction: column; gap: 0.3rem; min-height: 15.5rem; }
+.words { flex: 1; }
+h2 { margin: 0 0 0.4rem; font-size: 1.7rem; }
+.words p { margin: 0 0 0.4rem; line-height: 1.45; }
+.verdict { color: var(--grade); }
+.confession { font-weight: 600; }
+.stray { color: var(--primary-text); font-weight: 600; }
+button { min-height: 2.8rem; font-size: 1rem; }
+
+@media (max-aspect-ratio: 1/1) {
+  .panel { gap: 0.8rem; }
+  .panel > :global(*) { padding-top: 0.8rem; }
+  .story { min-height: 0; }
+  h2 { margin-bottom: 0.2rem; font-size: 1.35rem; }
+}

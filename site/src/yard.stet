@@ -1,0 +1,93 @@
+// The screen on which one bundle is pinned, hung and judged.
+import icons { Icon }
+import ./caravan { round_count }
+import ./game
+import ./geometry { Point }
+import ./heaviness_key { HeavinessKey }
+import ./pose { Pose }
+import ./round { Round }
+import ./scenery { Scenery }
+import ./stage { Stage }
+import ./swing { Swing }
+import ./wording
+
+// The bundle gets this long to confess by itself, before the answer is shown.
+const suspense_seconds = 1.5
+
+// Give this a key, so that it starts over for each bundle.
+pub view Yard(round: Round, index: Int, pin: Point?) {
+  var swing: Swing? = none
+  var is_revealed = false
+  var has_strayed = false
+
+  live level = Pose.framing(round.bundle.outline())
+  live pose = @swing.map(it => it.pose()) else @level
+
+  task hang {
+    restart on pin
+
+    point = pin else return
+    var motion = Swing(round, point, @pose)
+    if Window.matches_media("(prefers-reduced-motion: reduce)") { motion.settle() }
+    @swing = motion
+    var last_frame = await Window.next_frame()
+    while not motion.is_at_rest() {
+      now = await Window.next_frame()
+
+      // A hidden tab gets no frames, so a long gap counts as a short one.
+      motion.advance((now - last_frame).clamp(0.0, 100.0) / 1000.0)
+      last_frame = now
+      @swing = motion
+      if motion.seconds >= suspense_seconds { @is_revealed = true }
+    }
+
+    @is_revealed = true
+  }
+
+  <div class="scene">
+    <Scenery/>
+    <Stage
+      round={round}
+      pose={@pose}
+      pin={pin}
+      is_revealed={@is_revealed}
+      on.pin={game.pin(value)}
+      on.stray={@has_strayed = true}
+    />
+  </div>
+  <div class="panel">
+    <section class="story">
+      <p class="caption">"Bundle {index + 1} of {round_count}"</p>
+      <div class="words" role="status">
+        match pin {
+          none => <Brief index={index} has_strayed={@has_strayed}/>
+          some(point) if @is_revealed => <Verdict round={round} pin={point}/>
+          some(_) => <h2>"Let go…"</h2>
+        }
+      </div>
+      if @is_revealed {
+        <button class="primary" autofocus on.click={game.move_on()}>
+          if index + 1 < round_count { "Next bundle" } else { "Hear the reckoning" }
+          <Icon name={icons.arrow_right}/>
+        </button>
+      }
+    </section>
+    <HeavinessKey/>
+  </div>
+}
+
+view Brief(index: Int, has_strayed: Bool) {
+  (title, advice) = wording.brief(index)
+
+  <h2>{title}</h2>
+  <p>{advice}</p>
+  if has_strayed {
+    <p class="stray">"A pin needs something to hold. Put it inside the rope."</p>
+  }
+}
+
+view Verdict(round: Round, pin: Point) {
+  <h2 class="verdict {round.grade(pin).name}">{round.grade(pin).label}</h2>
+  <p class="confession">{wording.confession(round, pin)}</p>
+  if wording.diagnosis(round, pin) is some(words) { <p class="diagnosis">{words}</p> }
+}

@@ -1,0 +1,109 @@
+import test_tabs { css, wait }
+import ./playing {
+  aim_at, drawn_balance, on_stage, open_caravan, pin_and_move_on, pin_at, place_of, stage,
+}
+import ./sketch { Dot }
+
+with test_tabs
+
+test "the key gives the weight of a square of each material" {
+  expect open_caravan().texts(css(".key li"))
+    == ["1 Straw", "1 Charred straw", "3 Clay", "4 Gray salt", "6 White salt"]
+}
+
+test "a bundle hangs from the pin, with the true point straight below it" {
+  tab = open_caravan()
+  balance = drawn_balance(tab)
+  mark = balance + Dot { x: -24.0, y: 18.0 }
+  pin_at(tab, mark)
+  expect tab.is_visible("Let go…") and tab.count(css(".true-point")) == 0
+
+  wait(10s)
+  expect tab.texts(css(".words > *"))
+    == ["Lopsided", "Your pin was 1.5 squares from the true point."]
+  (pin, truth) = (place_of(tab, ".pin"), place_of(tab, ".true-point"))
+  expect (pin - on_stage(tab, mark)).length() < 0.01
+  expect (truth - on_stage(tab, balance)).length() < 0.01
+  expect truth.x.is_near(pin.x, 0.01) and truth.y > pin.y
+}
+
+test "every bundle balances where its picture and the key say it does" {
+  set_time_limit(120s)
+  tab = open_caravan()
+  for number in 1..=12 {
+    expect tab.is_visible("Bundle {number} of 12")
+    pin_at(tab, drawn_balance(tab))
+    wait(2s)
+    expect tab.is_visible("Dead on")
+      and tab.is_visible("Your pin went right through the true point.")
+    tab.click(if number < 12 { "Next bundle" } else { "Hear the reckoning" })
+  }
+}
+
+test "a second tap doesn't move the pin" {
+  tab = open_caravan()
+  balance = drawn_balance(tab)
+  pin_at(tab, balance + Dot { x: 12.0 })
+  pin_at(tab, balance)
+  wait(2s)
+  pin_at(tab, balance)
+  expect tab.is_visible("A good eye")
+    and tab.is_visible("Your pin was 0.6 squares from the true point.")
+}
+
+test "a tap outside the rope is explained, and costs nothing" {
+  tab = open_caravan()
+  tab.point_at(css(stage), 8.0, 590.0)
+  tab.pointer_down()
+  tab.pointer_up()
+  expect tab.is_visible("A pin needs something to hold. Put it inside the rope.")
+  pin_at(tab, drawn_balance(tab))
+  wait(2s)
+  expect tab.is_visible("Dead on")
+}
+
+test "a press can be dragged, and the pin goes in where it's let go" {
+  tab = open_caravan()
+  balance = drawn_balance(tab)
+  aim_at(tab, balance + Dot { x: 40.0 })
+  tab.pointer_down()
+  aim_at(tab, balance)
+  expect (place_of(tab, ".crosshair") - on_stage(tab, balance)).length() < 0.01
+  expect tab.count(css(".pin")) == 0
+  tab.pointer_up()
+  wait(2s)
+  expect tab.is_visible("Dead on")
+}
+
+test "an interrupted touch or a right click pins nothing, and a second finger is ignored" {
+  tab = open_caravan()
+  place = on_stage(tab, drawn_balance(tab))
+  tab.right_click(css(stage))
+  tab.finger_down(css(stage), 300.0, 300.0)
+  tab.cancel_touch()
+  expect tab.count(css(".pin, .crosshair")) == 0
+
+  tab.finger_down(css(stage), place.x, place.y)
+  tab.finger_down(css(stage), place.x + 60.0, place.y, finger: 2)
+  tab.finger_up(finger: 2)
+  expect tab.count(css(".pin")) == 0
+  tab.finger_up()
+  wait(2s)
+  expect tab.is_visible("Dead on")
+}
+
+test "the next bundle starts afresh" {
+  tab = open_caravan()
+  pin_and_move_on(tab, drawn_balance(tab) + Dot { x: 30.0 })
+  expect tab.is_visible("Salt against straw") and not tab.is_visible("Next bundle")
+  expect tab.count(css(".pin, .true-point")) == 0
+  expect on_stage(tab, Dot { x: 50.0 }).y == on_stage(tab, Dot {}).y
+}
+
+test "with reduced motion, the bundle is shown at rest at once" {
+  tab = open_caravan()
+  tab.set_reduced_motion(true)
+  pin_at(tab, drawn_balance(tab) + Dot { x: 30.0 })
+  wait(200ms)
+  expect place_of(tab, ".pin").x.is_near(place_of(tab, ".true-point").x, 0.01)
+}
