@@ -5,3 +5,7 @@
 .aiming { cursor: crosshair; touch-action: none; }
 
 @keyframes lower { from { opacity: 0; translate: 0 -1.5rem; } }
+
+/* The ropes light up in place of a focus ring, which would box in the sky. */
+.stage:focus { outline: none; }
+.stage:focus-visible { --rope: #fff3d1; --rope-shadow: #c9973f; }

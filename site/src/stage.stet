@@ -5,6 +5,19 @@ import ./marks { Answer, Crosshair, Pin, Rope, Slings }
 import ./pose { Pose, stage_size }
 import ./round { Round }
 import ./sketch { Dot }
+import ./wording
+
+// How far an arrow key moves the crosshair, in lattice units.
+const full_stride = 5.0
+const fine_stride = 1.0
+
+table heading_of(key: Str) -> Dot? {
+  "ArrowLeft" => Dot { x: -1.0 }
+  "ArrowRight" => Dot { x: 1.0 }
+  "ArrowUp" => Dot { y: -1.0 }
+  "ArrowDown" => Dot { y: 1.0 }
+  else => none
+}
 
 // A press only aims, and the pin goes in where it's let go. `on.stray` says that this was outside
 // the net, where a pin has nothing to hold.
@@ -34,6 +47,22 @@ pub view Stage(round: Round, pose: Pose, pin: Point?, is_revealed: Bool, on.pin:
 
   fn let_go() { (@aim, @pressing) = (none, none) }
 
+  // The first key only shows the crosshair, so an extra Enter on "Next bundle" can't cost a pin.
+  fn steer(event: KeyEvent) {
+    if pin is not none or event.ctrl or event.alt or event.meta { return }
+    is_pin_key = event.key is "Enter" | " "
+    heading = heading_of(event.key)
+    if not is_pin_key and heading is none { return }
+    event.prevent_default()
+
+    if is_pin_key and event.repeat { return }
+    if is_pin_key and @aim is not none { return drive_pin() }
+    from = @aim.map(point => pose.to_stage(point)) else Dot { x: stage_size, y: stage_size } / 2.0
+    stride = if event.shift { fine_stride } else { full_stride }
+    to = from + (heading else Dot {}) * (stride * pose.zoom)
+    @aim = pose.to_bundle(Dot { x: to.x.clamp(0.0, stage_size), y: to.y.clamp(0.0, stage_size) })
+  }
+
   fn drive_pin() {
     point = @aim else return
     if pin is not none { return }
@@ -44,8 +73,12 @@ pub view Stage(round: Round, pose: Pose, pin: Point?, is_revealed: Bool, on.pin:
     class="stage"
     class.aiming={pin is none}
     viewBox="0 0 {stage_size} {stage_size}"
-    role="img"
-    aria-label="The bundle"
+    role="application"
+    aria-label={wording.contents(round.bundle)}
+    aria-describedby="keys"
+    tabindex="0"
+    autofocus={pin is none}
+    on.keydown={steer(event)}
     on.pointerdown={press(event)}
     on.pointermove={follow(event)}
     on.pointerup={release(event)}

@@ -1,5 +1,7 @@
 // What the page says about a bundle, before and after it's hung.
+import ./bundle { Bundle }
 import ./geometry { Point }
+import ./piece { Piece }
 import ./round { Round }
 
 pub table brief(index: Int) -> (Str, Str) {
@@ -7,6 +9,14 @@ pub table brief(index: Int) -> (Str, Str) {
   1    => ("Salt against straw", "A square of white salt weighs as much as six of straw. Tap where the two sides even out.")
   2    => ("Mostly air", "A jar is only its walls, and black straw is still straw. Tap where it all balances.")
   else => ("Where does it balance?", "This bundle was packed to tempt one habit of the eye. You’ll hear which once your pin is in.")
+}
+
+pub fn name_of(piece: Piece) -> Text {
+  if piece.material.form == :jar { "Clay jar" } else { piece.material.label }
+}
+
+pub fn contents(bundle: Bundle) -> Text {
+  "A bundle of " + bundle.pieces.map(piece => name_of(piece).lower_ascii()).join(", ")
 }
 
 // Takes a distance in tenths of a square.

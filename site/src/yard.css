@@ -10,6 +10,7 @@ h2 { margin: 0 0 0.4rem; font-size: 1.7rem; }
 .verdict { color: var(--grade); }
 .confession { font-weight: 600; }
 .stray { color: var(--primary-text); font-weight: 600; }
+.keys { margin: 0; font-size: 0.8rem; color: var(--muted-foreground); }
 button { min-height: 2.8rem; font-size: 1rem; }
 
 @media (max-aspect-ratio: 1/1) {
@@ -18,3 +19,5 @@ button { min-height: 2.8rem; font-size: 1rem; }
   .story { min-height: 0; }
   h2 { margin-bottom: 0.2rem; font-size: 1.35rem; }
 }
+
+@media (hover: none) { .keys { display: none; } }

@@ -65,7 +65,11 @@ pub view Yard(round: Round, index: Int, pin: Point?) {
           some(_) => <h2>"Let go…"</h2>
         }
       </div>
-      if @is_revealed {
+      if pin is none {
+        <p id="keys" class="keys">
+          "Or aim with the arrow keys, finely with Shift, and pin with Enter."
+        </p>
+      } else if @is_revealed {
         <button class="primary" autofocus on.click={game.move_on()}>
           if index + 1 < round_count { "Next bundle" } else { "Hear the reckoning" }
           <Icon name={icons.arrow_right}/>

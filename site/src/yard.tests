@@ -107,3 +107,29 @@ test "with reduced motion, the bundle is shown at rest at once" {
   wait(200ms)
   expect place_of(tab, ".pin").x.is_near(place_of(tab, ".true-point").x, 0.01)
 }
+
+test "a bundle can be played with the keyboard alone" {
+  tab = open_caravan()
+  balance = drawn_balance(tab)
+  tab.press("enter")
+  expect tab.count(css(".pin")) == 0
+
+  zoom = (on_stage(tab, Dot { x: 1.0 }) - on_stage(tab, Dot {})).x
+  way = ((on_stage(tab, balance) - place_of(tab, ".crosshair")) / zoom).rounded()
+  for (units, back, forth) in [(way.x, "left", "right"), (way.y, "up", "down")] {
+    key = if units < 0 { back } else { forth }
+    for _ in 0..units.abs() / 5 { tab.press(key) }
+    for _ in 0..units.abs() % 5 { tab.press("shift+{key}") }
+  }
+
+  tab.press("enter")
+  wait(2s)
+  expect tab.is_visible("Your pin went right through the true point.")
+
+  // Holding Enter down goes on to the next bundle, and doesn't pin it.
+  tab.key_down("enter")
+  for _ in 0..3 { tab.key_repeat("enter") }
+  tab.key_up("enter")
+  expect tab.is_visible("Bundle 2 of 12") and tab.count(css(".pin")) == 0
+  expect tab.is_focused(css(stage))
+}
