@@ -18,6 +18,9 @@
 .bait { fill: none; stroke: #7ff0e0; stroke-width: 3; stroke-dasharray: 7 4.5; }
 .bait .halo { stroke: var(--night); stroke-width: 7; stroke-dasharray: none; }
 
+.weight circle { fill: var(--paper); stroke: var(--rope-shadow); stroke-width: 1.5; }
+.weight text { font: 700 min(var(--label-size), 18px) var(--font-heading); fill: var(--night); text-anchor: middle; dominant-baseline: central; }
+
 .label {
   font: 700 var(--label-size) var(--font-sans);
   fill: #fff;

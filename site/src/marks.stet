@@ -47,7 +47,7 @@ pub view TruePoint(place: Dot) {
   </g>
 }
 
-// The true point, the bait if there was one, and how far the pin was from the true point.
+// Each piece's weight, the bait if there was one, and the way from the pin to the true point.
 pub view Answer(round: Round, pin: Point, pose: Pose) {
   live truth = pose.to_stage(round.balance)
   live mark = pose.to_stage(pin)
@@ -57,6 +57,12 @@ pub view Answer(round: Round, pin: Point, pose: Pose) {
   live is_bait_on_right = @bait is some(spot) and spot.x > @truth.x
 
   <g class="answer">
+    for i, piece in round.bundle.pieces key i {
+      <g class="weight" transform={at(pose.to_stage(piece.middle()))}>
+        <circle r="17"/>
+        <text>{piece.weight()}</text>
+      </g>
+    }
     if @bait is some(spot) {
       <g class="bait" transform={at(spot)}><circle class="halo" r="22"/><circle r="22"/></g>
       <Label place={spot} gap={30.0} is_on_right={@is_bait_on_right}>"bait"</Label>

@@ -3,15 +3,16 @@
 .panel > :global(*) { flex: none; padding-top: 1.1rem; border-top: 1px solid var(--rule); }
 
 /* There's room for the longest verdict, so that the key doesn't jump about. */
-.story { display: flex; flex-direction: column; gap: 0.3rem; min-height: 15.5rem; }
+.story { display: flex; flex-direction: column; gap: 0.3rem; min-height: 14rem; }
 .words { flex: 1; }
-h2 { margin: 0 0 0.4rem; font-size: 1.7rem; }
-.words p { margin: 0 0 0.4rem; line-height: 1.45; }
+h2 { margin: 0 0 0.4rem; font: 700 1.7rem/1.2 var(--font-heading); }
+.words p { margin: 0 0 0.4rem; font-size: 1rem; line-height: 1.4; }
 .verdict { color: var(--grade); }
 .confession { font-weight: 600; }
 .stray { color: var(--primary-text); font-weight: 600; }
 .keys { margin: 0; font-size: 0.8rem; color: var(--muted-foreground); }
-button { min-height: 2.8rem; font-size: 1rem; }
+.choices { display: grid; grid-template-columns: 1fr 1fr; gap: 0.5rem; }
+button { min-height: 2.8rem; padding-inline: 0.5rem; }
 
 @media (max-aspect-ratio: 1/1) {
   .panel { gap: 0.8rem; }

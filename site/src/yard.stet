@@ -9,6 +9,7 @@ import ./round { Round }
 import ./scenery { Scenery }
 import ./stage { Stage }
 import ./swing { Swing }
+import ./weigh_bill { WeighBill }
 import ./wording
 
 // The bundle gets this long to confess by itself, before the answer is shown.
@@ -19,15 +20,16 @@ pub view Yard(round: Round, index: Int, pin: Point?) {
   var swing: Swing? = none
   var is_revealed = false
   var has_strayed = false
+  var is_hung_true = false
 
   live level = Pose.framing(round.bundle.outline())
   live pose = @swing.map(it => it.pose()) else @level
 
   task hang {
-    restart on pin
+    restart on pin, @is_hung_true
 
     point = pin else return
-    var motion = Swing(round, point, @pose)
+    var motion = Swing(round, if @is_hung_true { round.balance } else { point }, @pose)
     if Window.matches_media("(prefers-reduced-motion: reduce)") { motion.settle() }
     @swing = motion
     var last_frame = await Window.next_frame()
@@ -70,13 +72,19 @@ pub view Yard(round: Round, index: Int, pin: Point?) {
           "Or aim with the arrow keys, finely with Shift, and pin with Enter."
         </p>
       } else if @is_revealed {
-        <button class="primary" autofocus on.click={game.move_on()}>
-          if index + 1 < round_count { "Next bundle" } else { "Hear the reckoning" }
-          <Icon name={icons.arrow_right}/>
-        </button>
+        <div class="choices">
+          <button on.click={@is_hung_true = not @is_hung_true}>
+            if @is_hung_true { "Hang from my pin" } else { "Hang from true point" }
+          </button>
+          <button class="primary" autofocus on.click={game.move_on()}>
+            if index + 1 < round_count { "Next bundle" } else { "The reckoning" }
+            <Icon name={icons.arrow_right}/>
+          </button>
+        </div>
       }
     </section>
     <HeavinessKey/>
+    if @is_revealed { <WeighBill bundle={round.bundle}/> }
   </div>
 }
 

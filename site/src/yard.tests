@@ -1,8 +1,10 @@
-import test_tabs { css, wait }
+import test_tabs { css, in_row, wait }
+import ./caravan { weigh_in_strips }
 import ./playing {
-  aim_at, drawn_balance, on_stage, open_caravan, pin_and_move_on, pin_at, place_of, stage,
+  aim_at, drawn_balance, drawn_pieces, numbers_of, on_stage, open_caravan, pin_and_move_on, pin_at,
+  place_of, stage,
 }
-import ./sketch { Dot }
+import ./sketch { Dot, squares_in }
 
 with test_tabs
 
@@ -36,7 +38,7 @@ test "every bundle balances where its picture and the key say it does" {
     wait(2s)
     expect tab.is_visible("Dead on")
       and tab.is_visible("Your pin went right through the true point.")
-    tab.click(if number < 12 { "Next bundle" } else { "Hear the reckoning" })
+    tab.click(if number < 12 { "Next bundle" } else { "The reckoning" })
   }
 }
 
@@ -132,4 +134,52 @@ test "a bundle can be played with the keyboard alone" {
   tab.key_up("enter")
   expect tab.is_visible("Bundle 2 of 12") and tab.count(css(".pin")) == 0
   expect tab.is_focused(css(stage))
+}
+
+test "the bill and the tags give each piece's weight as it's drawn" {
+  tab = open_caravan()
+  for _ in 0..2 { pin_and_move_on(tab, drawn_balance(tab)) }
+  expect tab.count(css(".bill, .weight")) == 0
+  pin_at(tab, drawn_balance(tab))
+  wait(2s)
+
+  pieces = drawn_pieces(tab)
+  weights = pieces.map(piece => weigh_in_strips([piece]).0.round().to_int_clamped())
+  expect tab.texts(css(".weight")) == weights.map(weight => "{weight}")
+  expect tab.texts(css(".bill td:last-child")) == weights.sorted().reversed().map(it => "{it}")
+  expect tab.texts(css(".total b")) == ["{weights.sum()}"]
+
+  // A piece's hole is drawn before its outline.
+  jar = pieces.first_where(piece => piece.heaviness == 3) else panic("there's no jar")
+  [hollow, outer] =
+    jar.lines.map(line => squares_in(line).round().to_int_clamped()) else panic("no hollow")
+  expect tab.texts(in_row("Clay jar", css("td")))
+    == ["Clay jar", "({outer} − {hollow})", "× 3", "{3 * (outer - hollow)}"]
+}
+
+test "hung from the true point the bundle is level, and the verdict stands" {
+  tab = open_caravan()
+  balance = drawn_balance(tab)
+  pin_at(tab, balance + Dot { x: 30.0 })
+  wait(2s)
+  tab.click("Hang from true point")
+  wait(4s)
+  expect on_stage(tab, Dot { x: 50.0 }).y.is_near(on_stage(tab, Dot {}).y, 0.01)
+  expect numbers_of(tab, "line.twist", "x1")[0].is_near(on_stage(tab, balance).x, 0.01)
+  expect tab.is_visible("Your pin was 1.5 squares from the true point.")
+
+  tab.click("Hang from my pin")
+  wait(9s)
+  expect place_of(tab, ".pin").x.is_near(place_of(tab, ".true-point").x, 0.01)
+}
+
+test "a verdict and its bill fit a small phone" {
+  tab = open_caravan()
+  tab.resize(340, 640)
+  for _ in 0..2 { pin_and_move_on(tab, drawn_balance(tab)) }
+  pin_at(tab, drawn_balance(tab) + Dot { x: 30.0 })
+  wait(2s)
+  last_cell = tab.bounding_box(css(".bill th:last-child"))
+  expect last_cell.x + last_cell.width <= 340.0 - 15.0
+  expect not tab.overflows_horizontally(css("html"))
 }
