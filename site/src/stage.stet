@@ -12,11 +12,11 @@ const full_stride = 5.0
 const fine_stride = 1.0
 
 table heading_of(key: Str) -> Dot? {
-  "ArrowLeft" => Dot { x: -1.0 }
+  "ArrowLeft"  => Dot { x: -1.0 }
   "ArrowRight" => Dot { x: 1.0 }
-  "ArrowUp" => Dot { y: -1.0 }
-  "ArrowDown" => Dot { y: 1.0 }
-  else => none
+  "ArrowUp"    => Dot { y: -1.0 }
+  "ArrowDown"  => Dot { y: 1.0 }
+  else         => none
 }
 
 // A press only aims, and the pin goes in where it's let go. `on.stray` says that this was outside

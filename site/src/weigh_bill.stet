@@ -1,6 +1,6 @@
 // The sums behind a bundle's weight, so that a player can check them.
-import extra/data_table
 import fields { Fields }
+import extra/data_table
 import ./bundle { Bundle }
 import ./piece { Piece }
 import ./wording
@@ -20,7 +20,9 @@ fn line_for(id: Int, piece: Piece) -> Line {
 }
 
 pub view WeighBill(bundle: Bundle) {
-  live lines = List.filled_by(bundle.pieces.size, i => line_for(i, bundle.pieces[i])).sorted_by(line => -line.weight)
+  live lines = List
+    .filled_by(bundle.pieces.size, i => line_for(i, bundle.pieces[i]))
+    .sorted_by(line => -line.weight)
   live columns = [
     data_table.column("name", "Piece", sortable: false, width: 96),
     data_table.column("squares", "Squares", sortable: false, width: 72, numeric: true),

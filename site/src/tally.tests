@@ -1,0 +1,52 @@
+import ./caravan { deal, round_count }
+
+fn play(number: caravan.CaravanNumber, choose: fn(Round) -> Point) -> List<Attempt> {
+  List.filled_by(round_count, index => {
+    round = deal(number, index)
+    Attempt { round, pin: choose(round) }
+  })
+}
+
+test "a player who always follows one habit is given that habit, and no other" {
+  (number, habit) = (each(1, 40, 999), Habit.all[each(0..3)])
+  attempts = play(number, round => habit.spot(round.bundle) else round.balance)
+  for other in Habit.all {
+    expect trials_of(attempts, other).size == 3
+    expect times_lured(attempts, other) == if other == habit { 3 } else { 0 }
+    expect has_habit(attempts, other) == (other == habit)
+  }
+}
+
+test "so is a player who is only drawn halfway" {
+  (number, habit) = (each(2, 41, 998), Habit.all[each(0..3)])
+  attempts = play(number, round => {
+    spot = habit.spot(round.bundle) else round.balance
+    (Dot.of(spot.plus(round.balance)) / 2.0).rounded()
+  })
+
+  expect Habit.all.filter(other => has_habit(attempts, other)) == [habit]
+}
+
+test "one slip isn't a habit, and two are" {
+  var trials = trials_of(play(1, round => round.balance), :darkest)
+  for slips in 1..=2 {
+    trials[slips].pin = trials[slips].round.lure?.spot else panic("no bait")
+    expect has_habit(trials, :darkest) == (slips == 2)
+  }
+}
+
+test "a pin's drift is measured along the way to the bait" {
+  round = deal(1, 5)
+  way = (round.lure?.spot else panic("no bait")).minus(round.balance)
+  expect Attempt { round, pin: round.balance.plus(way) }.drift() == Dot { x: 1.0 }
+  expect Attempt { round, pin: round.balance.minus(way) }.drift() == Dot { x: -1.0 }
+  expect Attempt { round, pin: round.balance.plus(Point { x: -way.y, y: way.x }) }.drift()
+    == Dot { y: 1.0 }
+}
+
+test "the average miss is rounded to the nearest tenth" {
+  round = deal(1, 0)
+  attempts = [0, 4, 60].map(x => Attempt { round, pin: round.balance.plus(Point { x }) })
+  expect average_miss(attempts) == 11 and average_miss(attempts[..2]) == 1
+  expect average_miss([]) is none
+}
