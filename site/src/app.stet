@@ -1,5 +1,6 @@
 // A game in which the player marks where a bundle balances, and then watches it hang from the mark.
 import ./game
+import ./route { Route }
 import ./yard { Yard }
 
 view Page() {
@@ -12,6 +13,7 @@ view Page() {
         index={index}
         pin={game.journey.current_pin()}
       />
+      <Route loaded={game.loaded}/>
     </main>
   }
 }

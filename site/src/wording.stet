@@ -19,8 +19,10 @@ pub fn contents(bundle: Bundle) -> Text {
   "A bundle of " + bundle.pieces.map(piece => name_of(piece).lower_ascii()).join(", ")
 }
 
+pub fn tenths(count: Int) -> Text { "{count / 10}.{count % 10}" }
+
 // Takes a distance in tenths of a square.
-pub fn squares(tenths: Int) -> Text { "{tenths / 10}.{tenths % 10} squares" }
+pub fn squares(distance: Int) -> Text { "{tenths(distance)} squares" }
 
 pub fn confession(round: Round, pin: Point) -> Text {
   miss = round.miss(pin)
