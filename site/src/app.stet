@@ -1,5 +1,6 @@
 // A game in which the player marks where a bundle balances, and then watches it hang from the mark.
 import ./game
+import ./reckoning { Reckoning }
 import ./route { Route }
 import ./yard { Yard }
 
@@ -15,5 +16,7 @@ view Page() {
       />
       <Route loaded={game.loaded}/>
     </main>
+  } else {
+    <Reckoning attempts={game.loaded}/>
   }
 }

@@ -16,3 +16,8 @@ pub live loaded =
 pub fn pin(point: Point) { @journey.pin(point) }
 
 pub fn move_on() { @journey.move_on() }
+
+// Starts any caravan but this one.
+pub fn start_another() {
+  @journey = Journey((@number + Random.below(caravan_count - 1)) % caravan_count + 1)
+}

@@ -34,3 +34,6 @@
 .label.left { text-anchor: end; }
 
 @keyframes ripple { from { opacity: 1; } to { scale: 6; } }
+
+/* A small picture asks for larger marks. */
+:is(.pin, .true-point) > * { transform: scale(var(--mark-scale, 1)); }

@@ -1,8 +1,10 @@
-// What the page says about a bundle, before and after it's hung.
+// What the page says about a bundle, and about a whole journey.
 import ./bundle { Bundle }
 import ./geometry { Point }
+import ./habit { Habit }
 import ./piece { Piece }
 import ./round { Round }
+import ./tally { Attempt }
 
 pub table brief(index: Int) -> (Str, Str) {
   0    => ("Mind the hole", "Tap the one point where this bundle would balance. It will hang from your pin, and show how far off you were.")
@@ -42,4 +44,25 @@ pub fn diagnosis(round: Round, pin: Point) -> Text? {
   }
 
   "The bait was {lure.habit.label}, {squares(round.miss(lure.spot))} from the true point. {outcome}"
+}
+
+pub fn headline(attempts: [Attempt]) -> Text {
+  match Habit.all.filter(habit => tally.has_habit(attempts, habit)) {
+    [] if attempts.any(attempt => attempt.is_lured()) => "You wavered, but no habit has hold of you"
+    [] => "You never took the bait"
+    [only] => "Your eye is drawn to {only.label}"
+    [first, second] => "Your eye is drawn to {first.label} and {second.label}"
+    else => "Your eye takes every bait there is"
+  }
+}
+
+pub table advice(habit: Habit) -> Str {
+  :outline => "The rope goes round air and straw too. Start from the salt, and let the rest tug you a little."
+  :biggest => "Bulk isn’t weight. A slab of white salt outweighs a sheaf five times its size."
+  :darkest => "Dark things look heavy, but here the palest is the heaviest. Trust the key."
+}
+
+pub fn footnote(attempt: Attempt) -> Text {
+  lure = attempt.round.lure else return "A lesson"
+  if attempt.is_lured() { "Drawn to {lure.habit.label}" } else { "Bait: {lure.habit.label}" }
 }

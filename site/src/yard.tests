@@ -40,6 +40,9 @@ test "every bundle balances where its picture and the key say it does" {
       and tab.is_visible("Your pin went right through the true point.")
     tab.click(if number < 12 { "Next bundle" } else { "The reckoning" })
   }
+
+  expect tab.texts(css("h1, dd"))
+    == ["You never took the bait", "0.0 squares", "Master of the caravan"]
 }
 
 test "a second tap doesn't move the pin" {

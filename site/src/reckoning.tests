@@ -1,0 +1,51 @@
+import test_tabs { BrowserTab, css, wait }
+import ./caravan { Patch, weigh_in_strips }
+import ./playing { drawn_balance, drawn_pieces, numbers_of, open_caravan, pin_at, place_of }
+import ./sketch { squares_in }
+
+with test_tabs
+
+// The middle of the piece that looks biggest. A piece's outline is its last line.
+fn biggest_middle(tab: BrowserTab) -> Dot {
+  outlines = drawn_pieces(tab).filter_map(piece => piece.lines.last())
+  outline =
+    outlines.max_by(line => squares_in(line).round().to_int_clamped()) else panic("no pieces")
+  middle = weigh_in_strips([Patch { lines: [outline], heaviness: 1 }]).1
+  Dot.of(middle.rounded())
+}
+
+test "a player who always pins the biggest piece is told so" {
+  set_time_limit(120s)
+  tab = open_caravan()
+  var misses = List<Int>(), diagnoses = List<Text>()
+  for _ in 0..12 {
+    mark = biggest_middle(tab)
+    misses.push(((mark - drawn_balance(tab)).length() / 2.0).ceil().to_int_clamped())
+    pin_at(tab, mark)
+    wait(2s)
+    if tab.count(css(".diagnosis"), showing: "the biggest piece") == 1 {
+      expect (place_of(tab, ".bait") - place_of(tab, ".pin")).length() < 0.01
+      distance = (F64(misses[misses.size - 1]) / 10.0).to_fixed(1)
+      expect tab.texts(css(".diagnosis")) == [
+        "The bait was the biggest piece, {distance} squares from the true point. Your pin was drawn that way.",
+      ]
+    }
+
+    diagnoses.extend(tab.texts(css(".diagnosis")))
+    tab.click(css(".story .primary"))
+  }
+
+  expect diagnoses.size == 9 and diagnoses.count(words => words.contains("drawn that way")) == 3
+  expect tab.texts(css("h1")) == ["Your eye is drawn to the biggest piece"]
+  expect tab.texts(css(".count")) == [0, 3, 0].map(n => "You took the bait on {n} of 3 bundles.")
+  expect tab.texts(css(".found h3")) == ["The biggest piece"] and tab.count(css(".advice")) == 1
+  expect tab.count(css(".drift")) == 9 and tab.count(css(".found .lured[cx='100']")) == 3
+  expect tab.texts(css(".gallery b"))
+    == misses.map(miss => "{(F64(miss) / 10.0).to_fixed(1)} squares off")
+  expect tab.count(css(".gallery small", text: "Drawn to the biggest piece")) == 3
+  expect tab.texts(css("dd"))[0]
+    == "{((F64(misses.sum()) / 12.0).round() / 10.0).to_fixed(1)} squares"
+
+  tab.click("Load another caravan")
+  expect tab.is_visible("Bundle 1 of 12") and tab.count(css(".passed")) == 0
+}
