@@ -42,7 +42,8 @@ body { margin: 0; background: var(--paper); }
   background: var(--paper);
 }
 
-.yard > h1 { grid-area: title; margin: 0; padding: 1.2rem var(--gutter) 1rem; font-size: 1.75rem; }
+.yard > header { grid-area: title; display: flex; align-items: center; justify-content: space-between; padding: 1.1rem 1rem 0.9rem var(--gutter); }
+.yard h1 { margin: 0; font-size: 1.55rem; }
 
 @media (max-aspect-ratio: 1/1) {
   .yard {
@@ -56,5 +57,6 @@ body { margin: 0; background: var(--paper); }
     min-height: 100dvh;
   }
 
-  .yard > h1 { padding: 0.55rem var(--gutter); font-size: 1.2rem; }
+  .yard > header { padding: 0.2rem 0.5rem 0.2rem var(--gutter); }
+  .yard h1 { font-size: 1.2rem; }
 }

@@ -1,4 +1,6 @@
 // A game in which the player marks where a bundle balances, and then watches it hang from the mark.
+import icons { Icon }
+import widgets/dialog
 import ./game
 import ./reckoning { Reckoning }
 import ./route { Route }
@@ -7,7 +9,17 @@ import ./yard { Yard }
 view Page() {
   if game.journey.current() is some(index) {
     <main class="yard light">
-      <h1>"Where the Load Balances"</h1>
+      <header>
+        <h1>"Where the Load Balances"</h1>
+        <button
+          class="ghost icon"
+          aria-label="New caravan"
+          title="New caravan"
+          on.click={game.start_another()}
+        >
+          <Icon name={icons.rotate_ccw}/>
+        </button>
+      </header>
       <Yard
         key={(game.journey.number, index)}
         round={game.rounds[index]}
@@ -19,4 +31,5 @@ view Page() {
   } else {
     <Reckoning attempts={game.loaded}/>
   }
+  <dialog.ConfirmDialog/>
 }

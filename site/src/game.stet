@@ -1,10 +1,24 @@
-// The journey that's being played.
-import ./caravan { caravan_count, round_count }
+// The journey that's being played, which is saved after every pin.
+import json { Json }
+import router
+import storage
+import widgets/dialog
+import ./caravan { CaravanNumber, caravan_count, round_count }
 import ./geometry { Point }
 import ./journey { Journey }
 import ./tally { Attempt }
 
-pub var journey = Journey(1)
+// `best` is the least average miss of any journey that's been finished.
+data Saved { journey: Journey, best: Size? = none }
+Saved is Json
+
+// A link that a friend has sent names a caravan, and otherwise a newcomer gets any.
+var first_number: CaravanNumber = linked_number() else (1 + Random.below(caravan_count))
+
+live saved = storage.slot("where-the-load-balances", Saved { journey: Journey(@first_number) })
+
+pub live journey = @saved.value.journey
+pub live best = @saved.value.best
 
 live number = @journey.number
 pub live rounds = List.filled_by(round_count, index => caravan.deal(@number, index))
@@ -13,11 +27,54 @@ pub live rounds = List.filled_by(round_count, index => caravan.deal(@number, ind
 pub live loaded =
   List.filled_by(@journey.loaded, i => Attempt { round: @rounds[i], pin: @journey.pins[i] })
 
-pub fn pin(point: Point) { @journey.pin(point) }
+// The whole journey is saved as this tab shows it, so a pin never lands in another tab's bundle.
+fn save(changed: Journey) { @saved.set(Saved { journey: changed, best: @best }) }
 
-pub fn move_on() { @journey.move_on() }
+pub fn pin(point: Point) {
+  var changed = copy @journey
+  changed.pin(point)
+  save(changed)
+}
+
+pub fn move_on() {
+  var changed = copy @journey
+  changed.move_on()
+  save(changed)
+  if changed.current() is none and tally.average_miss(@loaded) is some(average) {
+    @saved.set(Saved { journey: changed, best: min(average, @best else average) })
+  }
+}
 
 // Starts any caravan but this one.
-pub fn start_another() {
-  @journey = Journey((@number + Random.below(caravan_count - 1)) % caravan_count + 1)
+pub action start_another() {
+  skip if running
+
+  await start((@number + Random.below(caravan_count - 1)) % caravan_count + 1)
+}
+
+fn start(wanted: CaravanNumber) {
+  if @journey.is_under_way() {
+    is_sure = await dialog.confirm(
+      "Leave caravan {@number} for caravan {wanted}?",
+      detail: "The pins that you’ve placed so far will be lost.",
+      accept: "Leave",
+      decline: "Stay",
+    )
+
+    if not is_sure { return }
+  }
+
+  save(Journey(wanted))
+}
+
+fn linked_number() -> CaravanNumber? {
+  CaravanNumber.of(try (try router.query("caravan")).to_int())
+}
+
+task follow_link {
+  wanted = linked_number() else return
+
+  // The link is used up, or a reload would come back to it from a later caravan.
+  router.replace("/")
+  if wanted == @number { save(@journey) } else { await start(wanted) }
 }

@@ -1,10 +1,12 @@
 // Points and rings on a lattice of whole numbers, so that every area and moment is exact.
+import json { Json }
 
 // One square of the net is this many lattice units wide.
 pub const square = 20
 
 // A place or a step in the plane, with y pointing down.
 pub data Point { x: Int = 0, y: Int = 0 }
+pub Point is Json
 
 pub fn Point.plus(self, step: Point) -> Point { Point { x: @x + step.x, y: @y + step.y } }
 pub fn Point.minus(self, step: Point) -> Point { Point { x: @x - step.x, y: @y - step.y } }

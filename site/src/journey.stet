@@ -1,15 +1,21 @@
 // How far a player has come with one caravan, and where they've put their pins.
+import json { Json }
 import ./caravan { CaravanNumber, RoundIndex, round_count }
 import ./geometry { Point }
 
+// No bundle comes near this size. The limit is for saved pins, which could have been edited.
+pub type Mark = Point where -5000 <= it.x <= 5000 and -5000 <= it.y <= 5000
+
 pub type Journey {
   pub readonly number: CaravanNumber,
-  pub readonly pins: List<Point> = [],
+  pub readonly pins: List<Mark> = [],
   // How many bundles have been left behind.
   pub readonly loaded: Int = 0,
 }
   // Each bundle that's been left behind has one pin, and the one in hand has at most one.
   claim 0 <= @loaded <= @pins.size <= min(@loaded + 1, round_count)
+
+pub Journey is Json
 
 pub fn Journey.new(number: CaravanNumber) -> Journey { Journey { number } }
 
@@ -18,8 +24,11 @@ pub fn Journey.current(self) -> RoundIndex? { RoundIndex.of(@loaded) }
 
 pub fn Journey.current_pin(self) -> Point? { @pins.get(@loaded) }
 
+// Whether there's anything to lose by starting another.
+pub fn Journey.is_under_way(self) -> Bool { not @pins.is_empty() and @current() is not none }
+
 // Only a bundle's first pin counts, so nobody can move theirs after seeing the answer.
-pub fn Journey.pin(edit self, point: Point) {
+pub fn Journey.pin(edit self, point: Mark) {
   spec is_open = old @loaded < round_count and old @pins.size == old @loaded
   claim @pins == if is_open { old @pins + [point] } else { old @pins }
   claim @loaded == old @loaded and @number == old @number

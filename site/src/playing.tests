@@ -6,7 +6,7 @@ import ./sketch { Dot }
 pub const stage = ".stage"
 
 pub fn open_caravan() -> BrowserTab {
-  tab = open_tab("/")
+  tab = open_tab("/?caravan=1")
   tab.set_frame_rate(10)
   tab
 }

@@ -26,6 +26,9 @@ pub view Reckoning(attempts: [Attempt]) {
         <dl>
           <div><dt>"Average miss"</dt><dd>{wording.squares(average)}</dd></div>
           <div><dt>"You’re hired as"</dt><dd>{tally.rank_for(average)}</dd></div>
+          if game.best is some(best) {
+            <div><dt>"Your best"</dt><dd>{wording.squares(best)}</dd></div>
+          }
         </dl>
         <div class="row">
           <button class="primary" on.click={game.start_another()}>

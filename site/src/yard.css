@@ -4,6 +4,7 @@
 
 /* There's room for the longest verdict, so that the key doesn't jump about. */
 .story { display: flex; flex-direction: column; gap: 0.3rem; min-height: 14rem; }
+.caption { display: flex; justify-content: space-between; }
 .words { flex: 1; }
 h2 { margin: 0 0 0.4rem; font: 700 1.7rem/1.2 var(--font-heading); }
 .words p { margin: 0 0 0.4rem; font-size: 1rem; line-height: 1.4; }

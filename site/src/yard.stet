@@ -59,7 +59,11 @@ pub view Yard(round: Round, index: Int, pin: Point?) {
   </div>
   <div class="panel">
     <section class="story">
-      <p class="caption">"Bundle {index + 1} of {round_count}"</p>
+      <p class="caption">
+        <span>"Bundle {index + 1} of {round_count}"</span> <span>
+          "Caravan {game.journey.number}"
+        </span>
+      </p>
       <div class="words" role="status">
         match pin {
           none => <Brief index={index} has_strayed={@has_strayed}/>

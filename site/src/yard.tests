@@ -42,7 +42,7 @@ test "every bundle balances where its picture and the key say it does" {
   }
 
   expect tab.texts(css("h1, dd"))
-    == ["You never took the bait", "0.0 squares", "Master of the caravan"]
+    == ["You never took the bait", "0.0 squares", "Master of the caravan", "0.0 squares"]
 }
 
 test "a second tap doesn't move the pin" {

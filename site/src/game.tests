@@ -1,0 +1,109 @@
+import test_tabs { BrowserTab, css, open_blank_tab, open_tab, wait }
+import ./playing { drawn_balance, drawn_pieces, open_caravan, pin_and_move_on, pin_at }
+import ./sketch { Dot }
+
+with test_tabs
+
+const slot = "where-the-load-balances"
+
+// Opens caravan 1, with each bundle so far pinned this many units to the right of its true point.
+pub fn open_after(offsets: [Int], loaded: Int, best: Size? = none) -> BrowserTab {
+  var played = Journey(1)
+  for index, x in offsets {
+    played.pin(caravan.deal(1, index).balance.plus(Point { x }))
+    if index < loaded { played.move_on() }
+  }
+
+  tab = open_blank_tab()
+  tab.store(:local, slot, json.encode(Saved { journey: played, best }))
+  tab.visit("/")
+  tab.set_frame_rate(10)
+  tab
+}
+
+test "a reload keeps the journey, and doesn't take back a pin" {
+  tab = open_caravan()
+  pin_and_move_on(tab, drawn_balance(tab))
+  pin_at(tab, drawn_balance(tab) + Dot { x: 16.0 })
+  tab.reload()
+  wait(2s)
+  expect tab.is_visible("Bundle 2 of 12") and tab.texts(css(".passed")) == ["0.0"]
+  expect tab.is_visible("Your pin was 0.8 squares from the true point.")
+}
+
+test "a link deals the same bundles to a friend, and is then used up" {
+  (mine, theirs) = (open_tab("/?caravan=77"), open_tab("/?caravan=77", browser: "friend"))
+  expect drawn_pieces(mine) == drawn_pieces(theirs) and theirs.address() == "/"
+  theirs.reload()
+  expect theirs.is_visible("Caravan 77")
+  theirs.click("New caravan")
+  expect not theirs.is_visible("Caravan 77") and drawn_pieces(mine) != drawn_pieces(theirs)
+}
+
+test "a link that names no caravan is ignored" {
+  tab = open_after([10], 1)
+  tab.visit("/?caravan={each("0", "1000", "salt")}")
+  expect tab.is_visible("Caravan 1") and tab.is_visible("Bundle 2 of 12")
+}
+
+test "a journey isn't thrown away without asking" {
+  tab = open_after([10], 1)
+  tab.click("New caravan")
+  tab.click("Stay")
+  expect tab.is_visible("Bundle 2 of 12")
+  tab.visit("/?caravan=5")
+  expect tab.is_visible("Leave caravan 1 for caravan 5?")
+  tab.click("Leave")
+  expect tab.is_visible("Caravan 5") and tab.is_visible("Bundle 1 of 12")
+}
+
+test "the best average is kept, and only a finished journey can beat it" {
+  (before, after) = each((4, "0.4 squares"), (9, "0.6 squares"))
+  tab = open_after(List.filled(11, 8) + [56], 11, best: before)
+  wait(2s)
+  tab.click("The reckoning")
+  expect tab.texts(css("dd")) == ["0.6 squares", "Head loader", after]
+  tab.click("Load another caravan")
+  expect tab.is_visible("Bundle 1 of 12")
+  kept = json.try_decode<Saved>(tab.stored(:local, slot) else "")
+  expect kept?.best == min(before, 6)
+}
+
+test "two tabs play the same journey, and a bundle still takes one pin" {
+  (first, second) = (open_caravan(), open_caravan())
+  balance = drawn_balance(first)
+  pin_at(first, balance + Dot { x: 16.0 })
+  wait(2s)
+  pin_at(second, balance)
+  expect second.is_visible("Your pin was 0.8 squares from the true point.")
+  second.click("Next bundle")
+  wait(1s)
+  expect first.is_visible("Bundle 2 of 12") and first.count(css(".pin")) == 0
+}
+
+test "a save that makes no sense starts a new journey" {
+  tab = open_blank_tab()
+  tab.store(
+    :local,
+    slot,
+    each(
+      "salt",
+      `{"journey":{"number":1,"pins":[],"loaded":5}}`,
+      `{"journey":{"number":1,"pins":[{"x":9000000000000,"y":0}],"loaded":1}}`,
+    ),
+  )
+  tab.visit("/")
+  expect tab.is_visible("Bundle 1 of 12")
+}
+
+test "the game goes on when nothing can be saved" {
+  tab = open_caravan()
+  tab.set_storage_full(true)
+  pin_and_move_on(tab, drawn_balance(tab))
+  expect tab.is_visible("Bundle 2 of 12")
+}
+
+test "no order of clicks, keys and reloads breaks the page" {
+  set_time_limit(120s)
+  open_after(List.filled(11, 30), 10).run_random_steps(60)
+}
