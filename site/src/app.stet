@@ -1,6 +1,7 @@
 // A game in which the player marks where a bundle balances, and then watches it hang from the mark.
 import icons { Icon }
 import widgets/dialog
+import widgets/toasts
 import ./game
 import ./reckoning { Reckoning }
 import ./route { Route }
@@ -32,4 +33,5 @@ view Page() {
     <Reckoning attempts={game.loaded}/>
   }
   <dialog.ConfirmDialog/>
+  <toasts.ToastList/>
 }

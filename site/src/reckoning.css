@@ -9,7 +9,7 @@ dl { display: flex; flex-wrap: wrap; justify-content: center; gap: 0.6rem 2.8rem
 dt { color: #f0edfa; font-size: 0.85rem; }
 dd { margin: 0; font: 700 1.5rem/1.3 var(--font-heading); }
 .row { justify-content: center; }
-button { min-height: 2.8rem; padding-inline: 1.1rem; }
+.row :global(button) { min-height: 2.8rem; padding-inline: 1.1rem; }
 
 section { max-width: 66rem; margin: 2.2rem auto 0; padding: 0 1rem; }
 h2 { margin: 0 0 0.3rem; font: 700 1.5rem var(--font-heading); }

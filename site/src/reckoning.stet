@@ -7,6 +7,7 @@ import ./marks { Pin, TruePoint }
 import ./pose { Pose, stage_size }
 import ./route { Camel }
 import ./scenery { Scenery }
+import ./sharing { ShareButton }
 import ./sketch { Dot }
 import ./tally { Attempt }
 import ./wording
@@ -35,6 +36,7 @@ pub view Reckoning(attempts: [Attempt]) {
             "Load another caravan"
             <Icon name={icons.arrow_right}/>
           </button>
+          <ShareButton number={game.journey.number} attempts={attempts} average={average}/>
         </div>
       </div>
     </header>
