@@ -30,23 +30,29 @@ fn habit_tested(number: CaravanNumber, trial: Int) -> Habit {
   habits[trial % habits.size]
 }
 
+// A lesson has to be lopsided too, or there would be nothing to learn from it.
 fn deal_lesson(edit rng: Rng, index: Int) -> Round {
   claim result.lure is none
 
-  Round.lesson(pack(edit rng, cut_all(edit rng, lesson_orders(index))))
+  loop {
+    round = Round.lesson(pack(edit rng, cut_all(edit rng, lesson_orders(index))))
+    if Habit.outline.spot(round.bundle) is some(middle) and not round.is_good(middle) {
+      return round
+    }
+  }
 }
 
-// The lessons bring in holes, then heaviness, and then hollow jars.
+// The lessons are about heaviness, then holes, and then hollow jars.
 fn lesson_orders(index: Int) -> List<Order> {
   match index {
     0 => [
-      Order { material: :white_salt, squares: 62, bore: 13 },
-      Order { material: :white_salt, squares: 16 },
+      Order { material: :white_salt, squares: 30 },
+      Order { material: :straw, squares: 42 },
+      Order { material: :clay, squares: 24 },
     ]
     1 => [
-      Order { material: :white_salt, squares: 24 },
-      Order { material: :straw, squares: 40 },
-      Order { material: :straw, squares: 24 },
+      Order { material: :white_salt, squares: 66, bore: 15 },
+      Order { material: :gray_salt, squares: 22, bore: 3 },
     ]
     else => [
       Order { material: :gray_salt, squares: 26 },
@@ -76,7 +82,12 @@ fn trial_orders(edit rng: Rng, habit: Habit) -> List<Order> {
   bulky: Material = if dark == :charred_straw and rng.chance(0.6) { :clay } else { :straw }
   match habit {
     :outline => [
-      Order { material: :white_salt, squares: rng.between(40, 46) },
+      Order {
+        material: :white_salt,
+        squares: rng.between(40, 48),
+        bore: max(0, rng.between(-2, 3)),
+      },
+      some_of(edit rng, :gray_salt, 9, 14),
       some_of(edit rng, dark, 12, 18),
       some_of(edit rng, :straw, 22, 28),
       some_of(edit rng, bulky, 22, 28),

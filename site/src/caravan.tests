@@ -71,3 +71,19 @@ test "a bundle weighs and balances as a plain model says" {
   set_time_limit(120s)
   expect_true_weights(deal(each(1, 2, 500, 999), each(0..round_count)))
 }
+
+// A saved journey or a shared link has only the caravan's number. So a change that breaks this test
+// would put people's pins in other bundles, and needs a new name for the saved slot.
+test "the deal hasn't changed" {
+  expect List.filled_by(round_count, index => deal(1, index).bundle.weight())
+    == [260, 382, 184, 281, 325, 409, 292, 401, 314, 393, 249, 345]
+}
+
+// slow/every_caravan.sh calls this for every number.
+pub fn check_caravans(first: CaravanNumber, last: CaravanNumber) -> Text {
+  for number in first..=last {
+    for index in 0..round_count { expect_true_weights(deal(number, index)) }
+  }
+
+  "checked"
+}

@@ -12,5 +12,5 @@
 .straw { --grain: #b7852a; --band: #c99334; --edge: #94671b; }
 .charred_straw { --grain: #5b4a3f; --band: #4a3a31; --edge: #120d0b; }
 .clay { --band: #e59a68; --edge: #7a2e17; }
-.gray_salt { --grain: #8b8684; --edge: #66615f; }
-.white_salt { --grain: #ddd3c4; --edge: #b3a693; }
+.gray_salt { --grain: #d2cfcc; --edge: #66615f; }
+.white_salt { --grain: #d3c9bd; --edge: #b3a693; }

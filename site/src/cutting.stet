@@ -79,30 +79,33 @@ fn slab(edit rng: Rng, area: F64, bore: Int) -> Draft {
     Dot { x: 4.0 - long, y: thick },
     Dot { x: -long, y: thick - 6.0 },
   ])
-  var draft = Draft { outline, grain: strata(edit rng, long + thick, thick) }
+  var draft = Draft { outline, grain: crystals(edit rng, long + thick, thick) }
   if bore > 0 { draft.holes.push(bored_hole(edit rng, bore, long)) }
   draft
 }
 
-// The wavy layers in which the salt was laid down.
-fn strata(edit rng: Rng, long: F64, thick: F64) -> List<List<Dot>> {
-  var layers = List<List<Dot>>(), y = 8.0 - thick
-  while y < thick - 4.0 {
-    layers.push(List.filled_by(9, i => Dot {
-      x: long * (F64(i) / 4.0 - 1.0),
-      y: y + between(edit rng, -1.6, 1.6),
-    }))
-
-    y += between(edit rng, 8.0, 17.0)
+// The glinting edges of salt crystals, spread evenly so that no part looks denser than another.
+fn crystals(edit rng: Rng, long: F64, thick: F64) -> List<List<Dot>> {
+  spacing = 13.0
+  (columns, rows) =
+    ((long / spacing).ceil().to_int_clamped(), (thick / spacing).ceil().to_int_clamped())
+  var edges = List<List<Dot>>()
+  for row in -rows..rows {
+    for column in -columns..columns {
+      corner = Dot { x: F64(column) + rng.float(), y: F64(row) + rng.float() } * spacing
+      arm = Dot { x: between(edit rng, 1.0, 5.0) }.turned(between(edit rng, 0.0, tau))
+      edges.push([corner + arm, corner, corner + arm.turned(1.8) * rng.float()])
+    }
   }
 
-  layers
+  edges
 }
 
 fn bored_hole(edit rng: Rng, squares: Int, long: F64) -> List<Dot> {
   radius = F64(square) * (F64(squares) / pi).sqrt()
   middle = Dot { x: between(edit rng, 0.7, 1.0) * (radius + 12.0 - long) }
-  List.filled_by(16, i => middle + Dot { x: radius }.turned(tau * F64(i) / 16.0))
+  sides = 12 + squares
+  List.filled_by(sides, i => middle + Dot { x: radius }.turned(tau * F64(i) / F64(sides)))
 }
 
 // A stoppered jar, cut through the middle to show its hollow.
@@ -138,32 +141,33 @@ fn mirrored(right: [Dot]) -> List<Dot> {
   right + right.reversed().map(dot => Dot { ..dot, x: -dot.x })
 }
 
-// A sheaf is pinched by a band at its waist, and ragged at both ends.
+// A sheaf is pinched by a band at its waist, and fans out to a ragged end on each side.
 fn sheaf(edit rng: Rng, area: F64) -> Draft {
-  stretch = between(edit rng, 1.3, 2.1)
-  (long, thick) = (0.56 * (area * stretch).sqrt(), 0.56 * (area / stretch).sqrt())
-  tufts = 2 * (thick / 7.0).to_int_clamped(2, 9)
+  stretch = between(edit rng, 1.35, 2.1)
+  (long, thick) = (0.58 * (area * stretch).sqrt(), 0.58 * (area / stretch).sqrt())
+  tufts = 2 * (thick / 4.5).to_int_clamped(3, 14)
   var half = stalk(long, thick, -1.0)
   for tuft in 1..tufts {
-    across = 2.0 * F64(tuft) / F64(tufts) - 1.0
-    reach = 7.0 * (1.0 - across * across) + (if tuft % 2 == 0 { 3.0 } else { -5.0 })
-    half.push(Dot { x: long + reach + between(edit rng, -2.0, 2.0), y: thick * across })
+    reach = if tuft % 2 == 0 { between(edit rng, 0.0, 5.0) } else { between(edit rng, -6.0, -3.0) }
+    half.push(on_stalk(long + reach, thick, 2.0 * F64(tuft) / F64(tufts) - 1.0, 1.0))
   }
 
   Draft {
     outline: half + turn(half, pi),
-    grain: List.filled_by(
-      2 * tufts - 1,
-      i => stalk(1.15 * long, 1.1 * thick, F64(i + 1) / F64(tufts) - 1.0),
-    ),
-    bands: [-3.0, 3.0].map(y => turn(mirrored([Dot { x: thick, y }]), pi / 2.0)),
+    grain: List.filled_by(tufts - 1, i => stalk(long, thick, 2.0 * F64(i + 1) / F64(tufts) - 1.0)),
+    bands: [-2.6, 2.6].map(y => turn(mirrored([Dot { x: thick, y }]), pi / 2.0)),
   }
 }
 
-// The curve of one stalk, where `across` runs from -1 at the top of the sheaf to 1 at the bottom.
 fn stalk(long: F64, thick: F64, across: F64) -> List<Dot> {
-  List.filled_by(7, i => {
-    along = F64(i) / 3.0 - 1.0
-    Dot { x: long * along, y: across * thick * (0.68 + 0.32 * along.abs().pow(1.4)) }
-  })
+  List.filled_by(7, i => on_stalk(long, thick, across, F64(i) / 3.0 - 1.0))
+}
+
+// `across` picks a stalk and `along` a point on it, and each runs from -1 to 1. The outer stalks
+// bend more, so they don't reach as far.
+fn on_stalk(long: F64, thick: F64, across: F64, along: F64) -> Dot {
+  Dot {
+    x: long * along * (1.0 - 0.17 * across * across),
+    y: across * thick * (0.66 + 0.34 * along.abs().pow(1.2)),
+  }
 }

@@ -14,7 +14,7 @@ pub table Material | label: Str      | form: Form | heaviness: Int | darkness: I
   white_salt       | "White salt"    | :slab      | 6              | 3             | "#faf6ef"
 }
 
-// A line on a piece's surface, such as a layer in the salt or a band of paint. It weighs nothing.
+// A line on a piece's surface, such as a stalk of straw or a band of paint. It weighs nothing.
 pub data Marking { points: List<Point>, is_band: Bool }
 
 // The shape and its markings are measured from `at`.

@@ -55,7 +55,7 @@ pub fn fit_to_squares(edit rng: Rng, line: [Dot]) -> Ring? {
     if excess == 0 { return ring }
     i = rng.below(ideal.size)
     shaken = (
-      ideal[i] + Dot { x: between(edit rng, -0.8, 0.8), y: between(edit rng, -0.8, 0.8) }
+      ideal[i] + Dot { x: between(edit rng, -0.6, 0.6), y: between(edit rng, -0.6, 0.6) }
     ).rounded()
     changed = excess + growth(ring, i, shaken)
 

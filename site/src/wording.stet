@@ -6,11 +6,20 @@ import ./piece { Piece }
 import ./round { Round }
 import ./tally { Attempt }
 
-pub table brief(index: Int) -> (Str, Str) {
-  0    => ("Mind the hole", "Tap the one point where this bundle would balance. It will hang from your pin, and show how far off you were.")
-  1    => ("Salt against straw", "A square of white salt weighs as much as six of straw. Tap where the two sides even out.")
-  2    => ("Mostly air", "A jar is only its walls, and black straw is still straw. Tap where it all balances.")
-  else => ("Where does it balance?", "This bundle was packed to tempt one habit of the eye. You’ll hear which once your pin is in.")
+pub fn title(index: Int) -> Str {
+  ["Find the balance", "Mind the holes", "Mostly air"].get(index) else "Where does it balance?"
+}
+
+pub fn brief(index: Int) -> Text {
+  match index {
+    0 => "Tap the one point where this bundle would balance, minding what each piece is made of. "
+      + "It will hang from your pin, and confess how far off you were."
+    1 => "Salt that’s been bored out weighs nothing. "
+      + "You can pin anywhere inside the rope, even on bare net."
+    2 => "A jar is only its walls, and black straw is still straw. Tap where it all balances."
+    else => "This bundle was packed to tempt one habit of the eye. "
+      + "You’ll hear which once your pin is in."
+  }
 }
 
 pub fn name_of(piece: Piece) -> Text {
@@ -40,7 +49,7 @@ pub fn diagnosis(round: Round, pin: Point) -> Text? {
   } else if round.is_good(pin) {
     "You didn’t take it."
   } else {
-    "You missed, but not for that reason."
+    "You missed, but that doesn’t explain it."
   }
 
   "The bait was {lure.habit.label}, {squares(round.miss(lure.spot))} from the true point. {outcome}"
@@ -58,7 +67,7 @@ pub fn headline(attempts: [Attempt]) -> Text {
 
 pub table advice(habit: Habit) -> Str {
   :outline => "The rope goes round air and straw too. Start from the salt, and let the rest tug you a little."
-  :biggest => "Bulk isn’t weight. A slab of white salt outweighs a sheaf five times its size."
+  :biggest => "Bulk isn’t weight. Solid white salt outweighs a sheaf five times its size."
   :darkest => "Dark things look heavy, but here the palest is the heaviest. Trust the key."
 }
 

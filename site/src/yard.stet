@@ -93,10 +93,8 @@ pub view Yard(round: Round, index: Int, pin: Point?) {
 }
 
 view Brief(index: Int, has_strayed: Bool) {
-  (title, advice) = wording.brief(index)
-
-  <h2>{title}</h2>
-  <p>{advice}</p>
+  <h2>{wording.title(index)}</h2>
+  <p>{wording.brief(index)}</p>
   if has_strayed {
     <p class="stray">"A pin needs something to hold. Put it inside the rope."</p>
   }

@@ -100,7 +100,7 @@ test "an interrupted touch or a right click pins nothing, and a second finger is
 test "the next bundle starts afresh" {
   tab = open_caravan()
   pin_and_move_on(tab, drawn_balance(tab) + Dot { x: 30.0 })
-  expect tab.is_visible("Salt against straw") and not tab.is_visible("Next bundle")
+  expect tab.is_visible("Mind the holes") and not tab.is_visible("Next bundle")
   expect tab.count(css(".pin, .true-point")) == 0
   expect on_stage(tab, Dot { x: 50.0 }).y == on_stage(tab, Dot {}).y
 }

@@ -1,0 +1,8 @@
+#!/bin/sh
+# Deals every bundle of every caravan, and weighs each with the tests' plain model. The search for
+# a fair bundle isn't proved to end, so run this after any change to how bundles are made.
+set -e
+cd "$(dirname "$0")/.."
+for first in $(seq 1 37 999); do
+  stet eval site/src/caravan.tests "check_caravans($first, $((first + 36)))" | grep '=> "checked"'
+done
