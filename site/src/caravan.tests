@@ -32,14 +32,17 @@ fn Patch.stretches(self, y: F64) -> List<(F64, F64)> {
 // of them cover the same place. It returns their weight and where they balance.
 pub fn weigh_in_strips(patches: [Patch]) -> (F64, Dot) {
   var weight = 0.0, moment = Dot {}
-  for row in -500..500 {
-    y = F64(row) + 0.5
+  for half_row in -1000..1000 {
+    // Two samples at Gauss's points are exact, since every corner is on a row's boundary. One in
+    // the middle would be a little off along an edge that's nearly flat.
+    side = if half_row % 2 == 0 { -1.0 } else { 1.0 }
+    y = F64(half_row.floor_div(2)) + 0.5 + side / 12.0.sqrt()
     var covered = List<(F64, F64)>()
     for patch in patches {
       for (left, right) in patch.stretches(y) {
         expect covered.all(((from, to)) => to <= left or right <= from)
         covered.push((left, right))
-        strip = F64(patch.heaviness) * (right - left) / 400.0
+        strip = F64(patch.heaviness) * (right - left) / 2.0 / 400.0
         weight += strip
         moment = moment + Dot { x: (left + right) / 2.0, y } * strip
       }
@@ -60,8 +63,8 @@ fn patch_of(piece: Piece) -> Patch {
 pub fn expect_true_weights(round: Round) {
   (weight, balance) = weigh_in_strips(round.bundle.pieces.map(piece => patch_of(piece)))
   expect weight.is_near(F64(round.bundle.weight()), 0.001)
-  expect balance.x.is_near(F64(round.balance.x), 0.51)
-    and balance.y.is_near(F64(round.balance.y), 0.51)
+  expect balance.x.is_near(F64(round.balance.x), 0.500001)
+    and balance.y.is_near(F64(round.balance.y), 0.500001)
 
   // The player has to be able to pin the balance point.
   expect round.bundle.outline().contains(round.balance)
