@@ -13,6 +13,7 @@
   --sky: linear-gradient(#2c3768, #55649a 32%, #7d7fa9 62%, #c79a9c 80%, #f3bd8c 92%);
 }
 
+html { font-size: clamp(100%, min(1.15vw, 2vh), 150%); }
 body { margin: 0; background: var(--paper); }
 
 .caption { margin: 0; font: 600 0.72rem/1.3 var(--font-sans); letter-spacing: 0.09em; text-transform: uppercase; color: var(--muted-foreground); }
@@ -30,7 +31,7 @@ body { margin: 0; background: var(--paper); }
 }
 
 .yard {
-  --panel-width: 25rem;
+  --panel-width: min(25rem, 48vw);
   --gutter: 1.6rem;
   --dune-height: 11rem;
   --route-height: 4.5rem;
@@ -45,18 +46,17 @@ body { margin: 0; background: var(--paper); }
 .yard > header { grid-area: title; display: flex; align-items: center; justify-content: space-between; padding: 1.1rem 1rem 0.9rem var(--gutter); }
 .yard h1 { margin: 0; font-size: 1.55rem; }
 
+@media (max-aspect-ratio: 1/1), (max-height: 30rem) {
+  .yard { --gutter: 1rem; --dune-height: 6.5rem; --route-height: 3rem; --label-size: 21px; }
+  .yard > header { padding: 0.2rem 0.5rem 0.2rem var(--gutter); }
+  .yard h1 { font-size: 1.2rem; }
+}
+
 @media (max-aspect-ratio: 1/1) {
   .yard {
-    --gutter: 1rem;
-    --dune-height: 6.5rem;
-    --route-height: 3rem;
-    --label-size: 21px;
-    --stage-size: min(100%, 56dvh);
+    --stage-size: min(100%, 52svh);
     grid-template: "title" auto "scene" auto "panel" 1fr / minmax(0, 1fr);
     height: auto;
     min-height: 100dvh;
   }
-
-  .yard > header { padding: 0.2rem 0.5rem 0.2rem var(--gutter); }
-  .yard h1 { font-size: 1.2rem; }
 }

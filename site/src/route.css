@@ -15,7 +15,7 @@
 .road { position: relative; flex: 1; }
 ol { display: flex; margin: 0; padding: 0; list-style: none; }
 li { flex: 1; display: grid; place-items: center; height: 1.4rem; margin: 0; font-size: 0.8rem; font-weight: 700; }
-li:not(.passed)::before { content: ""; width: 5px; height: 5px; border-radius: 50%; background: #8d7185; }
+li:not(.passed)::before { content: ""; width: 5px; height: 5px; border-radius: 50%; background: #a78b9c; }
 .passed { color: var(--grade-bright); animation: fade-in 0.8s; }
 
 .walker { position: absolute; bottom: 100%; width: calc(var(--route-height) * 0.9); translate: -50% 0; transition: left 1.2s ease-in-out; }
@@ -23,7 +23,7 @@ li:not(.passed)::before { content: ""; width: 5px; height: 5px; border-radius: 5
 .camel rect { fill: #faf6ef; }
 .strap { fill: none; stroke: #b4713f; stroke-width: 0.8; }
 
-@media (max-width: 40rem) {
+@media (max-width: 40rem), (max-height: 30rem) {
   .route { margin-bottom: 0; height: 1.5rem; }
   .town { display: none; }
   li { font-size: 0.7rem; }

@@ -26,6 +26,6 @@ pub view Scenery() {
       fill="#9b5f5c"
       d="M0 92 C160 110 300 50 470 66 S760 116 920 84 S1120 56 1200 70 V200 H0 Z"
     />
-    <path fill="#432f48" d="M0 112 C200 96 380 122 600 116 S980 100 1200 116 V200 H0 Z"/>
+    <path fill="#573a53" d="M0 112 C200 96 380 122 600 116 S980 100 1200 116 V200 H0 Z"/>
   </svg>
 }

@@ -49,7 +49,7 @@ pub fn diagnosis(round: Round, pin: Point) -> Text? {
   } else if round.is_good(pin) {
     "You didn’t take it."
   } else {
-    "You missed, but that doesn’t explain it."
+    "Your miss doesn’t fit that habit."
   }
 
   "The bait was {lure.habit.label}, {squares(round.miss(lure.spot))} from the true point. {outcome}"

@@ -3,7 +3,7 @@
 .panel > :global(*) { flex: none; padding-top: 1.1rem; border-top: 1px solid var(--rule); }
 
 /* There's room for the longest verdict, so that the key doesn't jump about. */
-.story { display: flex; flex-direction: column; gap: 0.3rem; min-height: 14rem; }
+.story { display: flex; flex-direction: column; gap: 0.3rem; min-height: 14.6rem; }
 .caption { display: flex; justify-content: space-between; }
 .words { flex: 1; }
 h2 { margin: 0 0 0.4rem; font: 700 1.7rem/1.2 var(--font-heading); }
@@ -14,11 +14,17 @@ h2 { margin: 0 0 0.4rem; font: 700 1.7rem/1.2 var(--font-heading); }
 .keys { margin: 0; font-size: 0.8rem; color: var(--muted-foreground); }
 .choices { display: grid; grid-template-columns: 1fr 1fr; gap: 0.5rem; }
 button { min-height: 2.8rem; padding-inline: 0.5rem; }
+button:not(.primary) { background: #ebddc2; }
+button:not(.primary):hover { background: var(--rule); }
 
-@media (max-aspect-ratio: 1/1) {
-  .panel { gap: 0.8rem; }
-  .panel > :global(*) { padding-top: 0.8rem; }
+@media (max-aspect-ratio: 1/1), (max-height: 30rem) {
+  .panel { gap: 0.2rem; }
+  .panel > :global(*) { padding-top: 0.6rem; border-top: 0; }
   .story { min-height: 0; }
+
+  /* While the player aims, the key has to be on the same screen as the bundle. */
+  .aiming > :global(.key) { order: -1; }
+
   h2 { margin-bottom: 0.2rem; font-size: 1.35rem; }
 }
 

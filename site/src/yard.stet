@@ -57,7 +57,7 @@ pub view Yard(round: Round, index: Int, pin: Point?) {
       on.stray={@has_strayed = true}
     />
   </div>
-  <div class="panel">
+  <div class="panel" class.aiming={pin is none}>
     <section class="story">
       <p class="caption">
         <span>"Bundle {index + 1} of {round_count}"</span> <span>
