@@ -5,9 +5,13 @@ import ./sketch { Dot }
 
 pub const stage = ".stage"
 
+// A bundle takes no presses while it's being lowered.
+pub fn wait_for_bundle() { wait(500ms) }
+
 pub fn open_caravan() -> BrowserTab {
   tab = open_tab("/?caravan=1")
   tab.set_frame_rate(10)
+  wait_for_bundle()
   tab
 }
 
@@ -79,4 +83,5 @@ pub fn pin_and_move_on(tab: BrowserTab, dot: Dot) {
   pin_at(tab, dot)
   wait(2s)
   tab.click(css(".story .primary"))
+  wait_for_bundle()
 }

@@ -1,6 +1,9 @@
 import test_tabs { BrowserTab, css, wait }
 import ./caravan { Patch, weigh_in_strips }
-import ./playing { drawn_balance, drawn_pieces, numbers_of, open_caravan, pin_at, place_of }
+import ./game { open_after }
+import ./playing {
+  drawn_balance, drawn_pieces, open_caravan, pin_at, place_of, stage, wait_for_bundle,
+}
 import ./sketch { squares_in }
 
 with test_tabs
@@ -33,6 +36,7 @@ test "a player who always pins the biggest piece is told so" {
 
     diagnoses.extend(tab.texts(css(".diagnosis")))
     tab.click(css(".story .primary"))
+    wait_for_bundle()
   }
 
   expect diagnoses.size == 9 and diagnoses.count(words => words.contains("drawn that way")) == 3
@@ -48,4 +52,14 @@ test "a player who always pins the biggest piece is told so" {
 
   tab.click("Load another caravan")
   expect tab.is_visible("Bundle 1 of 12") and tab.count(css(".passed")) == 0
+}
+
+test "a double click on the last button doesn't pin the next caravan's first bundle" {
+  tab = open_after(List.filled(12, 0), 12)
+  tab.click("Load another caravan")
+  tab.click(css(stage))
+  expect tab.count(css(".pin")) == 0
+  wait_for_bundle()
+  tab.click(css(stage))
+  expect tab.count(css(".pin")) == 1
 }

@@ -24,8 +24,16 @@ table heading_of(key: Str) -> Dot? {
 pub view Stage(round: Round, pose: Pose, pin: Point?, is_revealed: Bool, on.pin: Point, on.stray) {
   var aim: Point? = none
   var pressing: Int? = none
+  var is_lowered = false
 
   live outline = round.bundle.outline()
+
+  // Presses are ignored while the bundle is being lowered, so that a double click on the button
+  // that brought it doesn't pin it.
+  task lower {
+    await sleep(400ms)
+    @is_lowered = true
+  }
 
   fn follow(event: PointerEvent) {
     if @pressing is some(id) and id != event.id { return }
@@ -33,7 +41,7 @@ pub view Stage(round: Round, pose: Pose, pin: Point?, is_revealed: Bool, on.pin:
   }
 
   fn press(event: PointerEvent) {
-    if event.button != 0 or (@pressing is not none and event.touch) { return }
+    if not @is_lowered or event.button != 0 or (@pressing is not none and event.touch) { return }
     @pressing = event.id
     follow(event)
   }

@@ -2,7 +2,7 @@ import test_tabs { css, in_row, wait }
 import ./caravan { weigh_in_strips }
 import ./playing {
   aim_at, drawn_balance, drawn_pieces, numbers_of, on_stage, open_caravan, pin_and_move_on, pin_at,
-  place_of, stage,
+  place_of, stage, wait_for_bundle,
 }
 import ./sketch { Dot, squares_in }
 
@@ -39,6 +39,7 @@ test "every bundle balances where its picture and the key say it does" {
     expect tab.is_visible("Dead on")
       and tab.is_visible("Your pin went right through the true point.")
     tab.click(if number < 12 { "Next bundle" } else { "The reckoning" })
+    wait_for_bundle()
   }
 
   expect tab.texts(css("h1, dd"))
