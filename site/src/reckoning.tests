@@ -2,7 +2,7 @@ import test_tabs { BrowserTab, css, wait }
 import ./caravan { Patch, weigh_in_strips }
 import ./game { open_after }
 import ./playing {
-  drawn_balance, drawn_pieces, open_caravan, pin_at, place_of, stage, wait_for_bundle,
+  drawn_balance, drawn_pieces, numbers_of, open_caravan, pin_at, place_of, stage, wait_for_bundle,
 }
 import ./sketch { squares_in }
 
@@ -62,4 +62,14 @@ test "a double click on the last button doesn't pin the next caravan's first bun
   wait_for_bundle()
   tab.click(css(stage))
   expect tab.count(css(".pin")) == 1
+}
+
+test "the gallery marks each pin and true point where they were" {
+  tab = open_after([0, 0, 0, 0, -30, 0, 0, 0, 0, 0, 0, 0], 12)
+  tile = ".gallery li:nth-child(5)"
+  [x, y, zoom, ..] =
+    numbers_of(tab, "{tile} svg > g:first-child", "transform") else panic("another form")
+  truth = Dot { x, y } + Dot.of(caravan.deal(1, 4).balance) * zoom
+  expect (place_of(tab, "{tile} .true-point") - truth).length() < 0.01
+  expect (place_of(tab, "{tile} .pin") - (truth + Dot { x: -30.0 * zoom })).length() < 0.01
 }

@@ -1,0 +1,38 @@
+import ./caravan { deal, round_count }
+import ./sketch { Dot }
+
+// A journey that takes the bait for these habits, and is otherwise perfect.
+fn journey_with(habits: [Habit]) -> List<Attempt> {
+  List.filled_by(round_count, index => {
+    round = deal(3, index)
+    pin = if round.lure is some(lure) and habits.has(lure.habit) {
+      lure.spot
+    } else {
+      round.balance
+    }
+
+    Attempt { round, pin }
+  })
+}
+
+test "the headline names every habit that was found, and no other" {
+  expect headline(journey_with([])) == "You never took the bait"
+  expect headline(journey_with([:outline])[..6]) == "You wavered, but no habit has hold of you"
+  expect headline(journey_with([:darkest])) == "Your eye is drawn to the darkest piece"
+  expect headline(journey_with([:darkest, :outline]))
+    == "Your eye is drawn to the outline’s middle and the darkest piece"
+  expect headline(journey_with(Habit.all)) == "Your eye takes every bait there is"
+}
+
+test "a diagnosis tells a good pin from a miss toward the bait, and from a miss away from it" {
+  round = deal(3, 7)
+  way = (round.lure?.spot else panic("no bait")).minus(round.balance)
+  (pin, ending) = each(
+    (round.balance.plus(Point { y: 20 }), "You didn’t take it."),
+    (round.balance.plus(way), "Your pin was drawn that way."),
+    (round.balance.minus(way), "Your miss doesn’t fit that habit."),
+  )
+
+  expect (diagnosis(round, pin) else "").ends_with(ending)
+  expect diagnosis(deal(3, 0), pin) is none
+}
