@@ -35,7 +35,6 @@ view PiecePicture(piece: Piece, serial: Int, position: Int) {
 
   <g
     class="piece {piece.material.name}"
-    data-material={piece.material.label}
     transform="translate({piece.at.x} {piece.at.y})"
   >
     <clipPath id="piece-{serial}-{position}"><path d={@path} clip-rule="evenodd"/></clipPath>

@@ -41,21 +41,29 @@ pub fn on_stage(tab: BrowserTab, dot: Dot) -> Dot {
   Dot { x, y } + (dot + Dot { x: first_x, y: first_y }).turned(degrees.to_radians()) * zoom
 }
 
+// The closed lines of a path.
+pub fn drawn_lines(tab: BrowserTab, selector: Str) -> List<List<Dot>> {
+  path = tab.attribute(css(selector), "d") else panic("{selector} isn't a path")
+  path.split('Z').list().filter(line => not line.is_blank()).map(line => {
+    numbers = numbers_in(line)
+    List.filled_by(numbers.size / 2, i => Dot { x: numbers[2 * i], y: numbers[2 * i + 1] })
+  })
+}
+
+// Where a closed line would balance if it were filled evenly.
+pub fn middle_of(line: List<Dot>) -> Dot {
+  Dot.of(weigh_in_strips([Patch { lines: [line], heaviness: 1 }]).1.rounded())
+}
+
 // Each piece as it's drawn, with the heaviness that the key gives for its color.
 pub fn drawn_pieces(tab: BrowserTab) -> List<Patch> {
   List.filled_by(tab.count(css(".bundle .piece")), i => {
     piece = ".bundle .piece:nth-of-type({i + 1})"
     offset = place_of(tab, piece)
-    path = tab.attribute(css("{piece} .body"), "d") else ""
-    lines = path.split('Z').list().filter(line => not line.is_blank()).map(line => {
-      numbers = numbers_in(line)
-      List.filled_by(
-        numbers.size / 2,
-        j => offset + Dot { x: numbers[2 * j], y: numbers[2 * j + 1] },
-      )
-    })
-
-    color = tab.attribute(css("{piece} .body"), "fill") else ""
+    body = "{piece} .body"
+    expect tab.attribute(css(body), "fill-rule") == "evenodd"
+    lines = drawn_lines(tab, body).map(line => line.map(dot => offset + dot))
+    color = tab.attribute(css(body), "fill") else ""
     heaviness =
       tab.texts(css(".key li:has([fill='{color}']) b"))[0].to_int() else panic("not whole")
     Patch { lines, heaviness }

@@ -71,7 +71,7 @@ view Finding(habit: Habit, attempts: [Attempt]) {
   live trials = tally.trials_of(attempts, habit)
   live lured = tally.times_lured(attempts, habit)
 
-  <article class="finding" class.found={tally.has_habit(attempts, habit)} data-habit={habit.name}>
+  <article class="finding" class.found={tally.has_habit(attempts, habit)}>
     <svg
       viewBox="-100 -102 320 222"
       role="img"

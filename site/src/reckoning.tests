@@ -1,8 +1,9 @@
 import test_tabs { BrowserTab, css, wait }
-import ./caravan { Patch, weigh_in_strips }
+import ./caravan
 import ./game { open_after }
 import ./playing {
-  drawn_balance, drawn_pieces, numbers_of, open_caravan, pin_at, place_of, stage, wait_for_bundle,
+  drawn_balance, drawn_pieces, middle_of, numbers_of, open_caravan, pin_at, place_of, stage,
+  wait_for_bundle,
 }
 import ./sketch { squares_in }
 
@@ -13,8 +14,7 @@ fn biggest_middle(tab: BrowserTab) -> Dot {
   outlines = drawn_pieces(tab).filter_map(piece => piece.lines.last())
   outline =
     outlines.max_by(line => squares_in(line).round().to_int_clamped()) else panic("no pieces")
-  middle = weigh_in_strips([Patch { lines: [outline], heaviness: 1 }]).1
-  Dot.of(middle.rounded())
+  middle_of(outline)
 }
 
 test "a player who always pins the biggest piece is told so" {
@@ -43,6 +43,7 @@ test "a player who always pins the biggest piece is told so" {
   expect tab.texts(css("h1")) == ["Your eye is drawn to the biggest piece"]
   expect tab.texts(css(".count")) == [0, 3, 0].map(n => "You took the bait on {n} of 3 bundles.")
   expect tab.texts(css(".found h3")) == ["The biggest piece"] and tab.count(css(".advice")) == 1
+  expect tab.count(css(".lured")) == 3
   expect tab.count(css(".drift")) == 9 and tab.count(css(".found .lured[cx='100']")) == 3
   expect tab.texts(css(".gallery b"))
     == misses.map(miss => "{(F64(miss) / 10.0).to_fixed(1)} squares off")

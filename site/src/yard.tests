@@ -1,7 +1,8 @@
 import test_tabs { css, in_row, wait }
 import ./caravan { weigh_in_strips }
+import ./game { open_after }
 import ./playing {
-  aim_at, drawn_balance, drawn_pieces, numbers_of, on_stage, open_caravan, pin_and_move_on, pin_at,
+  aim_at, drawn_balance, drawn_lines, drawn_pieces, middle_of, numbers_of, on_stage, open_caravan, pin_and_move_on, pin_at,
   place_of, stage, wait_for_bundle,
 }
 import ./sketch { Dot, squares_in }
@@ -153,6 +154,11 @@ test "the bill and the tags give each piece's weight as it's drawn" {
   expect tab.texts(css(".bill td:last-child")) == weights.sorted().reversed().map(it => "{it}")
   expect tab.texts(css(".total b")) == ["{weights.sum()}"]
 
+  for i, piece in pieces {
+    middle = middle_of(piece.lines[piece.lines.size - 1])
+    expect (place_of(tab, ".weight:nth-child({i + 1})") - on_stage(tab, middle)).length() < 0.01
+  }
+
   // A piece's hole is drawn before its outline.
   jar = pieces.first_where(piece => piece.heaviness == 3) else panic("there's no jar")
   [hollow, outer] =
@@ -186,4 +192,34 @@ test "a verdict and its bill fit a small phone" {
   last_cell = tab.bounding_box(css(".bill th:last-child"))
   expect last_cell.x + last_cell.width <= 340.0 - 15.0
   expect not tab.overflows_horizontally(css("html"))
+}
+
+test "the bait is marked at the middle of the rope, or of the darkest piece, as they're drawn" {
+  set_time_limit(120s)
+  tab = open_after([0, 0, 0], 3)
+  wait_for_bundle()
+  var baits = Set<Text>()
+  for _ in 0..3 {
+    pin_at(tab, drawn_balance(tab))
+    wait(2s)
+    if tab.has_text(css(".diagnosis"), "the outline’s middle") {
+      expect_bait_at(tab, middle_of(drawn_lines(tab, ".net")[0]))
+      baits.add("outline")
+    } else if tab.has_text(css(".diagnosis"), "the darkest piece") {
+      dark = if tab.count(css(".charred_straw")) > 0 { ".charred_straw" } else { ".clay" }
+      lines = drawn_lines(tab, "{dark} .body")
+      expect_bait_at(tab, place_of(tab, dark) + middle_of(lines[lines.size - 1]))
+      baits.add("darkest")
+    }
+
+    tab.click("Next bundle")
+    wait_for_bundle()
+  }
+
+  expect baits.size == 2
+}
+
+fn expect_bait_at(tab: test_tabs.BrowserTab, spot: Dot) {
+  expect (place_of(tab, ".bait") - on_stage(tab, spot)).length() < 0.01
+  expect (spot - drawn_balance(tab)).length() >= 60.0
 }
