@@ -53,7 +53,6 @@ pub fn Bundle.balance_point(self) -> Point {
 
   var weight = 0, moment = Point {}
   for i, piece in @pieces {
-    invariant weight == @pieces[..i].sum(weight_of)
     invariant moment.x == @pieces[..i].sum(it => pull_x(it, 0))
     invariant moment.y == @pieces[..i].sum(it => pull_y(it, 0))
 

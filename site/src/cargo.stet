@@ -33,10 +33,7 @@ pub view Cargo(bundle: Bundle, serial: Int) {
 view PiecePicture(piece: Piece, serial: Int, position: Int) {
   live path = path_of(piece.shape.holes + [piece.shape.outline])
 
-  <g
-    class="piece {piece.material.name}"
-    transform="translate({piece.at.x} {piece.at.y})"
-  >
+  <g class="piece {piece.material.name}" transform="translate({piece.at.x} {piece.at.y})">
     <clipPath id="piece-{serial}-{position}"><path d={@path} clip-rule="evenodd"/></clipPath>
     <path class="body" d={@path} fill={piece.material.color} fill-rule="evenodd"/>
     <g clip-path="url(#piece-{serial}-{position})">

@@ -1,5 +1,4 @@
 import ./caravan { deal, round_count }
-import ./sketch { Dot }
 
 // A journey that takes the bait for these habits, and is otherwise perfect.
 fn journey_with(habits: [Habit]) -> List<Attempt> {

@@ -2,8 +2,8 @@ import test_tabs { css, in_row, wait }
 import ./caravan { weigh_in_strips }
 import ./game { open_after }
 import ./playing {
-  aim_at, drawn_balance, drawn_lines, drawn_pieces, middle_of, numbers_of, on_stage, open_caravan, pin_and_move_on, pin_at,
-  place_of, stage, wait_for_bundle,
+  aim_at, drawn_balance, drawn_lines, drawn_pieces, middle_of, numbers_of, on_stage, open_caravan,
+  pin_and_move_on, pin_at, place_of, stage, wait_for_bundle,
 }
 import ./sketch { Dot, squares_in }
 
