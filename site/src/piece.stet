@@ -1,6 +1,6 @@
 // One piece of cargo: a shape, what it's made of, and where it lies.
 import ./geometry { Point, Ring }
-import ./shape { Shape }
+import ./shape { Shape, twice_square }
 
 pub type Form = slab | jar | sheaf
 
@@ -26,6 +26,9 @@ pub data Piece {
 }
 
 pub fn Piece.weight(self) -> Int {
+  // A weight is whole and exact: the heaviness times the area that's left once the holes are out.
+  spec twice_area = @shape.outline.twice_area() - @shape.holes.sum(hole => hole.twice_area())
+  claim result * twice_square == @material.heaviness * twice_area
   claim result >= 1
 
   @material.heaviness * @shape.solid_squares()

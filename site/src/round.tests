@@ -63,3 +63,16 @@ test "a miss is rounded up to a tenth of a square, and graded by that" {
 
   expect dark_trial().miss(Point { x, y }) == miss and grade_of(miss) == grade
 }
+
+test "another habit's spot has to be 60° round from the one that's tested, or else a good pin" {
+  (x, y, is_distinct) = each(
+    (50, 87, true),
+    (50, 86, false),
+    (50, -86, false),
+    (-90, 0, true),
+    (20, 0, true),
+    (21, 0, false),
+  )
+  expect is_ruled_out(Point { x, y }, Point { x: 80 }, Point {}) == is_distinct
+  expect not is_ruled_out(none, Point { x: 80 }, Point {})
+}
