@@ -15,7 +15,7 @@ pub type CaravanNumber = Int where 1 <= it <= caravan_count
 pub type RoundIndex = Int where 0 <= it < round_count
 
 pub fn deal(number: CaravanNumber, index: RoundIndex) -> Round {
-  claim (result.lure is none) == (index < lesson_count)
+  claim (result.bait is none) == (index < lesson_count)
 
   var rng = random.stream(number, index)
   if index < lesson_count { return deal_lesson(edit rng, index) }
@@ -25,14 +25,14 @@ pub fn deal(number: CaravanNumber, index: RoundIndex) -> Round {
 // Each run of three trials tests every habit once, in an order that can't be guessed.
 fn habit_tested(number: CaravanNumber, trial: Int) -> Habit {
   var rng = random.stream(number, round_count + trial / Habit.all.size)
-  var habits = Habit.all.map(habit => habit)
+  var habits = Habit.all
   rng.shuffle(edit habits)
   habits[trial % habits.size]
 }
 
 // A lesson has to be lopsided too, or there would be nothing to learn from it.
 fn deal_lesson(edit rng: Rng, index: Int) -> Round {
-  claim result.lure is none
+  claim result.bait is none
 
   loop {
     round = Round.lesson(pack(edit rng, cut_all(edit rng, lesson_orders(index))))
@@ -66,7 +66,7 @@ const packings_per_load = 6
 
 // Most bundles can't test a habit fairly, so this keeps packing until one can.
 fn deal_trial(edit rng: Rng, habit: Habit) -> Round {
-  claim result.lure?.habit == some(habit)
+  claim result.bait?.habit == some(habit)
 
   loop {
     pieces = cut_all(edit rng, trial_orders(edit rng, habit))

@@ -51,7 +51,7 @@ pub view TruePoint(place: Dot) {
 pub view Answer(round: Round, pin: Point, pose: Pose) {
   live truth = pose.to_stage(round.balance)
   live mark = pose.to_stage(pin)
-  live bait = round.lure.map(lure => pose.to_stage(lure.spot))
+  live bait = round.bait.map(it => pose.to_stage(it.spot))
 
   // The two labels face away from each other, so that they never collide.
   live is_bait_on_right = @bait is some(spot) and spot.x > @truth.x

@@ -24,7 +24,7 @@ section > p { max-width: 46rem; margin: 0; color: var(--muted-foreground); }
 .fan { fill: #f1e2c4; }
 .bait { fill: none; stroke: #0b6e63; stroke-width: 2.5; stroke-dasharray: 5 3.8; }
 .drift { fill: #fff; stroke: var(--pin); stroke-width: 2.5; }
-.drift.lured { fill: var(--pin); }
+.drift.baited { fill: var(--pin); }
 h3 { margin: 0.6rem 0 0.2rem; font: 700 1.2rem var(--font-heading); }
 h3::first-letter { text-transform: uppercase; }
 .finding p { margin: 0; }

@@ -69,7 +69,7 @@ fn charted(drift: Dot) -> Dot {
 
 view Finding(habit: Habit, attempts: [Attempt]) {
   live trials = tally.trials_of(attempts, habit)
-  live lured = tally.times_lured(attempts, habit)
+  live baited = tally.times_baited(attempts, habit)
 
   <article class="finding" class.found={tally.has_habit(attempts, habit)}>
     <svg
@@ -85,11 +85,11 @@ view Finding(habit: Habit, attempts: [Attempt]) {
       <text y="112">"true point"</text>
       for i, trial in @trials key i {
         place = charted(trial.drift() else continue)
-        <circle class="drift" class.lured={trial.is_lured()} cx={place.x} cy={place.y} r="6"/>
+        <circle class="drift" class.baited={trial.is_baited()} cx={place.x} cy={place.y} r="6"/>
       }
     </svg>
     <h3>{habit.label}</h3>
-    <p class="count">"You took the bait on {@lured} of {@trials.size} bundles."</p>
+    <p class="count">"You took the bait on {@baited} of {@trials.size} bundles."</p>
     if tally.has_habit(attempts, habit) { <p class="advice">{wording.advice(habit)}</p> }
   </article>
 }

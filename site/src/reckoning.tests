@@ -43,8 +43,8 @@ test "a player who always pins the biggest piece is told so" {
   expect tab.texts(css("h1")) == ["Your eye is drawn to the biggest piece"]
   expect tab.texts(css(".count")) == [0, 3, 0].map(n => "You took the bait on {n} of 3 bundles.")
   expect tab.texts(css(".found h3")) == ["The biggest piece"] and tab.count(css(".advice")) == 1
-  expect tab.count(css(".lured")) == 3
-  expect tab.count(css(".drift")) == 9 and tab.count(css(".found .lured[cx='100']")) == 3
+  expect tab.count(css(".baited")) == 3
+  expect tab.count(css(".drift")) == 9 and tab.count(css(".found .baited[cx='100']")) == 3
   expect tab.texts(css(".gallery b"))
     == misses.map(miss => "{(F64(miss) / 10.0).to_fixed(1)} squares off")
   expect tab.count(css(".gallery small", text: "Drawn to the biggest piece")) == 3

@@ -10,47 +10,45 @@ pub const good_miss = square
 pub const clear_gap = 3 * square
 
 // The habit that a bundle tests, and where that habit would put the pin.
-pub data Lure { habit: Habit, spot: Point }
+pub data Bait { habit: Habit, spot: Point }
 
 pub type Round {
   pub readonly bundle: Bundle,
   pub readonly balance: Point,
-  pub readonly lure: Lure?,
+  pub readonly bait: Bait?,
 }
   claim @balance == @bundle.balance_point()
   // A bundle tests a habit only if that habit predicts a clearly different spot: far from the
   // balance point, and in another direction than the other habits' spots.
-  claim if @lure is some(lure) {
-    lure.habit.spot(@bundle) == some(lure.spot)
-      and distance_squared(lure.spot, @balance) >= clear_gap * clear_gap
+  claim if @bait is some(bait) {
+    bait.habit.spot(@bundle) == some(bait.spot)
+      and distance_squared(bait.spot, @balance) >= clear_gap * clear_gap
       and every other: Habit {
-        other == lure.habit or is_ruled_out(other.spot(@bundle), lure.spot, @balance)
+        other == bait.habit or is_ruled_out(other.spot(@bundle), bait.spot, @balance)
       }
   }
 
 // A round that tests no habit.
 pub fn Round.lesson(bundle: Bundle) -> Round {
-  Round { bundle, balance: bundle.balance_point(), lure: none }
+  Round { bundle, balance: bundle.balance_point(), bait: none }
 }
 
 // Returns none if the bundle can't tell this habit from a true eye, or from another habit.
 pub fn Round.trial(bundle: Bundle, habit: Habit) -> Round? {
-  claim if result is some(round) { round.bundle == bundle and round.lure?.habit == some(habit) }
+  claim if result is some(round) { round.bundle == bundle and round.bait?.habit == some(habit) }
 
   balance = bundle.balance_point()
   spot = try habit.spot(bundle)
   if distance_squared(spot, balance) < clear_gap * clear_gap { return none }
-  if Habit.all.any(
-    other => other != habit and not is_ruled_out(other.spot(bundle), spot, balance)
-  ) {
-    return none
+  for other in Habit.all {
+    if other != habit and not is_ruled_out(other.spot(bundle), spot, balance) { return none }
   }
 
-  Round { bundle, balance, lure: Lure { habit, spot } }
+  Round { bundle, balance, bait: Bait { habit, spot } }
 }
 
-// A rival habit can't be mistaken for the lure if its own spot is a good pin, or is at least 60°
-// round from the lure. One with no spot could send a pin anywhere.
+// A rival habit can't be mistaken for the bait if its own spot is a good pin, or is at least 60°
+// round from the bait. One with no spot could send a pin anywhere.
 fn is_ruled_out(rival: Point?, spot: Point, balance: Point) -> Bool {
   other = rival else return false
   is_near(other, balance) or not is_within_angle(other, spot, balance, 1)
@@ -72,20 +70,20 @@ pub fn Round.is_good(self, pin: Point) -> Bool { is_near(pin, @balance) }
 
 // Whether the pin counts against the habit that's being tested. It has to be a real miss, to head
 // within 30° of the habit's spot, and to end nearer that spot than the balance point is.
-pub fn Round.is_lured(self, pin: Point) -> Bool {
+pub fn Round.is_baited(self, pin: Point) -> Bool {
   // Nobody is blamed in a lesson, for a good pin, or for following some other habit.
   claim if result {
-    @lure is not none and distance_squared(pin, @balance) > square * square
+    @bait is not none and distance_squared(pin, @balance) > square * square
   }
 
-  claim if result and @lure is some(lure) {
-    every other: Habit { other == lure.habit or other.spot(@bundle) != some(pin) }
+  claim if result and @bait is some(bait) {
+    every other: Habit { other == bait.habit or other.spot(@bundle) != some(pin) }
   }
 
   // Whoever does just what the habit says is caught.
-  claim if @lure?.spot == some(pin) { result }
+  claim if @bait?.spot == some(pin) { result }
 
-  spot = (@lure else return false).spot
+  spot = (@bait else return false).spot
   not @is_good(pin)
     and is_within_angle(pin, spot, @balance, 3)
     and distance_squared(pin, spot) < distance_squared(@balance, spot)

@@ -13,7 +13,7 @@ fn mast() -> Bundle {
 fn dark_trial() -> Round { Round.trial(mast(), :darkest) else panic("refused") }
 
 test "a bundle only tests a habit that would miss" {
-  expect dark_trial().lure == Lure { habit: :darkest, spot: Point { x: 0, y: -135 } }
+  expect dark_trial().bait == Bait { habit: :darkest, spot: Point { x: 0, y: -135 } }
   expect Round.trial(mast(), :outline) is none and Round.trial(mast(), :biggest) is none
 }
 
@@ -34,7 +34,7 @@ test "a bundle can't test habits that pull the same way" {
 }
 
 test "only a real miss toward the spot counts against the habit" {
-  (x, y, is_lured) = each(
+  (x, y, is_baited) = each(
     (0, -135, true),
     (0, -21, true),
     (0, -20, false),
@@ -46,8 +46,8 @@ test "only a real miss toward the spot counts against the habit" {
     (0, -270, false),
   )
 
-  expect dark_trial().is_lured(Point { x, y }) == is_lured
-  expect not Round.lesson(mast()).is_lured(Point { x, y })
+  expect dark_trial().is_baited(Point { x, y }) == is_baited
+  expect not Round.lesson(mast()).is_baited(Point { x, y })
 }
 
 test "a miss is rounded up to a tenth of a square, and graded by that" {

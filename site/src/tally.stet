@@ -10,13 +10,13 @@ pub fn Attempt.miss(self) -> Int { @round.miss(@pin) }
 
 pub fn Attempt.grade(self) -> Grade { @round.grade(@pin) }
 
-pub fn Attempt.is_lured(self) -> Bool { @round.is_lured(@pin) }
+pub fn Attempt.is_baited(self) -> Bool { @round.is_baited(@pin) }
 
-fn Attempt.tests(self, habit: Habit) -> Bool { @round.lure?.habit == some(habit) }
+fn Attempt.tests(self, habit: Habit) -> Bool { @round.bait?.habit == some(habit) }
 
 // Where the pin fell, on a map that has the true point at (0, 0) and the bait at (1, 0).
 pub fn Attempt.drift(self) -> Dot? {
-  bait = (try @round.lure).spot.minus(@round.balance)
+  bait = (try @round.bait).spot.minus(@round.balance)
   error = @pin.minus(@round.balance)
   Dot.of(Point { x: bait.dot(error), y: bait.cross(error) }) / F64(bait.dot(bait))
 }
@@ -32,17 +32,17 @@ pub fn trials_of(attempts: [Attempt], habit: Habit) -> List<Attempt> {
 }
 
 spec fn misses_a_trial(attempt: Attempt, habit: Habit) -> Bool {
-  attempt.round.lure?.habit == some(habit) and not attempt.round.is_good(attempt.pin)
+  attempt.round.bait?.habit == some(habit) and not attempt.round.is_good(attempt.pin)
 }
 
-pub fn times_lured(attempts: [Attempt], habit: Habit) -> Int {
+pub fn times_baited(attempts: [Attempt], habit: Habit) -> Int {
   claim result <= attempts.count(attempt => misses_a_trial(attempt, habit))
 
   var times = 0
   for i, attempt in attempts {
     invariant times <= attempts[..i].count(it => misses_a_trial(it, habit))
 
-    if attempt.tests(habit) and attempt.is_lured() { times += 1 }
+    if attempt.tests(habit) and attempt.is_baited() { times += 1 }
   }
 
   times
@@ -55,7 +55,7 @@ pub fn has_habit(attempts: [Attempt], habit: Habit) -> Bool {
     attempts.count(attempt => misses_a_trial(attempt, habit)) >= 2
   }
 
-  times_lured(attempts, habit) >= 2
+  times_baited(attempts, habit) >= 2
 }
 
 pub table rank_for(average_miss: Int) -> Str {

@@ -12,7 +12,7 @@ test "a player who always follows one habit is given that habit, and no other" {
   attempts = play(number, round => habit.spot(round.bundle) else round.balance)
   for other in Habit.all {
     expect trials_of(attempts, other).size == 3
-    expect times_lured(attempts, other) == if other == habit { 3 } else { 0 }
+    expect times_baited(attempts, other) == if other == habit { 3 } else { 0 }
     expect has_habit(attempts, other) == (other == habit)
   }
 }
@@ -30,14 +30,14 @@ test "so is a player who is only drawn halfway" {
 test "one slip isn't a habit, and two are" {
   var trials = trials_of(play(1, round => round.balance), :darkest)
   for slips in 1..=2 {
-    trials[slips].pin = trials[slips].round.lure?.spot else panic("no bait")
+    trials[slips].pin = trials[slips].round.bait?.spot else panic("no bait")
     expect has_habit(trials, :darkest) == (slips == 2)
   }
 }
 
 test "a pin's drift is measured along the way to the bait" {
   round = deal(1, 5)
-  way = (round.lure?.spot else panic("no bait")).minus(round.balance)
+  way = (round.bait?.spot else panic("no bait")).minus(round.balance)
   expect Attempt { round, pin: round.balance.plus(way) }.drift() == Dot { x: 1.0 }
   expect Attempt { round, pin: round.balance.minus(way) }.drift() == Dot { x: -1.0 }
   expect Attempt { round, pin: round.balance.plus(Point { x: -way.y, y: way.x }) }.drift()

@@ -43,8 +43,8 @@ pub fn confession(round: Round, pin: Point) -> Text {
 
 // There's nothing to say in a lesson, since it tests no habit.
 pub fn diagnosis(round: Round, pin: Point) -> Text? {
-  lure = try round.lure
-  outcome = if round.is_lured(pin) {
+  bait = try round.bait
+  outcome = if round.is_baited(pin) {
     "Your pin was drawn that way."
   } else if round.is_good(pin) {
     "You didn’t take it."
@@ -52,12 +52,13 @@ pub fn diagnosis(round: Round, pin: Point) -> Text? {
     "Your miss doesn’t fit that habit."
   }
 
-  "The bait was {lure.habit.label}, {squares(round.miss(lure.spot))} from the true point. {outcome}"
+  "The bait was {bait.habit.label}, {squares(round.miss(bait.spot))} from the true point. {outcome}"
 }
 
 pub fn headline(attempts: [Attempt]) -> Text {
   match Habit.all.filter(habit => tally.has_habit(attempts, habit)) {
-    [] if attempts.any(attempt => attempt.is_lured()) => "You wavered, but no habit has hold of you"
+    [] if attempts.any(attempt => attempt.is_baited()) =>
+      "You wavered, but no habit has hold of you"
     [] => "You never took the bait"
     [only] => "Your eye is drawn to {only.label}"
     [first, second] => "Your eye is drawn to {first.label} and {second.label}"
@@ -72,6 +73,6 @@ pub table advice(habit: Habit) -> Str {
 }
 
 pub fn footnote(attempt: Attempt) -> Text {
-  lure = attempt.round.lure else return "A lesson"
-  if attempt.is_lured() { "Drawn to {lure.habit.label}" } else { "Bait: {lure.habit.label}" }
+  bait = attempt.round.bait else return "A lesson"
+  if attempt.is_baited() { "Drawn to {bait.habit.label}" } else { "Bait: {bait.habit.label}" }
 }

@@ -4,8 +4,8 @@ import ./caravan { deal, round_count }
 fn journey_with(habits: [Habit]) -> List<Attempt> {
   List.filled_by(round_count, index => {
     round = deal(3, index)
-    pin = if round.lure is some(lure) and habits.has(lure.habit) {
-      lure.spot
+    pin = if round.bait is some(bait) and habits.has(bait.habit) {
+      bait.spot
     } else {
       round.balance
     }
@@ -25,7 +25,7 @@ test "the headline names every habit that was found, and no other" {
 
 test "a diagnosis tells a good pin from a miss toward the bait, and from a miss away from it" {
   round = deal(3, 7)
-  way = (round.lure?.spot else panic("no bait")).minus(round.balance)
+  way = (round.bait?.spot else panic("no bait")).minus(round.balance)
   (pin, ending) = each(
     (round.balance.plus(Point { y: 20 }), "You didn’t take it."),
     (round.balance.plus(way), "Your pin was drawn that way."),

@@ -60,9 +60,8 @@ pub view Yard(round: Round, index: Int, pin: Point?) {
   <div class="panel" class.aiming={pin is none}>
     <section class="story">
       <p class="caption">
-        <span>"Bundle {index + 1} of {round_count}"</span> <span>
-          "Caravan {game.journey.number}"
-        </span>
+        <span>"Bundle {index + 1} of {round_count}"</span>
+        <span>"Caravan {game.journey.number}"</span>
       </p>
       <div class="words" role="status">
         match pin {
