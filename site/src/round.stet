@@ -2,6 +2,7 @@
 import ./bundle { Bundle }
 import ./geometry { Point, distance_squared, square }
 import ./habit { Habit }
+import ./ruler { is_within_tenths }
 
 // A pin that's within this distance of the balance point is a good one.
 pub const good_miss = square
@@ -66,7 +67,11 @@ fn is_within_angle(a: Point, b: Point, corner: Point, quarters: Int) -> Bool {
   along > 0 and 4 * along * along > quarters * lengths
 }
 
-pub fn Round.is_good(self, pin: Point) -> Bool { is_near(pin, @balance) }
+pub fn Round.is_good(self, pin: Point) -> Bool {
+  claim result == is_within_tenths(pin, @balance, 10)
+
+  is_near(pin, @balance)
+}
 
 // Whether the pin counts against the habit that's being tested. It has to be a real miss, to head
 // within 30° of the habit's spot, and to end nearer that spot than the balance point is.
@@ -92,10 +97,27 @@ pub fn Round.is_baited(self, pin: Point) -> Bool {
 // How far a pin is from the balance point, in tenths of a square. It's rounded up, so that a miss
 // that's shown as 1.0 is always a good one.
 pub fn Round.miss(self, pin: Point) -> Int {
-  (F64(distance_squared(pin, @balance)).sqrt() * 10.0 / F64(square)).ceil().to_int_clamped()
+  claim result >= 0 and is_within_tenths(pin, @balance, result)
+  claim result == 0 or not is_within_tenths(pin, @balance, result - 1)
+
+  // The figure never contradicts the verdict.
+  claim (result == 0) == (pin == @balance)
+  claim (result <= 10) == @is_good(pin)
+  claim if @is_baited(pin) { result > 10 }
+
+  squared = distance_squared(pin, @balance)
+  root = squared.isqrt()
+  units = if root * root < squared { root + 1 } else { root }
+  units.ceil_div(square / 10)
 }
 
-pub fn Round.grade(self, pin: Point) -> Grade { grade_of(@miss(pin)) }
+pub fn Round.grade(self, pin: Point) -> Grade {
+  claim (result == :dead_on) == is_within_tenths(pin, @balance, 3)
+  claim (result is :dead_on | :good) == is_within_tenths(pin, @balance, 10)
+  claim (result != :spilled) == is_within_tenths(pin, @balance, 25)
+
+  grade_of(@miss(pin))
+}
 
 pub table Grade | label: Str          | mark: Str {
   dead_on       | "Dead on"           | "🎯"

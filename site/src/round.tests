@@ -53,12 +53,14 @@ test "only a real miss toward the spot counts against the habit" {
 test "a miss is rounded up to a tenth of a square, and graded by that" {
   (x, y, miss, grade) = each(
     (0, 0, 0, Grade.dead_on),
+    (0, 1, 1, :dead_on),
     (6, 0, 3, :dead_on),
     (6, 1, 4, :good),
     (-12, 16, 10, :good),
     (20, 1, 11, :lopsided),
     (30, -40, 25, :lopsided),
     (51, 0, 26, :spilled),
+    (5000, -5000, 3536, :spilled),
   )
 
   expect dark_trial().miss(Point { x, y }) == miss and grade_of(miss) == grade

@@ -35,3 +35,9 @@ test "a diagnosis tells a good pin from a miss toward the bait, and from a miss 
   expect (diagnosis(round, pin) else "").ends_with(ending)
   expect diagnosis(deal(3, 0), pin) is none
 }
+
+test "a distance is written in squares, to one decimal place" {
+  for count in 0..=400 {
+    expect squares(count) == "{(F64(count) / 10.0).to_fixed(1)} squares"
+  }
+}
