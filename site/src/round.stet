@@ -2,7 +2,7 @@
 import ./bundle { Bundle }
 import ./geometry { Point, distance_squared, square }
 import ./habit { Habit }
-import ./ruler { is_within_tenths }
+import ./ruler { is_under_30_degrees, is_under_60_degrees, is_within_tenths, pythagoras, span }
 
 // A pin that's within this distance of the balance point is a good one.
 pub const good_miss = square
@@ -19,24 +19,40 @@ pub type Round {
   pub readonly bait: Bait?,
 }
   claim @balance == @bundle.balance_point()
-  // A bundle tests a habit only if that habit predicts a clearly different spot: far from the
-  // balance point, and in another direction than the other habits' spots.
   claim if @bait is some(bait) {
     bait.habit.spot(@bundle) == some(bait.spot)
-      and distance_squared(bait.spot, @balance) >= clear_gap * clear_gap
-      and every other: Habit {
-        other == bait.habit or is_ruled_out(other.spot(@bundle), bait.spot, @balance)
-      }
+      and is_fair(@bundle, @balance, bait.habit, bait.spot)
   }
+
+// A bundle tests a habit only if that habit predicts a clearly different spot: three squares from
+// the balance point, and in another direction than the other habits' spots.
+spec fn is_fair(bundle: Bundle, balance: Point, habit: Habit, spot: Point) -> Bool {
+  span(spot, balance) >= (3 * square) * (3 * square) and every other: Habit {
+    other == habit or points_elsewhere(other.spot(bundle), spot, balance)
+  }
+}
+
+spec fn points_elsewhere(rival: Point?, spot: Point, balance: Point) -> Bool {
+  other = rival else return false
+  is_within_tenths(other, balance, 10) or not is_under_60_degrees(balance, other, spot)
+}
 
 // A round that tests no habit.
 pub fn Round.lesson(bundle: Bundle) -> Round {
+  claim result.bundle == bundle and result.bait is none
+
   Round { bundle, balance: bundle.balance_point(), bait: none }
 }
 
 // Returns none if the bundle can't tell this habit from a true eye, or from another habit.
 pub fn Round.trial(bundle: Bundle, habit: Habit) -> Round? {
   claim if result is some(round) { round.bundle == bundle and round.bait?.habit == some(habit) }
+
+  // No fair bundle is turned away.
+  claim if habit.spot(bundle) is some(spot)
+      and is_fair(bundle, bundle.balance_point(), habit, spot) {
+    result is not none
+  }
 
   balance = bundle.balance_point()
   spot = try habit.spot(bundle)
@@ -51,6 +67,8 @@ pub fn Round.trial(bundle: Bundle, habit: Habit) -> Round? {
 // A rival habit can't be mistaken for the bait if its own spot is a good pin, or is at least 60°
 // round from the bait. One with no spot could send a pin anywhere.
 fn is_ruled_out(rival: Point?, spot: Point, balance: Point) -> Bool {
+  claim result == points_elsewhere(rival, spot, balance)
+
   other = rival else return false
   is_near(other, balance) or not is_within_angle(other, spot, balance, 1)
 }
@@ -62,6 +80,10 @@ fn is_near(pin: Point, balance: Point) -> Bool {
 // Whether the angle between `a` and `b`, as seen from `corner`, is so small that its cosine squared
 // is over this many quarters. One quarter is 60°, and three are 30°.
 fn is_within_angle(a: Point, b: Point, corner: Point, quarters: Int) -> Bool {
+  claim if quarters == 1 { result == is_under_60_degrees(corner, a, b) }
+  claim if quarters == 3 { result == is_under_30_degrees(corner, a, b) }
+
+  proof pythagoras(corner, a, b)
   along = a.minus(corner).dot(b.minus(corner))
   lengths = distance_squared(a, corner) * distance_squared(b, corner)
   along > 0 and 4 * along * along > quarters * lengths
@@ -73,13 +95,20 @@ pub fn Round.is_good(self, pin: Point) -> Bool {
   is_near(pin, @balance)
 }
 
-// Whether the pin counts against the habit that's being tested. It has to be a real miss, to head
-// within 30° of the habit's spot, and to end nearer that spot than the balance point is.
+// A pin has to be a real miss, to head within 30° of the habit's spot, and to end nearer that spot
+// than the balance point is.
+pub spec fn takes_bait(pin: Point, spot: Point, balance: Point) -> Bool {
+  not is_within_tenths(pin, balance, 10)
+    and is_under_30_degrees(balance, pin, spot)
+    and span(pin, spot) < span(balance, spot)
+}
+
+// Whether the pin counts against the habit that's being tested.
 pub fn Round.is_baited(self, pin: Point) -> Bool {
+  claim result == (@bait is some(bait) and takes_bait(pin, bait.spot, @balance))
+
   // Nobody is blamed in a lesson, for a good pin, or for following some other habit.
-  claim if result {
-    @bait is not none and distance_squared(pin, @balance) > square * square
-  }
+  claim if result { @bait is not none and span(pin, @balance) > square * square }
 
   claim if result and @bait is some(bait) {
     every other: Habit { other == bait.habit or other.spot(@bundle) != some(pin) }
@@ -92,6 +121,19 @@ pub fn Round.is_baited(self, pin: Point) -> Bool {
   not @is_good(pin)
     and is_within_angle(pin, spot, @balance, 3)
     and distance_squared(pin, spot) < distance_squared(@balance, spot)
+}
+
+// A player who is drawn toward another habit's spot, by any distance, isn't blamed for the habit
+// that's being tested. A spot that's a good pin draws nobody astray.
+pub proof fn habits_are_not_confused(round: Round, pin: Point, other: Habit, spot: Point) {
+  require round.bait?.habit != some(other), other.spot(round.bundle) == some(spot)
+  require not is_within_tenths(spot, round.balance, 10)
+  require is_under_30_degrees(round.balance, pin, spot)
+  claim not round.is_baited(pin)
+
+  if round.bait is some(bait) and is_under_30_degrees(round.balance, pin, bait.spot) {
+    ruler.angles_add(round.balance, pin, spot, bait.spot)
+  }
 }
 
 // How far a pin is from the balance point, in tenths of a square. It's rounded up, so that a miss

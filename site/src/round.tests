@@ -1,4 +1,5 @@
 import ./bundle { block, bundle_of }
+import ./sketch { Dot }
 
 // The slab weighs 96 at (0, 0), and the two sheaves weigh 4 each, at (0, -135) and (0, 135). So it
 // balances at the origin, where its outline's middle and its biggest piece are too.
@@ -77,4 +78,23 @@ test "another habit's spot has to be 60° round from the one that's tested, or e
   )
   expect is_ruled_out(Point { x, y }, Point { x: 80 }, Point {}) == is_distinct
   expect not is_ruled_out(none, Point { x: 80 }, Point {})
+}
+
+// The angle between two ways from the origin, as a protractor would give it.
+pub fn degrees_between(a: Dot, b: Dot) -> F64 {
+  turn = (a.y.atan2(a.x) - b.y.atan2(b.x)).to_degrees().abs()
+  min(turn, 360.0 - turn)
+}
+
+test "the angles are 30° and 60° by a protractor, whichever way the bait lies" {
+  corner = Point { x: -17, y: 31 }
+  for bearing in 0..360 by 25 {
+    spot = Dot { x: 90.0 }.turned(F64(bearing).to_radians()).rounded()
+    for tenths in 0..3600 {
+      way = Dot { x: 900.0 }.turned(F64(tenths).to_radians() / 10.0).rounded()
+      degrees = degrees_between(Dot.of(way), Dot.of(spot))
+      expect is_within_angle(corner.plus(way), corner.plus(spot), corner, 3) == (degrees < 30.0)
+      expect is_within_angle(corner.plus(way), corner.plus(spot), corner, 1) == (degrees < 60.0)
+    }
+  }
 }
