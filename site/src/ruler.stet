@@ -57,6 +57,7 @@ pub proof fn angles_add(corner: Point, pin: Point, a: Point, b: Point) {
 // The formula for the tangent of a difference, where the two tangents are x / a and y / b.
 proof fn tangents_add(a: Int, x: Int, b: Int, y: Int) {
   require a > 0, b > 0, 3 * x * x < a * a, 3 * y * y < b * b
+
   spec (along, across) = (a * b + x * y, a * y - x * b)
   claim along > 0 and across * across < 3 * along * along
 
