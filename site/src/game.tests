@@ -8,9 +8,14 @@ const slot = "where-the-load-balances"
 
 // Opens caravan 1, with each bundle so far pinned this many units to the right of its true point.
 pub fn open_after(offsets: [Int], loaded: Int, best: Size? = none) -> BrowserTab {
+  pins = List.filled_by(offsets.size, i => caravan.deal(1, i).balance.plus(Point { x: offsets[i] }))
+  open_pinned(pins, loaded, best: best)
+}
+
+pub fn open_pinned(pins: [Point], loaded: Int, best: Size? = none) -> BrowserTab {
   var played = Journey(1)
-  for index, x in offsets {
-    played.pin(caravan.deal(1, index).balance.plus(Point { x }))
+  for index, point in pins {
+    played.pin(point)
     if index < loaded { played.move_on() }
   }
 

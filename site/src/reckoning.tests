@@ -1,10 +1,12 @@
 import test_tabs { BrowserTab, css, wait }
 import ./caravan
-import ./game { open_after }
+import ./game { open_after, open_pinned }
+import ./geometry { Point }
 import ./playing {
   drawn_balance, drawn_pieces, middle_of, numbers_of, open_caravan, pin_at, place_of, stage,
   wait_for_bundle,
 }
+import ./round { Round }
 import ./sketch { squares_in }
 
 with test_tabs
@@ -73,4 +75,47 @@ test "the gallery marks each pin and true point where they were" {
   truth = Dot { x, y } + Dot.of(caravan.deal(1, 4).balance) * zoom
   expect (place_of(tab, "{tile} .true-point") - truth).length() < 0.01
   expect (place_of(tab, "{tile} .pin") - (truth + Dot { x: -30.0 * zoom })).length() < 0.01
+}
+
+// Opens the reckoning of a journey through caravan 1.
+fn open_reckoning(choose_pin: fn(Round) -> Point) -> BrowserTab {
+  open_pinned(List.filled_by(12, index => choose_pin(caravan.deal(1, index))), 12)
+}
+
+test "a habit that's found gets its own advice, and the others get none" {
+  (habit, heading, advice) = each(
+    (
+      Habit.outline,
+      "The outline’s middle",
+      "The rope goes round air and straw too. Start from the salt, and let the rest tug you a little.",
+    ),
+    (
+      :biggest,
+      "The biggest piece",
+      "Bulk isn’t weight. Solid white salt outweighs a sheaf five times its size.",
+    ),
+    (
+      :darkest,
+      "The darkest piece",
+      "Dark things look heavy, but here the palest is the heaviest. Trust the key.",
+    ),
+  )
+
+  tab = open_reckoning(round => habit.spot(round.bundle) else round.balance)
+  expect tab.texts(css(".found h3")).map(it => it.lower_ascii()) == [heading.lower_ascii()]
+  expect tab.texts(css(".found p")) == ["You took the bait on 3 of 3 bundles.", advice]
+  expect tab.count(css(".advice")) == 1
+}
+
+test "taking every bait once is counted, and gets no habit and no advice" {
+  // The first three trials test each habit once.
+  pins = List.filled_by(12, index => {
+    round = caravan.deal(1, index)
+    if index < 6 and round.bait is some(bait) { bait.spot } else { round.balance }
+  })
+
+  tab = open_pinned(pins, 12)
+  expect tab.texts(css("h1")) == ["You wavered, but no habit has hold of you"]
+  expect tab.texts(css(".count")) == List.filled(3, Text("You took the bait on 1 of 3 bundles."))
+  expect tab.count(css(".found, .advice")) == 0
 }

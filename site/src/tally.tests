@@ -50,3 +50,17 @@ test "the average miss is rounded to the nearest tenth" {
   expect average_miss(attempts) == 11 and average_miss(attempts[..2]) == 1
   expect average_miss([]) is none
 }
+
+// Both sides of each limit.
+test rank_for {
+  0    => "Master of the caravan"
+  4    => "Master of the caravan"
+  5    => "Head loader"
+  8    => "Head loader"
+  9    => "Loader"
+  13   => "Loader"
+  14   => "Apprentice"
+  20   => "Apprentice"
+  21   => "Water carrier"
+  5000 => "Water carrier"
+}

@@ -1,4 +1,5 @@
 import ./caravan { deal, round_count }
+import ./piece { Material }
 
 // A journey that takes the bait for these habits, and is otherwise perfect.
 fn journey_with(habits: [Habit]) -> List<Attempt> {
@@ -17,9 +18,12 @@ fn journey_with(habits: [Habit]) -> List<Attempt> {
 test "the headline names every habit that was found, and no other" {
   expect headline(journey_with([])) == "You never took the bait"
   expect headline(journey_with([:outline])[..6]) == "You wavered, but no habit has hold of you"
+  expect headline(journey_with([:outline])) == "Your eye is drawn to the outline’s middle"
   expect headline(journey_with([:darkest])) == "Your eye is drawn to the darkest piece"
   expect headline(journey_with([:darkest, :outline]))
     == "Your eye is drawn to the outline’s middle and the darkest piece"
+  expect headline(journey_with([:biggest, :darkest]))
+    == "Your eye is drawn to the biggest piece and the darkest piece"
   expect headline(journey_with(Habit.all)) == "Your eye takes every bait there is"
 }
 
@@ -40,4 +44,18 @@ test "a distance is written in squares, to one decimal place" {
   for count in 0..=400 {
     expect squares(count) == "{(F64(count) / 10.0).to_fixed(1)} squares"
   }
+}
+
+test "what the advice and the lessons say about the materials is true" {
+  salt = Material.white_salt
+  for other in Material.all.filter(material => material != salt) {
+    // The palest is the heaviest.
+    expect salt.darkness < other.darkness and salt.heaviness > other.heaviness
+
+    // White salt outweighs a sheaf five times its size.
+    if other.form == :sheaf { expect salt.heaviness > 5 * other.heaviness }
+  }
+
+  // Black straw is still straw.
+  expect Material.charred_straw.heaviness == Material.straw.heaviness
 }
