@@ -31,6 +31,7 @@ pub fn Bundle.add(edit self, piece: Piece) -> Bool {
 
 pub fn Bundle.weight(self) -> Int {
   claim result >= 1
+  claim result == @pieces.sum(weight_of)
 
   @pieces.sum(piece => piece.weight())
 }

@@ -9,8 +9,35 @@ pub table Habit | label: Str {
   darkest       | "the darkest piece"
 }
 
+// The piece at this position looks at least a quarter bigger than every other.
+spec fn is_biggest(pieces: [Piece], at: Int) -> Bool {
+  0 <= at < pieces.size and every i, other in pieces {
+    i == at or 4 * pieces[at].shape.outer_squares >= 5 * other.shape.outer_squares
+  }
+}
+
+// The piece at this position is at least 15 darker than every other, on a scale of 100.
+spec fn is_darkest(pieces: [Piece], at: Int) -> Bool {
+  0 <= at < pieces.size and every i, other in pieces {
+    i == at or pieces[at].material.darkness >= other.material.darkness + 15
+  }
+}
+
+spec fn Habit.picks(self, pieces: [Piece], at: Int) -> Bool {
+  (self == :biggest and is_biggest(pieces, at)) or (self == :darkest and is_darkest(pieces, at))
+}
+
 // This is none if no piece stands out, since the habit then points nowhere in particular.
 pub fn Habit.spot(self, bundle: Bundle) -> Point? {
+  claim if self == :outline { result == bundle.outline().middle() }
+  claim every i, piece in bundle.pieces {
+    if @picks(bundle.pieces, i) { result == piece.middle() }
+  }
+
+  claim if self != :outline and result is not none {
+    any i in 0..bundle.pieces.size { @picks(bundle.pieces, i) }
+  }
+
   match self {
     :outline => bundle.outline().middle()
     :biggest => bundle.pieces[try biggest(bundle.pieces)].middle()
@@ -18,12 +45,10 @@ pub fn Habit.spot(self, bundle: Bundle) -> Point? {
   }
 }
 
-// The position of the piece that looks at least a quarter bigger than every other.
 pub fn biggest(pieces: [Piece]) -> Int? {
-  claim if result is some(found) {
-    every i, other in pieces {
-      i == found or 4 * pieces[found].shape.outer_squares >= 5 * other.shape.outer_squares
-    }
+  claim if result is some(found) { is_biggest(pieces, found) }
+  claim every i in 0..pieces.size {
+    if is_biggest(pieces, i) { result == i }
   }
 
   standout(pieces, (a, b) => 4 * a.shape.outer_squares >= 5 * b.shape.outer_squares)
@@ -31,12 +56,10 @@ pub fn biggest(pieces: [Piece]) -> Int? {
 
 const plain_shade_gap = 15
 
-// The position of the piece that's plainly darker than every other.
 pub fn darkest(pieces: [Piece]) -> Int? {
-  claim if result is some(found) {
-    every i, other in pieces {
-      i == found or pieces[found].material.darkness >= other.material.darkness + plain_shade_gap
-    }
+  claim if result is some(found) { is_darkest(pieces, found) }
+  claim every i in 0..pieces.size {
+    if is_darkest(pieces, i) { result == i }
   }
 
   standout(pieces, (a, b) => a.material.darkness >= b.material.darkness + plain_shade_gap)

@@ -44,10 +44,15 @@ pub fn Piece.middle(self) -> Point {
 // How far a corner of the piece lies along a direction.
 fn Piece.depth(self, corner: Point, direction: Point) -> Int { corner.plus(@at).dot(direction) }
 
+// The claims' own version of `depth`, so that one slip can't change both.
+spec fn reach(piece: Piece, corner: Point, direction: Point) -> Int {
+  (piece.at.x + corner.x) * direction.x + (piece.at.y + corner.y) * direction.y
+}
+
 // A straight line, square to the direction, has all of `a` on one side and all of `b` on the other.
 spec fn is_divided(a: Piece, b: Piece, direction: Point) -> Bool {
   every near in a.shape.outline.corners {
-    every far in b.shape.outline.corners { a.depth(near, direction) < b.depth(far, direction) }
+    every far in b.shape.outline.corners { reach(a, near, direction) < reach(b, far, direction) }
   }
 }
 
@@ -75,7 +80,7 @@ fn Piece.lies_before(self, other: Piece, direction: Point) -> Bool {
 
   var front = Int.min_value()
   for i, corner in @shape.outline.corners {
-    invariant every seen in @shape.outline.corners[..i] { @depth(seen, direction) <= front }
+    invariant every seen in @shape.outline.corners[..i] { reach(self, seen, direction) <= front }
 
     front = max(front, @depth(corner, direction))
   }
