@@ -1,5 +1,5 @@
 #!/bin/sh
-# Deals every bundle of every caravan, and weighs each with the tests' plain model. The search for
+# Deals every bundle of every caravan, and checks each with the tests' plain model. The search for
 # a fair bundle isn't proved to end, so run this after any change to how bundles are made.
 set -e
 cd "$(dirname "$0")/.."

@@ -1,9 +1,12 @@
+import ./round { degrees_between }
 import ./sketch { Dot }
 
-test "a caravan has three lessons, and then tests each habit three times" (number: CaravanNumber) {
-  habits = List.filled_by(9, trial => habit_tested(number, trial))
-  expect Habit.all.all(habit => habits.count(it => it == habit) == trials_per_habit)
-  expect lesson_count + habits.size == round_count
+test "a caravan has three lessons, and then tests each habit three times" {
+  for number in 1..=caravan_count {
+    habits = List.filled_by(9, trial => habit_tested(number, trial))
+    expect Habit.all.all(habit => habits.count(it => it == habit) == trials_per_habit)
+    expect lesson_count + habits.size == round_count
+  }
 }
 
 test "a number always deals the same bundles, and another number deals others" {
@@ -70,9 +73,70 @@ pub fn expect_true_weights(round: Round) {
   expect round.bundle.outline().contains(round.balance)
 }
 
-test "a bundle weighs and balances as a plain model says" {
+// The rope turns only at the pieces' corners, goes round once, and leaves no corner outside.
+fn expect_tight_rope(round: Round) {
+  corners = round.bundle.pieces.flat_map(piece => patch_of(piece).lines.flat_map(line => line))
+  rope = round.bundle.outline().corners.map(corner => Dot.of(corner))
+  expect rope.size >= 3
+  for i, from in rope {
+    way = rope[(i + 1) % rope.size] - from
+    expect corners.has(from) and not rope[..i].has(from)
+    expect corners.all(it => way.x * (it.y - from.y) >= way.y * (it.x - from.x))
+  }
+}
+
+// How many squares a closed line covers, and where its middle is.
+fn measure(line: List<Dot>) -> (F64, Dot) {
+  weigh_in_strips([Patch { lines: [line], heaviness: 1 }])
+}
+
+// Where each habit would put the pin, in the order of `Habit.all`.
+fn plain_spots(round: Round) -> List<Dot> {
+  pieces = round.bundle.pieces
+  outlines = pieces.filter_map(piece => patch_of(piece).lines.last()).map(line => measure(line))
+  by_size = outlines.sorted_by(outline => -outline.0.round().to_int_clamped())
+  expect by_size[0].0.round() >= 1.25 * by_size[1].0.round()
+
+  by_shade = List.filled_by(pieces.size, i => (-pieces[i].material.darkness, i)).sorted()
+  expect by_shade[1].0 - by_shade[0].0 >= 15
+
+  rope = round.bundle.outline().corners.map(corner => Dot.of(corner))
+  [measure(rope).1, by_size[0].1, outlines[by_shade[0].1].1]
+}
+
+fn expect_fair_bait(round: Round) {
+  bait = round.bait else return
+  to_bait = Dot.of(bait.spot) - Dot.of(round.balance)
+  expect to_bait.length() >= 60.0 and round.bundle.outline().contains(bait.spot)
+  for i, exact in plain_spots(round) {
+    habit = Habit.all[i]
+    spot = Dot.of(habit.spot(round.bundle) else panic("a habit has no spot"))
+    expect spot.x.is_near(exact.x, 0.500001) and spot.y.is_near(exact.y, 0.500001)
+    way = spot - Dot.of(round.balance)
+    if habit == bait.habit {
+      expect way == to_bait
+    } else {
+      expect way.length() <= 20.0 or degrees_between(way, to_bait) >= 60.0
+    }
+  }
+}
+
+fn expect_fair_caravan(number: CaravanNumber) {
+  rounds = List.filled_by(12, index => deal(number, index))
+  for round in rounds {
+    expect_true_weights(round)
+    expect_tight_rope(round)
+    expect_fair_bait(round)
+  }
+
+  for habit in Habit.all {
+    expect rounds[3..].count(round => round.bait?.habit == some(habit)) == 3
+  }
+}
+
+test "a caravan's weights, true points, ropes and baits are as a plain model says" {
   set_time_limit(120s)
-  expect_true_weights(deal(each(1, 2, 500, 999), each(0..round_count)))
+  expect_fair_caravan(each(1, 2, 500, 999))
 }
 
 // A saved journey or a shared link has only the caravan's number. So a change that breaks this test
@@ -80,13 +144,16 @@ test "a bundle weighs and balances as a plain model says" {
 test "the deal hasn't changed" {
   expect List.filled_by(round_count, index => deal(1, index).bundle.weight())
     == [260, 382, 184, 281, 325, 409, 292, 401, 314, 393, 249, 345]
+
+  // The same pieces, packed another way, would weigh the same.
+  expect List.filled_by(round_count, index => deal(1, index).balance).map(it => (it.x, it.y)) == [
+    (19, 20), (-22, -12), (45, 9), (12, -50), (-23, 46), (-50, -5), (9, 14), (-48, -10), (-30, 2),
+    (-3, -54), (-1, 4), (-33, 14),
+  ]
 }
 
 // slow/every_caravan.sh calls this for every number.
 pub fn check_caravans(first: CaravanNumber, last: CaravanNumber) -> Text {
-  for number in first..=last {
-    for index in 0..round_count { expect_true_weights(deal(number, index)) }
-  }
-
+  for number in first..=last { expect_fair_caravan(number) }
   "checked"
 }
