@@ -29,15 +29,24 @@ pub fn numbers_of(tab: BrowserTab, selector: Str, attribute: Str) -> List<F64> {
   numbers_in(tab.attribute(css(selector), attribute) else panic("{selector} has no {attribute}"))
 }
 
+// A transform's numbers. It has to have just these steps, since any other would go unread.
+fn transform_of(tab: BrowserTab, selector: Str, steps: [Str]) -> List<F64> {
+  text = tab.attribute(css(selector), "transform") else panic("{selector} has no transform")
+  parts = text.split(')').list().filter(part => not part.is_blank())
+  expect parts.map(part => part.cut('(').0.trim()) == steps
+  numbers_in(text)
+}
+
 pub fn place_of(tab: BrowserTab, selector: Str) -> Dot {
-  numbers = numbers_of(tab, selector, "transform")
-  Dot { x: numbers[0], y: numbers[1] }
+  [x, y] = transform_of(tab, selector, ["translate"]) else panic("another form")
+  Dot { x, y }
 }
 
 // Follows the bundle's own transform, which is a move, a scale, a turn and another move.
 pub fn on_stage(tab: BrowserTab, dot: Dot) -> Dot {
-  [x, y, zoom, degrees, first_x, first_y] =
-    numbers_of(tab, ".bundle", "transform") else panic("another form")
+  [x, y, zoom, degrees, first_x, first_y] = transform_of(tab, ".bundle", [
+    "translate", "scale", "rotate", "translate",
+  ]) else panic("another form")
   Dot { x, y } + (dot + Dot { x: first_x, y: first_y }).turned(degrees.to_radians()) * zoom
 }
 
