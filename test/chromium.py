@@ -1,4 +1,4 @@
-"""Opens the built site in Chromium, and takes pictures of it. The scripts in this folder share it.
+"""Opens the built site in Chromium, and takes pictures of it. weigh_the_pixels.py uses it.
 
 A page test can read attributes, but only pixels show what the styles have made of them.
 """
@@ -33,10 +33,15 @@ class Picture:
     def area(self):
         return sum(self.alpha) / 255 / self.zoom**2
 
+    def on_page(self, column, row):
+        """A place is a complex number, x + yj."""
+        return complex(self.box["x"], self.box["y"]) + complex(column + 0.5, row + 0.5) / self.zoom
+
+    def place(self, pixel):
+        return self.on_page(pixel % self.width, pixel // self.width)
+
     def middle(self):
-        """The middle of the paint. A place is a complex number, x + yj."""
-        x, y = (mean_position(sums) + 0.5 for sums in (self.columns(), self.rows()))
-        return complex(self.box["x"], self.box["y"]) + complex(x, y) / self.zoom
+        return self.on_page(mean_position(self.columns()), mean_position(self.rows()))
 
     def solid_pixels(self):
         return [i for i, alpha in enumerate(self.alpha) if alpha == 255]
@@ -117,7 +122,7 @@ class Tab:
 
     def picture(self, frame, only=None, without=None, pixels=640):
         """The part of the page that `frame` takes up. With `only`, all the rest is left clear."""
-        css = f"{without} {{ visibility: hidden }}" if without else ""
+        css = f"{without} {{ visibility: hidden !important }}" if without else ""
         if only:
             css += "html, body { visibility: hidden; background: none !important }"
             css += f"pattern, {only} {{ visibility: visible }}"

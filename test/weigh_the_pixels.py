@@ -3,8 +3,10 @@
 
 It takes the size of a square from the net's lines, each piece's area from its paint, and its
 heaviness from the swatch that has its color. It reads none of the page's coordinates.
+At the end it checks the reckoning's fans and gallery in the same way.
 """
 import cmath
+import math
 import sys
 import time
 
@@ -90,8 +92,14 @@ def whole_weights(pieces, square):
     return weights
 
 
-def play_bundle(tab, turn):
-    key, square = read_key(tab), read_square(tab, ".stage")
+def expect_true_point(tab, frame, pieces, square):
+    error = abs(place_of(tab, frame, ".true-point") - balance_of(pieces)) / square
+    assert error < 0.05, f"the true point is marked {error} squares from where the picture balances"
+
+
+def play_bundle(tab, key, turn):
+    """Pins the bundle 1.45 squares off, and returns its pieces' weights."""
+    square = read_square(tab, ".stage")
     pieces = read_pieces(tab, ".stage", key)
     weights = whole_weights(pieces, square)
 
@@ -103,19 +111,75 @@ def play_bundle(tab, turn):
     assert tab.texts(".weight") == [str(it) for it in weights], f"the picture weighs {weights}"
 
     hanging = read_pieces(tab, ".stage", key)
-    balance = balance_of(hanging)
     square *= (hanging[0][1] / pieces[0][1]) ** 0.5
-    error = (place_of(tab, ".stage", ".true-point") - balance) / square
-    drop = (balance - place_of(tab, ".stage", ".pin")) / square
-    assert abs(error) < 0.05, f"the true point is marked {error} squares from where the picture balances"
+    expect_true_point(tab, ".stage", hanging, square)
+    drop = (balance_of(hanging) - place_of(tab, ".stage", ".pin")) / square
     assert abs(drop - 1.45j) < 0.1, f"the picture balances {drop} squares from the pin"
+    return weights
+
+
+def drift_of(tab, frame, pin):
+    """Where a pin is, on a map that has the true point at 0 and the bait at 1."""
+    truth = place_of(tab, frame, ".true-point")
+    return (place_of(tab, frame, pin) - truth) / (place_of(tab, frame, ".bait") - truth)
+
+
+def depth_in_fan(drift):
+    """This is positive within 30° of the way to the bait, and nearer it than the true point is."""
+    return min(drift.real * math.sin(math.pi / 6) - abs(drift.imag) * math.cos(math.pi / 6), 1 - abs(drift - 1))
+
+
+def expect_fan(tab, chart):
+    truth = place_of(tab, chart, ".true-point")
+    way = place_of(tab, chart, ".bait") - truth
+    fan, inside, outside = tab.picture(chart, only=f"{chart} .fan"), [], []
+    for i in range(0, len(fan.alpha), 7):
+        drift = (fan.place(i) - truth) / way
+        depth = depth_in_fan(drift)
+        if abs(depth) > 0.01:
+            assert (fan.alpha[i] > 0) == (depth > 0), f"the fan is wrong at {drift}"
+            (inside if depth > 0 else outside).append(i)
+
+    # None of it is cut off, and it can be told from the paper.
+    assert abs(fan.area() / abs(way) ** 2 - (3**0.5 / 2 + math.pi / 3)) < 0.02
+    whole = tab.picture(chart)
+    assert color_gap(whole.color(inside), whole.color(outside)) > 20
+
+
+def expect_keepsake(tab, key, tile, weights):
+    square, pieces = read_square(tab, tile), read_pieces(tab, tile, key)
+    assert whole_weights(pieces, square) == weights
+    expect_true_point(tab, tile, pieces, square)
 
 
 with open_site("/?caravan=1") as tab:
-    # These are the three lessons, and a trial of each habit.
-    for index in range(6):
+    weights, drifts = [], {}
+    for index in range(12):
         print(f"bundle {index + 1}", flush=True)
         tab.set_screen(*SCREENS[index % len(SCREENS)])
         time.sleep(0.5)  # A bundle takes no presses while it's being lowered.
-        play_bundle(tab, turn=index)
+
+        # The first six are the three lessons, and a trial of each habit.
+        if index < 6:
+            key = read_key(tab)
+            weights.append(play_bundle(tab, key, turn=index))
+            for diagnosis in tab.texts(".diagnosis"):
+                habit = diagnosis.removeprefix("The bait was ").split(",")[0]
+                drifts[habit] = drift_of(tab, ".stage", ".pin")
+                assert ("drawn that way" in diagnosis) == (depth_in_fan(drifts[habit]) > 0), diagnosis
+        else:
+            tab.click_at(place_of(tab, ".stage", ".net"))
+            tab.wait_for(".confession")
         tab.press(".story .primary")
+
+    print("the reckoning", flush=True)
+    tab.set_screen(*SCREENS[0])
+    assert sorted(tab.texts(".finding h3")) == sorted(drifts) and len(drifts) == 3
+    for i, habit in enumerate(tab.texts(".finding h3")):
+        chart = f".finding:nth-child({i + 1}) svg"
+        expect_fan(tab, chart)
+        first_dot = drift_of(tab, chart, ":not(.drift) + .drift")
+        assert abs(first_dot - drifts[habit]) < 0.02, f"a pin at {drifts[habit]} is charted at {first_dot}"
+
+    for index in (1, 4):
+        expect_keepsake(tab, key, f".gallery li:nth-child({index + 1}) svg", weights[index])

@@ -6,7 +6,7 @@ import ./playing {
   drawn_balance, drawn_pieces, middle_of, numbers_of, open_caravan, pin_at, place_of, stage,
   wait_for_bundle,
 }
-import ./round { Round }
+import ./round { Round, degrees_between }
 import ./sketch { squares_in }
 
 with test_tabs
@@ -118,4 +118,41 @@ test "taking every bait once is counted, and gets no habit and no advice" {
   expect tab.texts(css("h1")) == ["You wavered, but no habit has hold of you"]
   expect tab.texts(css(".count")) == List.filled(3, Text("You took the bait on 1 of 3 bundles."))
   expect tab.count(css(".found, .advice")) == 0
+}
+
+test "a chart has a pin in the fan just if it took the bait, even one that went wide" {
+  // Each pin's angle from the way to the bait, and its distance as a share of the bait's.
+  (degrees, share, is_baited) = each(
+    (27.0, 1.6, true),
+    (33.0, 1.6, false),
+    (-27.0, 0.6, true),
+    (-33.0, 0.6, false),
+    (0.0, 1.95, true),
+    (0.0, 2.05, false),
+    (20.0, 9.0, false),
+    (90.0, 9.0, false),
+    (180.0, 9.0, false),
+  )
+
+  tab = open_reckoning(round => {
+    way = Dot.of(round.bait?.spot else round.balance) - Dot.of(round.balance)
+    round.balance.plus((way.turned(degrees.to_radians()) * share).rounded())
+  })
+
+  expect tab.count(css(".drift")) == 9
+    and tab.count(css(".baited")) == if is_baited { 9 } else { 0 }
+  for habit in 1..=3 {
+    chart = ".finding:nth-child({habit}) svg"
+    truth = place_of(tab, "{chart} .true-point")
+    way = Dot { x: numbers_of(tab, "{chart} .bait", "cx")[0] } - truth
+    [left, top, width, height] = numbers_of(tab, chart, "viewBox") else panic("another form")
+    for nth in 2..=4 {
+      circle = "{chart} > circle:nth-of-type({nth})"
+      dot = Dot { x: numbers_of(tab, circle, "cx")[0], y: numbers_of(tab, circle, "cy")[0] }
+      drift = dot - truth
+      expect left < dot.x < left + width and top < dot.y < top + height
+      expect (degrees_between(drift, way) < 30.0 and (drift - way).length() < way.length())
+        == is_baited
+    }
+  }
 }
