@@ -1,5 +1,5 @@
 import test_tabs { BrowserTab, css, open_blank_tab, open_tab, wait }
-import ./playing { drawn_balance, drawn_pieces, open_caravan, pin_and_move_on, pin_at }
+import ./playing { aim_at, drawn_balance, drawn_pieces, open_caravan, pin_and_move_on, pin_at }
 import ./sketch { Dot }
 
 with test_tabs
@@ -84,6 +84,32 @@ test "two tabs play the same journey, and a bundle still takes one pin" {
   second.click("Next bundle")
   wait(1s)
   expect first.is_visible("Bundle 2 of 12") and first.count(css(".pin")) == 0
+}
+
+test "if two tabs are pressed at once, the first to let go pins the bundle" {
+  (first, second) = (open_caravan(), open_caravan())
+  balance = drawn_balance(first)
+  aim_at(first, balance + Dot { x: 16.0 })
+  aim_at(second, balance)
+  for tab in [first, second] { tab.pointer_down() }
+  for tab in [first, second] { tab.pointer_up() }
+  wait(2s)
+  for tab in [first, second] {
+    expect tab.is_visible("Your pin was 0.8 squares from the true point.")
+  }
+}
+
+test "a tab that was hidden can't take back a pin" {
+  (first, second) = (open_caravan(), open_caravan())
+  balance = drawn_balance(first)
+  second.hide()
+  pin_at(first, balance + Dot { x: 16.0 })
+  second.show()
+  pin_at(second, balance)
+  wait(2s)
+  for tab in [first, second] {
+    expect tab.is_visible("Your pin was 0.8 squares from the true point.")
+  }
 }
 
 test "a save that makes no sense starts a new journey" {

@@ -156,3 +156,19 @@ test "a chart has a pin in the fan just if it took the bait, even one that went 
     }
   }
 }
+
+test "the gallery says what each bundle tested, and grades its miss" {
+  tab = open_after([6, 20, 52, 40, -30, 20, 0, 0, 0, 0, 0, 0], 12)
+  expect tab.texts(css(".gallery small"))[..6] == [
+    "A lesson",
+    "A lesson",
+    "A lesson",
+    "Drawn to the biggest piece",
+    "Bait: the darkest piece",
+    "Bait: the outline’s middle",
+  ]
+  expect tab.texts(css(".gallery .good")) == ["1.0 squares off", "1.0 squares off"]
+  expect tab.texts(css(".gallery .lopsided")) == ["2.0 squares off", "1.5 squares off"]
+  expect tab.texts(css(".gallery .spilled")) == ["2.6 squares off"]
+  expect tab.count(css(".gallery .dead_on")) == 7
+}
