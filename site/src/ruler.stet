@@ -63,8 +63,9 @@ proof fn tangents_add(a: Int, x: Int, b: Int, y: Int) {
 
   prove (3 * x * y) * (3 * x * y) < (a * b) * (a * b)
   prove a * b + 3 * x * y > 0
-  prove (a * a - 3 * x * x) * (b * b - 3 * y * y) > 0
-  prove a * b * (a * b + 3 * x * y) > 0
+
+  // 3 * (3 * along² - across²) is the first of these plus eight times the second.
+  prove (a * a - 3 * x * x) * (b * b - 3 * y * y) > 0 and a * b * (a * b + 3 * x * y) > 0
 }
 
 proof fn scaling_keeps_angle(scale: Int, along: Int, across: Int) {

@@ -55,10 +55,7 @@ pub fn times_baited(attempts: [Attempt], habit: Habit) -> Int {
   claim result <= attempts.count(attempt => misses_a_trial(attempt, habit))
 
   var times = 0
-  for i, attempt in attempts {
-    invariant times == attempts[..i].count(it => falls_for(it, habit))
-    invariant times <= attempts[..i].count(it => misses_a_trial(it, habit))
-
+  for attempt in attempts {
     if attempt.tests(habit) and attempt.is_baited() { times += 1 }
   }
 
@@ -94,17 +91,18 @@ pub proof fn a_habit_is_found_out(attempts: [Attempt], habit: Habit, named: Habi
   } by {
     follower_falls_for(it, habit, named)
   }
-
-  if named == habit {
-    count_same(attempts, it => falls_for(it, named), it => it.round.bait?.habit == some(habit))
-  } else {
-    count_range(attempts, it => falls_for(it, named))
-  }
 }
 
 proof fn follower_falls_for(attempt: Attempt, habit: Habit, named: Habit) {
   require attempt.round.bait is none or follows(attempt, habit)
   claim falls_for(attempt, named) == (named == habit and attempt.round.bait?.habit == some(habit))
+
+  // The habit's own spot takes the bait, and a fair bundle keeps the other habits' spots out of it.
+  if attempt.round.bait is some(bait) {
+    prove takes_bait(attempt.pin, bait.spot, attempt.round.balance) == (bait.habit == habit) by {
+      cases bait.habit == habit
+    }
+  }
 }
 
 pub table rank_for(average_miss: Int) -> Str {
