@@ -10,7 +10,7 @@ It's written in Stet, whose pages are experimental. It has only been tried in Ch
 
     stet run --watch        # serves it at http://127.0.0.1:8080
     stet prove --thorough
-    stet test --thorough --scripts
+    stet test --thorough --scripts   # needs Chromium and Python 3
     slow/every_caravan.sh   # checks all 11,988 bundles, in about two minutes
     stet release            # writes the site to site/dist
 
@@ -24,37 +24,61 @@ The brief left these open.
 
 - The outline is the rope, pulled tight, and its middle is where it would balance if it were evenly filled. The biggest piece is judged by its outline, hollow and all, and has to be a quarter bigger than any other. The darkest has to be plainly darker than any other.
 - A pin takes the bait if it misses by over a square, heads within 30° of the habit's spot, and ends nearer that spot than the true point is. Two of a habit's three bundles make a habit. That's a game's verdict on a small sample, and a wild pin can take the bait by chance.
-- Pins and the true point are rounded to a twentieth of a square, and a miss is rounded up to a tenth.
+- Pins, the habits' spots and the true point are rounded to a twentieth of a square, and a miss is rounded up to a tenth.
 - A pin within 0.3 squares is dead on. Its head is on the true point, so the bundle stays level. Any other pin swings it until the true point is straight below.
+- A miss of up to 1.0 is a good eye, one of up to 2.5 is lopsided, and the camel objects to any more.
+- An average miss of up to 0.4 is hired as master of the caravan, up to 0.8 as head loader, up to 1.3 as loader and up to 2.0 as apprentice. Anyone else carries water.
 - Only a bundle's first pin counts, even after a reload.
 
 ## What's proved
 
-These hold for every call that returns.
+These hold for every call that returns. They're about the numbers behind the page, and no proof says what's drawn or written on it.
 
-- A piece's weight is a whole number of at least 1, and is exactly its heaviness times its area less its holes.
+**Weighing**
+
+- A piece's weight is a whole number of at least 1, and is exactly its heaviness times its area less its holes. A bundle weighs what its pieces do.
 - Any two pieces of a bundle have a straight line between them.
-- The pieces' pulls about the true point cancel, across and down, apart from its rounding. That takes the formulas for one ring's area and moment as given. They're only tested, and so is the check that no ring crosses itself or another in its piece.
-- The first three bundles test no habit. Each of the others tests one, whose spot is at least three squares from the true point, and has passed the check on the other two habits. That check's angles, and finding the spots, are only tested.
-- A piece that's called the biggest is a quarter bigger than all the rest, and one that's called the darkest is at least 15 darker, on a scale of 100.
-- A pin right on the tested habit's spot takes the bait. A pin in a lesson, within a square of the true point, or right on another habit's spot never does.
-- Nobody is given a habit without two misses of over a square on bundles that tested it.
-- Pinning never moves an earlier pin, and no bundle is left behind without one.
+- The pieces' pulls about the true point cancel, across and down, apart from its rounding.
+
+These take the formulas for one ring's area and moment as given. Those are only tested, and so is the check that no ring crosses itself or another in its piece.
+
+**Fair bundles**
+
+- The first three bundles test no habit. Each of the others tests one, whose spot is at least three squares from the true point. Each other habit has a spot that's at least 60° away, or within a square of the true point. No bundle that meets this rule is turned away.
+- The biggest piece has a spot just when one piece is a quarter bigger than all the rest, and the darkest just when one is at least 15 darker, on a scale of 100. The spot is that piece's middle.
+
+Finding the rope, and the middle of a rope or a piece, is only tested. So is that a material's darkness is that of its color.
+
+**Judging**
+
+- A miss is the distance from the pin to the true point, rounded up to a tenth of a square. It's 0.0 only on the true point, and 1.0 or less just when the pin is a good one. The four grades change at 0.3, 1.0 and 2.5 squares.
+- A pin takes the bait just when the rule above says so. One that's right on the tested habit's spot always does. A pin in a lesson, or within a square of the true point, never does. Nor does one that heads within 30° of another habit's spot, if that spot is over a square from the true point.
+- A habit is named just when its bait was taken at least twice, and so never without two misses of over a square on bundles that tested it.
+- A player who pins one habit's spot on every trial is given that habit once it's been tested twice, and never another.
+- The average is the mean of the misses, to the nearest tenth.
+- Pinning never moves an earlier pin, and no bundle is left behind without one. That's of a journey in memory, and saving it is only tested.
+
+These claims measure distances and angles by their own formulas, in ruler.stet, which the page never calls.
+
+## What's checked as it runs
+
+Bundles are made by trial and error. A shape that doesn't cover whole squares, a place that overlaps another piece and an unfair trial are each refused, and the search goes on. So the proofs say that a bad bundle is never dealt, and not that a good one is ever found. A saved journey that breaks its rules is refused as it's read.
 
 ## What's only tested
 
-- **That the picture is what's weighed.** Page tests read the shapes and the key back from the page, and weigh them in thin strips with none of the page's formulas. They compare that with the true point, the weights, the baits and the misses that are shown.
-- **That the search for a fair bundle ends.** slow/every_caravan.sh deals every bundle that there is, and weighs each in the same way.
-- The swing, the averages, the wording, the pointer and the keys, saving, links, and two tabs at once.
+- **That the picture is what's weighed.** test/weigh_the_pixels.py takes pictures of the built page in Chromium, at three sizes of screen. It measures each piece's paint in the net's own squares, and matches its color to the key. It compares that with the weights, the true point, the miss and the way that the bundle hangs, for six bundles of caravan 1, and weighs two again in the gallery. Page tests do the same sums on the drawn paths of all twelve, and check the baits' marks.
+- **That the reckoning's fan is where a pin takes the bait.** The script compares its pixels with the rule, and page tests put pins on each side of its edges.
+- **That the search for a fair bundle ends, and that each habit gets three trials.** slow/every_caravan.sh deals every bundle that there is. It checks each one's weight, true point, rope and spots in thin strips and with a protractor, with none of the page's formulas. `stet test` does that for four caravans.
+- The ranks' limits, each habit's advice, the rest of the wording, the swing, the pointer and the keys, saving, the best average, links, and two tabs at once.
 
 ## The code
 
-It's all in site/src.
+The page is all in site/src.
 
 | For | Files |
 |-|-|
 | Weighing | geometry, shape, piece, bundle |
-| Judging | habit, round, journey, tally |
+| Judging | habit, round, journey, tally, and ruler for their claims |
 | Making bundles | sketch, cutting, packing, caravan |
 | Moving them | pose, swing |
 | The page | game has the state, and wording the sentences. app draws either yard or reckoning, and the rest are their parts |
