@@ -1,5 +1,7 @@
 import test_tabs { BrowserTab, css, open_blank_tab, open_tab, wait }
-import ./playing { aim_at, drawn_balance, drawn_pieces, open_caravan, pin_and_move_on, pin_at }
+import ./playing {
+  aim_at, drawn_balance, drawn_pieces, open_caravan, pin_and_move_on, pin_at, wait_for_bundle,
+}
 import ./sketch { Dot }
 
 with test_tabs
@@ -60,6 +62,36 @@ test "a journey isn't thrown away without asking" {
   expect tab.is_visible("Leave caravan 1 for caravan 5?")
   tab.click("Leave")
   expect tab.is_visible("Caravan 5") and tab.is_visible("Bundle 1 of 12")
+}
+
+test "a question that was left open doesn't wipe the caravan that another tab has since begun" {
+  set_time_limit(120s)
+  first = open_after([10], 1)
+  first.visit("/?caravan=5")
+  second = open_tab("/?caravan=5")
+  second.click("Leave")
+  wait_for_bundle()
+  pin_and_move_on(second, drawn_balance(second))
+  first.click("Leave")
+  expect second.is_visible("Caravan 5") and second.is_visible("Bundle 2 of 12")
+}
+
+test "a friend's link doesn't wipe a reckoning without asking" {
+  tab = open_after(List.filled(12, 0), 12)
+  tab.visit("/?caravan=5")
+  expect tab.is_visible("Leave caravan 1 for caravan 5?")
+  tab.click("Stay")
+  expect tab.is_visible("Caravan 1 reaches Timbuktu")
+}
+
+test "a double tap on the last bundle's button doesn't wipe the reckoning unseen" {
+  tab = open_after(List.filled(12, 0), 11)
+  wait(2s)
+  tab.click("The reckoning")
+
+  // On a phone, this button can come up under the same finger.
+  tab.click("Load another caravan")
+  expect tab.count(css(".reckoning")) == 1
 }
 
 test "the best average is kept, and only a finished journey can beat it" {
