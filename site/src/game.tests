@@ -64,6 +64,64 @@ test "a journey isn't thrown away without asking" {
   expect tab.is_visible("Caravan 5") and tab.is_visible("Bundle 1 of 12")
 }
 
+// A journey that has left this many bundles behind.
+fn journey_after(number: CaravanNumber, bundles: Int) -> Journey {
+  var so_far = Journey(number)
+  for _ in 0..bundles {
+    so_far.pin(Point {})
+    so_far.move_on()
+  }
+
+  so_far
+}
+
+fn store_journey(tab: BrowserTab, kept: Journey) {
+  tab.store(:local, slot, json.encode(Saved { journey: kept }))
+}
+
+fn stored_journey(tab: BrowserTab) -> Journey {
+  (json.try_decode<Saved>(tab.stored(:local, slot) else "") else panic("nothing is saved")).journey
+}
+
+test "pins are lost only by a yes to leaving their own caravan, whatever another tab does" {
+  set_time_limit(120s)
+  (bundles, is_link) = (each(0, 1, 12), each(true, false))
+  tab = open_blank_tab()
+  start = journey_after(1, bundles)
+  store_journey(tab, start)
+  tab.visit(if is_link { "/?caravan=5" } else { "/" })
+  if not is_link {
+    tab.click(if bundles < 12 { "New caravan" } else { "Load another caravan" })
+  }
+
+  if bundles > 0 {
+    expect stored_journey(tab) == start
+    store_journey(
+      tab,
+      each(
+        start,
+        journey_after(1, 3),
+        journey_after(5, 2),
+        journey_after(9, 0),
+        journey_after(9, 2),
+      ),
+    )
+  }
+
+  for _ in 0..2 {
+    question = tab.texts(css("dialog h2")).join("")
+    if question.is_empty() { break }
+    before = stored_journey(tab)
+    tab.click("Leave")
+    is_given_up = question.starts_with("Leave caravan {before.number} ")
+    expect stored_journey(tab) == before or before.pins.is_empty() or is_given_up
+  }
+
+  // Whoever keeps saying yes gets there.
+  arrived = stored_journey(tab).number
+  expect tab.count(css("dialog")) == 0 and if is_link { arrived == 5 } else { arrived != 1 }
+}
+
 test "a question that was left open doesn't wipe the caravan that another tab has since begun" {
   set_time_limit(120s)
   first = open_after([10], 1)
