@@ -29,6 +29,7 @@ The brief left these open.
 - A miss of up to 1.0 is a good eye, one of up to 2.5 is lopsided, and the camel objects to any more.
 - An average miss of up to 0.4 is hired as master of the caravan, up to 0.8 as head loader, up to 1.3 as loader and up to 2.0 as apprentice. Anyone else carries water.
 - Only a bundle's first pin counts, even after a reload.
+- One journey is kept at a time. If it has any pins, even a finished one, the page asks before leaving it for another caravan.
 
 ## What's proved
 
@@ -56,9 +57,15 @@ Finding the rope, and the middle of a rope or a piece, is only tested. So is tha
 - A habit is named just when its bait was taken at least twice, and so never without two misses of over a square on bundles that tested it.
 - A player who pins one habit's spot on every trial is given that habit once it's been tested twice, and never another.
 - The average is the mean of the misses, to the nearest tenth.
-- Pinning never moves an earlier pin, and no bundle is left behind without one. That's of a journey in memory, and saving it is only tested.
 
 These claims measure distances and angles by their own formulas, in ruler.stet, which the page never calls.
+
+**A journey**
+
+- Pinning never moves an earlier pin, and no bundle is left behind without one.
+- Changing caravans drops a journey's pins only if that very caravan was given up, and never carries them over.
+
+Those are of a journey in memory. Saving it, and asking the player which to give up, are only tested.
 
 ## What's checked as it runs
 

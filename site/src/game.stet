@@ -52,19 +52,28 @@ pub action start_another() {
   await start((@number + Random.below(caravan_count - 1)) % caravan_count + 1)
 }
 
+// Another tab may change caravans while the question is open, and the answer then doesn't count
+// for the new one.
 fn start(wanted: CaravanNumber) {
-  if @journey.is_under_way() {
+  var given_up: CaravanNumber? = none
+  loop {
+    var changed = copy @journey
+    if changed.switch_to(wanted, given_up) { return save(changed) }
+
+    given_up = changed.number
     is_sure = await dialog.confirm(
-      "Leave caravan {@number} for caravan {wanted}?",
-      detail: "The pins that you’ve placed so far will be lost.",
+      "Leave caravan {changed.number} for caravan {wanted}?",
+      detail: if changed.current() is none {
+        "Its reckoning will be lost. Your best average is kept."
+      } else {
+        "The pins that you’ve placed so far will be lost."
+      },
       accept: "Leave",
       decline: "Stay",
     )
 
     if not is_sure { return }
   }
-
-  save(Journey(wanted))
 }
 
 fn linked_number() -> CaravanNumber? {
@@ -76,5 +85,5 @@ task follow_link {
 
   // The link is used up, or a reload would come back to it from a later caravan.
   router.replace("/")
-  if wanted == @number { save(@journey) } else { await start(wanted) }
+  await start(wanted)
 }

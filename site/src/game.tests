@@ -159,6 +159,8 @@ test "the best average is kept, and only a finished journey can beat it" {
   tab.click("The reckoning")
   expect tab.texts(css("dd")) == ["0.6 squares", "Head loader", after]
   tab.click("Load another caravan")
+  expect tab.is_visible("Its reckoning will be lost. Your best average is kept.")
+  tab.click("Leave")
   expect tab.is_visible("Bundle 1 of 12")
   kept = json.try_decode<Saved>(tab.stored(:local, slot) else "")
   expect kept?.best == min(before, 6)

@@ -24,9 +24,6 @@ pub fn Journey.current(self) -> RoundIndex? { RoundIndex.of(@loaded) }
 
 pub fn Journey.current_pin(self) -> Point? { @pins.get(@loaded) }
 
-// Whether there's anything to lose by starting another.
-pub fn Journey.is_under_way(self) -> Bool { not @pins.is_empty() and @current() is not none }
-
 // Only a bundle's first pin counts, so nobody can move theirs after seeing the answer.
 pub fn Journey.pin(edit self, point: Mark) {
   spec is_open = old @loaded < round_count and old @pins.size == old @loaded
@@ -42,4 +39,20 @@ pub fn Journey.move_on(edit self) {
   claim @pins == old @pins and @number == old @number
 
   @loaded = @pins.size
+}
+
+// Goes over to the wanted caravan. `given_up` is the one that the player has agreed to leave, and
+// this returns false if any other's pins are in the way.
+pub fn Journey.switch_to(edit self, wanted: CaravanNumber, given_up: CaravanNumber?) -> Bool {
+  claim result == (old @number == wanted or old @pins.is_empty() or given_up == some(old @number))
+  claim @number == if result { wanted } else { old @number }
+
+  // Pins are never lost without a yes, or carried over to another caravan's bundles.
+  claim if given_up != some(old @number) { @pins == old @pins }
+  claim if @number == old @number { self == old self } else { @pins.is_empty() }
+
+  if @number == wanted { return true }
+  if not @pins.is_empty() and given_up != some(@number) { return false }
+  self = Journey(wanted)
+  true
 }
