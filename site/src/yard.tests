@@ -115,6 +115,15 @@ test "with reduced motion, the bundle is shown at rest at once" {
   expect place_of(tab, ".pin").x.is_near(place_of(tab, ".true-point").x, 0.01)
 }
 
+test "an extra Enter on \"Next bundle\" pins nothing, even if the mouse has stirred" {
+  tab = open_after([0], 0)
+  wait(2s)
+  tab.press("enter")
+  aim_at(tab, drawn_balance(tab))
+  tab.press("enter")
+  expect tab.is_visible("Bundle 2 of 12") and tab.count(css(".pin")) == 0
+}
+
 test "a bundle can be played with the keyboard alone" {
   tab = open_caravan()
   balance = drawn_balance(tab)
