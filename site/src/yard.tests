@@ -124,6 +124,37 @@ test "an extra Enter on \"Next bundle\" pins nothing, even if the mouse has stir
   expect tab.is_visible("Bundle 2 of 12") and tab.count(css(".pin")) == 0
 }
 
+type Fidget = still | hover | hold | stray_tap | canceled_touch
+
+test "whatever the pointer has done, a bundle's first key never pins it, and a second can" {
+  set_time_limit(120s)
+  (fidget, key) = (Fidget.all[each(0..Fidget.all.size)], each("enter", "space"))
+  tab = open_caravan()
+  match fidget {
+    :still => {}
+    :hover => tab.hover(css(stage))
+    :hold => {
+      tab.hover(css(stage))
+      tab.pointer_down()
+    }
+    :stray_tap => {
+      tab.point_at(css(stage), 8.0, 590.0)
+      tab.pointer_down()
+      tab.pointer_up()
+      tab.hover(css(stage))
+    }
+    :canceled_touch => {
+      tab.finger_down(css(stage), 300.0, 300.0)
+      tab.cancel_touch()
+    }
+  }
+
+  tab.press(key)
+  expect tab.count(css(".pin")) == 0 and tab.count(css(".crosshair")) == 1
+  tab.press(key)
+  expect tab.count(css(".pin")) == 1
+}
+
 test "a bundle can be played with the keyboard alone" {
   tab = open_caravan()
   balance = drawn_balance(tab)
