@@ -25,6 +25,7 @@ pub view Stage(round: Round, pose: Pose, pin: Point?, is_revealed: Bool, on.pin:
   var aim: Point? = none
   var pressing: Int? = none
   var is_lowered = false
+  var has_steered = false
 
   live outline = round.bundle.outline()
 
@@ -55,7 +56,8 @@ pub view Stage(round: Round, pose: Pose, pin: Point?, is_revealed: Bool, on.pin:
 
   fn let_go() { (@aim, @pressing) = (none, none) }
 
-  // The first key only shows the crosshair, so an extra Enter on "Next bundle" can't cost a pin.
+  // The first key never pins, even where a mouse is aiming, so an extra Enter on "Next bundle"
+  // costs nothing.
   fn steer(event: KeyEvent) {
     if pin is not none or event.ctrl or event.alt or event.meta { return }
     is_pin_key = event.key is "Enter" | " "
@@ -64,7 +66,8 @@ pub view Stage(round: Round, pose: Pose, pin: Point?, is_revealed: Bool, on.pin:
     event.prevent_default()
 
     if is_pin_key and event.repeat { return }
-    if is_pin_key and @aim is not none { return drive_pin() }
+    if is_pin_key and @has_steered and @aim is not none { return drive_pin() }
+    @has_steered = true
     from = @aim.map(point => pose.to_stage(point)) else Dot { x: stage_size, y: stage_size } / 2.0
     stride = if event.shift { fine_stride } else { full_stride }
     to = from + (heading else Dot {}) * (stride * pose.zoom)
