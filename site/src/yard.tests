@@ -30,6 +30,16 @@ test "a bundle hangs from the pin, with the true point straight below it" {
   expect truth.x.is_near(pin.x, 0.01) and truth.y > pin.y
 }
 
+test "a pin that's dead on, but under the true point, still turns the bundle over" {
+  tab = open_caravan()
+  pin_at(tab, drawn_balance(tab) + Dot { y: 6.0 })
+  wait(10s)
+  expect tab.texts(css(".words > *"))
+    == ["Dead on", "Your pin was 0.3 squares from the true point."]
+  (pin, truth) = (place_of(tab, ".pin"), place_of(tab, ".true-point"))
+  expect truth.x.is_near(pin.x, 0.01) and truth.y > pin.y
+}
+
 test "every bundle balances where its picture and the key say it does" {
   set_time_limit(120s)
   tab = open_caravan()
