@@ -15,11 +15,10 @@ fn come_to_rest(pin: Point, frame_seconds: F64) -> Pose {
   swing.pose()
 }
 
-test "it swings until the balance point is straight below the pin" (x: i8, y: i8, is_slow: Bool) {
-  pin = Point { x, y }
-  pose = come_to_rest(pin, if is_slow { 0.05 } else { 0.007 })
+fn expect_true_hang(pin: Point, frame_seconds: F64) {
+  pose = come_to_rest(pin, frame_seconds)
   drop = pose.to_stage(Point {}) - pose.to_stage(pin)
-  if pin.dot(pin) <= 36 {
+  if pin == Point {} {
     expect pose.angle == 0.0
   } else {
     expect drop.x.is_near(0.0, 0.0001) and drop.y > 0.0
@@ -29,8 +28,16 @@ test "it swings until the balance point is straight below the pin" (x: i8, y: i8
   expect corners.all(corner => 0.0 < corner.x < 600.0 and 0.0 < corner.y < 600.0)
 }
 
+test "it swings until the balance point is straight below the pin" (x: i8, y: i8, is_slow: Bool) {
+  expect_true_hang(Point { x, y }, if is_slow { 0.05 } else { 0.007 })
+}
+
+test "so it does for every pin within half a square" {
+  expect_true_hang(Point { x: each(-10..=10), y: each(-10..=10) }, 0.016)
+}
+
 test "a bundle that's pinned exactly below its balance point turns right over" {
-  expect come_to_rest(Point { y: each(7, 120) }, 0.016).angle.abs().is_near(pi, 0.0001)
+  expect come_to_rest(Point { y: each(1, 7, 120) }, 0.016).angle.abs().is_near(pi, 0.0001)
 }
 
 test "the heavy side drops first, and swings past the bottom" {
