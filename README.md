@@ -25,7 +25,7 @@ The brief left these open.
 - The outline is the rope, pulled tight, and its middle is where it would balance if it were evenly filled. The biggest piece is judged by its outline, hollow and all, and has to be a quarter bigger than any other. The darkest has to be plainly darker than any other.
 - A pin takes the bait if it misses by over a square, heads within 30° of the habit's spot, and ends nearer that spot than the true point is. Two of a habit's three bundles make a habit. That's a game's verdict on a small sample, and a wild pin can take the bait by chance.
 - Pins, the habits' spots and the true point are rounded to a twentieth of a square, and a miss is rounded up to a tenth.
-- A pin within 0.3 squares is dead on. Its head is on the true point, so the bundle stays level. Any other pin swings it until the true point is straight below.
+- A pin within 0.3 squares is dead on. The bundle stays level only if the miss is 0.0. Any other pin swings it until the true point is straight below, even if that turns it over.
 - A miss of up to 1.0 is a good eye, one of up to 2.5 is lopsided, and the camel objects to any more.
 - An average miss of up to 0.4 is hired as master of the caravan, up to 0.8 as head loader, up to 1.3 as loader and up to 2.0 as apprentice. Anyone else carries water.
 - Only a bundle's first pin counts, even after a reload.

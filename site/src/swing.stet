@@ -24,8 +24,8 @@ pub type Swing {
 pub fn Swing.new(round: Round, pin: Point, from: Pose) -> Swing {
   lever = Dot.of(round.balance.minus(pin))
 
-  // If the pin's head covers the balance point, the bundle has no reason to tip, and stays level.
-  is_level = round.grade(pin) == :dead_on
+  // Hung from the balance point itself, the bundle has no reason to tip, and stays level.
+  is_level = pin == round.balance
   rest = nearest_turn(if is_level { 0.0 } else { lever.x.atan2(lever.y) }, from.angle)
 
   Swing {
