@@ -1,6 +1,7 @@
 import test_tabs { BrowserTab, css, open_blank_tab, open_tab, wait }
 import ./playing {
-  aim_at, drawn_balance, drawn_pieces, open_caravan, pin_and_move_on, pin_at, wait_for_bundle,
+  aim_at, drawn_balance, drawn_pieces, on_stage, open_caravan, pin_and_move_on, pin_at,
+  wait_for_bundle,
 }
 import ./sketch { Dot }
 
@@ -202,6 +203,17 @@ test "a tab that was hidden can't take back a pin" {
   for tab in [first, second] {
     expect tab.is_visible("Your pin was 0.8 squares from the true point.")
   }
+}
+
+test "going Back to a caravan that's been begun again shows its first bundle level" {
+  tab = open_after([60], 0)
+  wait(3s)
+  expect tab.count(css(".bill")) == 1
+
+  // A page that's kept for the Back button hears only how things ended up.
+  store_journey(tab, Journey(1))
+  expect tab.is_visible("Find the balance") and tab.count(css(".bill")) == 0
+  expect on_stage(tab, Dot { x: 50.0 }).y == on_stage(tab, Dot {}).y
 }
 
 test "a save that makes no sense starts a new journey" {
