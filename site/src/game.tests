@@ -216,6 +216,24 @@ test "going Back to a caravan that's been begun again shows its first bundle lev
   expect on_stage(tab, Dot { x: 50.0 }).y == on_stage(tab, Dot {}).y
 }
 
+test "a tab that catches up with another's play shows what a new tab would" {
+  set_time_limit(120s)
+  tab = open_after([60], 0)
+  wait(3s)
+  if each(false, true) { tab.click("Hang from true point") }
+
+  var pinned_again = Journey(1)
+  pinned_again.pin(Point { x: -20 })
+  store_journey(tab, each(Journey(1), pinned_again, journey_after(1, 1), Journey(2)))
+  fresh = open_tab("/")
+  fresh.set_frame_rate(10)
+  wait(10s)
+  expect tab.screen() == fresh.screen()
+  for dot in [Dot {}, Dot { x: 50.0 }] {
+    expect (on_stage(tab, dot) - on_stage(fresh, dot)).length() < 0.01
+  }
+}
+
 test "a save that makes no sense starts a new journey" {
   tab = open_blank_tab()
   tab.store(
