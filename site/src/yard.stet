@@ -17,6 +17,7 @@ const suspense_seconds = 1.5
 
 // Give this a key, so that it starts over for each bundle.
 pub view Yard(round: Round, index: Int, pin: Point?) {
+  var last_pin: Point? = none
   var swing: Swing? = none
   var is_revealed = false
   var has_strayed = false
@@ -27,6 +28,11 @@ pub view Yard(round: Round, index: Int, pin: Point?) {
 
   task hang {
     restart on pin, @is_hung_true
+
+    // The pin can go or move under the same key, if the caravan is begun again in another tab.
+    if pin != @last_pin {
+      (@last_pin, @swing, @is_revealed, @is_hung_true) = (pin, none, false, false)
+    }
 
     point = pin else return
     var motion = Swing(round, if @is_hung_true { round.balance } else { point }, @pose)
