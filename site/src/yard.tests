@@ -244,6 +244,25 @@ test "a verdict and its bill fit a small phone" {
   expect not tab.overflows_horizontally(css("html"))
 }
 
+// Pins a trial, which has the longest verdict, on a screen of this size.
+fn miss_on_screen(width: Int, height: Int, index: Int) -> test_tabs.BrowserTab {
+  tab = open_after(List.filled(index, 0), index)
+  tab.resize(width, height)
+  wait_for_bundle()
+  tab.click(css(stage))
+  wait(10s)
+  tab
+}
+
+test "on a small phone, the verdict doesn't scroll the bundle away" {
+  expect miss_on_screen(320, 568, 5).bounding_box(css(".pin .head")).y > 0.0
+}
+
+test "on a small phone that's on its side, the last button isn't cut off" {
+  button = miss_on_screen(568, 320, 11).bounding_box("The reckoning")
+  expect button.x + button.width <= 568.0
+}
+
 test "the bait is marked at the middle of the rope, or of the darkest piece, as they're drawn" {
   set_time_limit(120s)
   tab = open_after([0, 0, 0], 3)
