@@ -263,6 +263,18 @@ test "on a small phone that's on its side, the last button isn't cut off" {
   expect button.x + button.width <= 568.0
 }
 
+test "the hanging bundle, its verdict and both buttons are on the screen together" {
+  set_time_limit(120s)
+  (width, height) = each((320, 568), (360, 560), (375, 553), (568, 320), (640, 480))
+  tab = miss_on_screen(width, height, each(5, 11))
+  for box in tab.bounding_boxes(css(".pin .head, .true-point, .weight, .words, .choices button")) {
+    expect 0.0 <= box.x and (box.x + box.width).floor() <= F64(width)
+    expect 0.0 <= box.y and (box.y + box.height).floor() <= F64(height)
+  }
+
+  expect tab.is_focused(css(".story .primary"))
+}
+
 test "the bait is marked at the middle of the rope, or of the darkest piece, as they're drawn" {
   set_time_limit(120s)
   tab = open_after([0, 0, 0], 3)
