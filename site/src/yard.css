@@ -13,6 +13,7 @@ h2 { margin: 0 0 0.4rem; font: 700 1.7rem/1.2 var(--font-heading); }
 .stray { color: var(--primary-text); font-weight: 600; }
 .keys { margin: 0; font-size: 0.8rem; color: var(--muted-foreground); }
 .choices { display: grid; grid-template-columns: 1fr 1fr; gap: 0.5rem; }
+.choices > :first-child { line-height: 1.1; white-space: normal; }
 button { min-height: 2.8rem; padding-inline: 0.5rem; }
 button:not(.primary) { background: #ebddc2; }
 button:not(.primary):hover { background: var(--rule); }

@@ -52,6 +52,14 @@ pub view Yard(round: Round, index: Int, pin: Point?) {
     @is_revealed = true
   }
 
+  // With `autofocus`, a small screen would scroll the button to its middle, and the bundle away.
+  task offer_next {
+    run while @is_revealed
+
+    Window.scroll_into_view("next")
+    Window.focus("next")
+  }
+
   <div class="scene">
     <Scenery/>
     <Stage
@@ -85,7 +93,7 @@ pub view Yard(round: Round, index: Int, pin: Point?) {
           <button on.click={@is_hung_true = not @is_hung_true}>
             if @is_hung_true { "Hang from my pin" } else { "Hang from true point" }
           </button>
-          <button class="primary" autofocus on.click={game.move_on()}>
+          <button id="next" class="primary" on.click={game.move_on()}>
             if index + 1 < round_count { "Next bundle" } else { "The reckoning" }
             <Icon name={icons.arrow_right}/>
           </button>
