@@ -1,5 +1,5 @@
 // Pieces that are tied together in a weightless net, and the point where they balance.
-import ./geometry { Point, Ring, nearest_share, rope_around }
+import ./geometry { Point, Ring, nearest_share, rope_around, square }
 import ./piece { Piece, are_apart }
 import ./shape { twice_square }
 
@@ -48,7 +48,7 @@ const unit_moment = 3 * twice_square
 // The lattice point that's nearest to where the bundle balances.
 pub fn Bundle.balance_point(self) -> Point {
   // Whichever way up it's hung from here, the pieces' pulls cancel, apart from the rounding.
-  spec slack = unit_moment * @pieces.sum(weight_of) / 2
+  spec slack = unit_pull * @pieces.sum(weight_of) / 2
   claim -slack <= @pieces.sum(piece => pull_x(piece, result.x)) <= slack
   claim -slack <= @pieces.sum(piece => pull_y(piece, result.y)) <= slack
 
@@ -82,20 +82,24 @@ spec fn weight_of(piece: Piece) -> Int {
   piece.material.heaviness * (piece.shape.outer_squares - piece.shape.hole_squares)
 }
 
+// The claims' own `unit_moment`, so that one slip can't change both. A ring's moment is six times
+// its area times its middle.
+const unit_pull = 6 * square * square
+
 // How hard a piece turns the bundle about a pivot.
 spec fn pull_x(piece: Piece, pivot: Int) -> Int {
   piece.material.heaviness * piece.shape.moment.x
-    + unit_moment * weight_of(piece) * (piece.at.x - pivot)
+    + unit_pull * weight_of(piece) * (piece.at.x - pivot)
 }
 
 spec fn pull_y(piece: Piece, pivot: Int) -> Int {
   piece.material.heaviness * piece.shape.moment.y
-    + unit_moment * weight_of(piece) * (piece.at.y - pivot)
+    + unit_pull * weight_of(piece) * (piece.at.y - pivot)
 }
 
 // Moving the pivot changes the pull by the whole weight times the distance.
 proof fn moving_the_pivot(pieces: [Piece], pivot: Point) {
-  spec parts = unit_moment * pieces.sum(weight_of)
+  spec parts = unit_pull * pieces.sum(weight_of)
   claim pieces.sum(it => pull_x(it, pivot.x)) == pieces.sum(it => pull_x(it, 0)) - parts * pivot.x
   claim pieces.sum(it => pull_y(it, pivot.y)) == pieces.sum(it => pull_y(it, 0)) - parts * pivot.y
 

@@ -15,7 +15,7 @@ pub type CaravanNumber = Int where 1 <= it <= caravan_count
 pub type RoundIndex = Int where 0 <= it < round_count
 
 pub fn deal(number: CaravanNumber, index: RoundIndex) -> Round {
-  claim (result.bait is none) == (index < lesson_count)
+  claim (result.bait is none) == (index < 3)
 
   var rng = random.stream(number, index)
   if index < lesson_count { return deal_lesson(edit rng, index) }

@@ -1,6 +1,6 @@
 // One piece of cargo: a shape, what it's made of, and where it lies.
-import ./geometry { Point, Ring }
-import ./shape { Shape, twice_square }
+import ./geometry { Point, Ring, square }
+import ./shape { Shape }
 
 pub type Form = slab | jar | sheaf
 
@@ -28,7 +28,7 @@ pub data Piece {
 pub fn Piece.weight(self) -> Int {
   // A weight is whole and exact: the heaviness times the area that's left once the holes are out.
   spec twice_area = @shape.outline.twice_area() - @shape.holes.sum(hole => hole.twice_area())
-  claim result * twice_square == @material.heaviness * twice_area
+  claim result * 2 * square * square == @material.heaviness * twice_area
   claim result >= 1
 
   @material.heaviness * @shape.solid_squares()
