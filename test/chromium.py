@@ -1,4 +1,4 @@
-"""Opens the built site in Chromium, and takes pictures of it. weigh_the_pixels.py uses it.
+"""Opens the built site in Chromium, and takes pictures of it. The scripts beside it use it.
 
 A page test can read attributes, but only pixels show what the styles have made of them.
 """
@@ -100,9 +100,10 @@ class Tab:
         assert "exceptionDetails" not in reply, reply
         return reply["result"].get("value")
 
-    def set_screen(self, width, height, scheme):
+    def set_screen(self, width, height, scheme, is_phone=False):
         """Motion is reduced, so that a picture is never taken halfway through a swing or a fade."""
-        self.call("Emulation.setDeviceMetricsOverride", width=width, height=height, deviceScaleFactor=1, mobile=False)
+        self.call("Emulation.setDeviceMetricsOverride", width=width, height=height, deviceScaleFactor=1, mobile=is_phone)
+        self.call("Emulation.setTouchEmulationEnabled", enabled=is_phone, maxTouchPoints=5)
         features = {"prefers-reduced-motion": "reduce", "prefers-color-scheme": scheme}
         self.call("Emulation.setEmulatedMedia", features=[dict(name=k, value=v) for k, v in features.items()])
 
