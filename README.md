@@ -19,7 +19,6 @@ It's written in Stet, whose pages are experimental. It has only been tried in Ch
 1. **Should two baits out of three make a habit?** A player with no habit, who misses by 1.1 to 2.5 squares in random directions, is told of one in about one journey in five. For pins anywhere inside the rope, it's one in four. Asking for all three would make the first about one in seventy, but would let some real habits go unnamed.
 2. **Does a jar's hollow count toward being biggest?** It does now. In 1,090 of the 2,997 bundles that test the biggest piece, another piece has more solid area.
 3. **Should a replayed caravan count toward the best average?** It does now, so a player can see the answers, leave, come back by a link and pin them.
-4. **Should a pinch on the bundle zoom in?** Now the second finger is ignored, and lifting the first one pins the bundle for good.
 
 ## The rules
 
@@ -36,6 +35,7 @@ The brief left these open.
 - A miss of up to 1.0 is a good eye, one of up to 2.5 is lopsided, and the camel objects to any more.
 - An average miss of up to 0.4 is hired as master of the caravan, up to 0.8 as head loader, up to 1.3 as loader and up to 2.0 as apprentice. Anyone else carries water.
 - Only a bundle's first pin counts, even after a reload.
+- A pinch zooms the page. Once a second finger is on the picture, sky and all, nothing is aimed or pinned by touch until every finger has lifted. One finger aims at any zoom, and doesn't scroll.
 - One journey is kept at a time. If it has any pins, even a finished one, the page asks before leaving it for another caravan.
 
 ## What's proved
@@ -83,6 +83,7 @@ Bundles are made by trial and error. A shape that doesn't cover whole squares, a
 - **That the picture is what's weighed.** test/weigh_the_pixels.py takes pictures of the built page in Chromium, at three sizes of screen. It measures each piece's paint in the net's own squares, and matches its color to the key. It compares that with the weights, the true point, the miss and the way that the bundle hangs, for six bundles of caravan 1, and weighs two again in the gallery. Page tests do the same sums on the drawn paths of all twelve, and check the baits' marks.
 - **That the reckoning's fan is where a pin takes the bait.** The script compares its pixels with the rule, and page tests put pins on each side of its edges.
 - **That the search for a fair bundle ends, and that each habit gets three trials.** slow/every_caravan.sh deals every bundle that there is. It checks each one's weight, true point, rope and spots in thin strips and with a protractor, with none of the page's formulas. `stet test` does that for four caravans.
+- **That two fingers never pin.** Page tests try the orders in which three fingers can come and go. test/pinch.py zooms the built page in Chromium's imitation of a phone, and then pins the true point with one finger.
 - The ranks' limits, each habit's advice, the rest of the wording, the swing, the pointer and the keys, saving, the best average, links, two tabs at once, and what fits on a small screen.
 
 ## The code

@@ -42,8 +42,9 @@ with open_site("/?caravan=1") as tab:
     tab.set_screen(390, 800, "light", is_phone=True)
     time.sleep(1)  # A bundle takes no presses while it's being lowered.
 
+    # Chromium takes no notice of a pinch until the fingers are well apart.
     truth = true_point(tab)
-    slide(tab, [truth - 20, truth + 20], [truth - 60, truth + 60])
+    slide(tab, [truth - 60j, truth + 60j], [truth - 150j, truth + 150j])
     touch(tab, "touchEnd", [])
     time.sleep(0.5)
     assert view(tab)[0] > 1.5, f"a pinch left the zoom at {view(tab)[0]}"

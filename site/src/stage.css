@@ -2,7 +2,7 @@
 .stage { position: relative; display: block; width: var(--stage-size); aspect-ratio: 1; margin: auto; overflow: visible; }
 .stage { user-select: none; -webkit-user-select: none; -webkit-tap-highlight-color: transparent; animation: lower 0.6s ease-out; }
 .stage :global(*) { pointer-events: none; }
-.aiming { cursor: crosshair; touch-action: none; }
+.aiming { cursor: crosshair; touch-action: pinch-zoom; }
 
 @keyframes lower { from { opacity: 0; translate: 0 -1.5rem; } }
 

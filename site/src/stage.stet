@@ -1,4 +1,5 @@
 // The bundle, first to be aimed at and then hanging.
+import browser
 import ./cargo { Cargo }
 import ./geometry { Point }
 import ./marks { Answer, Crosshair, Pin, Rope, Slings }
@@ -19,6 +20,10 @@ table heading_of(key: Str) -> Dot? {
   else         => none
 }
 
+fn is_on_picture(finger: Touch) -> Bool {
+  finger.target.as<Element>()?.closest(".scene") is not none
+}
+
 // A press only aims, and the pin goes in where it's let go. `on.stray` says that this was outside
 // the net, where a pin has nothing to hold.
 pub view Stage(round: Round, pose: Pose, pin: Point?, is_revealed: Bool, on.pin: Point, on.stray) {
@@ -26,6 +31,7 @@ pub view Stage(round: Round, pose: Pose, pin: Point?, is_revealed: Bool, on.pin:
   var pressing: Int? = none
   var is_lowered = false
   var has_steered = false
+  var is_pinching = false
 
   live outline = round.bundle.outline()
 
@@ -36,7 +42,22 @@ pub view Stage(round: Round, pose: Pose, pin: Point?, is_revealed: Bool, on.pin:
     @is_lowered = true
   }
 
+  // Pointer events stop once the browser starts to zoom, but touch events go on to the last finger.
+  task watch_fingers {
+    window.on_touchstart(event => count_fingers(event.touches))
+    window.on_touchend(event => count_fingers(event.touches))
+    window.on_touchcancel(event => count_fingers(event.touches))
+  }
+
+  // A pinch begins with a second finger on the picture, and lasts until every finger has lifted.
+  fn count_fingers(fingers: [Touch]) {
+    if fingers.count(is_on_picture) >= 2 { @is_pinching = true }
+    if @is_pinching { let_go() }
+    if fingers.is_empty() { @is_pinching = false }
+  }
+
   fn follow(event: PointerEvent) {
+    if @is_pinching and event.touch { return }
     if @pressing is some(id) and id != event.id { return }
     @aim = pose.to_bundle(Dot { x: event.x, y: event.y } * (stage_size / event.width))
   }

@@ -9,10 +9,7 @@ fn open_on_phone() -> BrowserTab {
   tab
 }
 
-// Where a spot that's this far from the true point is drawn, in the screen's pixels.
-fn beside_truth(tab: BrowserTab, step: Dot) -> Dot {
-  on_stage(tab, drawn_balance(tab) + step) * (tab.bounding_box(css(stage)).width / stage_size)
-}
+fn beside_truth(tab: BrowserTab, step: Dot) -> Dot { on_stage(tab, drawn_balance(tab) + step) }
 
 fn put_finger(tab: BrowserTab, finger: Int, place: Dot) {
   tab.finger_down(css(stage), place.x, place.y, finger: finger)
@@ -80,7 +77,7 @@ fn fumble(tab: BrowserTab, fingers: [Int], places: [Dot], take down: List<Int>) 
 test "however fingers come and go after a second, only a new touch aims and pins" {
   set_time_limit(120s)
   tab = open_on_phone()
-  (inside, outside) = (beside_truth(tab, Dot { x: -40.0 }), Dot { x: 8.0, y: 380.0 })
+  (inside, outside) = (beside_truth(tab, Dot { x: -40.0 }), Dot { x: 8.0, y: 590.0 })
   (first, second) = each((inside, outside), (outside, inside))
   places = [first, second, beside_truth(tab, Dot { x: 40.0 })]
   for third in 1..=3 {

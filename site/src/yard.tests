@@ -92,7 +92,7 @@ test "a press can be dragged, and the pin goes in where it's let go" {
   expect tab.is_visible("Dead on")
 }
 
-test "an interrupted touch or a right click pins nothing, and a second finger is ignored" {
+test "an interrupted touch or a right click pins nothing, and the next touch can" {
   tab = open_caravan()
   place = on_stage(tab, drawn_balance(tab))
   tab.right_click(css(stage))
@@ -101,8 +101,6 @@ test "an interrupted touch or a right click pins nothing, and a second finger is
   expect tab.count(css(".pin, .crosshair")) == 0
 
   tab.finger_down(css(stage), place.x, place.y)
-  tab.finger_down(css(stage), place.x + 60.0, place.y, finger: 2)
-  tab.finger_up(finger: 2)
   expect tab.count(css(".pin")) == 0
   tab.finger_up()
   wait(2s)
