@@ -167,6 +167,82 @@ test "the best average is kept, and only a finished journey can beat it" {
   expect kept?.best == min(before, 6)
 }
 
+// Pins these bundles, each this many units to the right of its true point, and moves on.
+fn play(tab: BrowserTab, number: CaravanNumber, from: Int, to: Int, offset: Int) {
+  for index in from..to {
+    wait_for_bundle()
+    pin_at(tab, Dot.of(caravan.deal(number, index).balance.plus(Point { x: offset })))
+    wait(2s)
+    tab.click(css(".story .primary"))
+  }
+}
+
+fn leave_for(tab: BrowserTab, number: CaravanNumber) {
+  tab.visit("/?caravan={number}")
+  tab.click("Leave")
+}
+
+const replay_note = "A replay, so it doesn’t count toward your best."
+
+fn copied_title(tab: BrowserTab) -> Text {
+  tab.click("Copy my result")
+  (tab.copied() else "").lines()[0]
+}
+
+test "a reload or the journey's own link begins no replay" {
+  set_time_limit(120s)
+  tab = open_caravan()
+  play(tab, 1, 0, 5, 20)
+  tab.reload()
+  tab.visit("/?caravan=1")
+  play(tab, 1, 5, 12, 20)
+  tab.visit("/?caravan=1")
+  expect tab.texts(css("dd")) == ["1.0 squares", "Loader", "1.0 squares"]
+  expect not tab.screen().contains("replay")
+}
+
+test "copying the answers sets no best, and a caravan that was only looked at still can" {
+  set_time_limit(120s)
+  tab = open_after(List.filled(12, 20), 12, best: 10)
+  leave_for(tab, 23)
+  tab.reload()
+  tab.visit("/?caravan=1")
+  play(tab, 1, 0, 12, 0)
+  expect tab.texts(css("dd")) == ["0.0 squares", "Master of the caravan", "1.0 squares"]
+  expect tab.is_visible(replay_note)
+  expect copied_title(tab) == "Where the Load Balances, caravan 1 (a replay)"
+
+  leave_for(tab, 23)
+  play(tab, 23, 0, 12, 10)
+  expect tab.texts(css("dd")) == ["0.5 squares", "Head loader", "0.5 squares"]
+  expect not tab.is_visible(replay_note)
+  expect copied_title(tab) == "Where the Load Balances, caravan 23"
+}
+
+test "one pin makes a caravan seen, and its replay doesn't set even a first best" {
+  set_time_limit(120s)
+  tab = open_caravan()
+  pin_at(tab, drawn_balance(tab))
+  leave_for(tab, 23)
+  tab.visit("/?caravan=1")
+  tab.reload()
+  play(tab, 1, 0, 12, 0)
+  expect tab.texts(css("dt")) == ["Average miss", "You’re hired as"] and tab.is_visible(replay_note)
+}
+
+test "a journey that was saved before replays were told apart goes on, and isn't one" {
+  set_time_limit(120s)
+  pins = json.encode(List.filled_by(5, index => caravan.deal(1, index).balance))
+  tab = open_blank_tab()
+  tab.store(:local, slot, `{"journey":{"number":1,"pins":` + pins + `,"loaded":5},"best":10}`)
+  tab.visit("/")
+  tab.set_frame_rate(10)
+  expect tab.is_visible("Bundle 6 of 12")
+  play(tab, 1, 5, 12, 0)
+  expect tab.texts(css("dd")) == ["0.0 squares", "Master of the caravan", "0.0 squares"]
+  expect not tab.is_visible(replay_note)
+}
+
 test "two tabs play the same journey, and a bundle still takes one pin" {
   (first, second) = (open_caravan(), open_caravan())
   balance = drawn_balance(first)
