@@ -93,7 +93,7 @@ The page is all in site/src.
 | For | Files |
 |-|-|
 | Weighing | geometry, shape, piece, bundle |
-| Judging | habit, round, journey, tally, and ruler for their claims |
+| Judging | habit, round, journey, tally, career, and ruler for their claims |
 | Making bundles | sketch, cutting, packing, caravan |
 | Moving them | pose, swing |
 | The page | game has the state, and wording the sentences. app draws either yard or reckoning, and the rest are their parts |

@@ -1,48 +1,34 @@
 // The journey that's being played, which is saved after every pin.
-import json { Json }
 import router
 import storage
 import widgets/dialog
 import ./caravan { CaravanNumber, caravan_count, round_count }
+import ./career { Career }
 import ./geometry { Point }
-import ./journey { Journey }
-import ./tally { Attempt }
-
-// `best` is the least average miss of any journey that's been finished.
-data Saved { journey: Journey, best: Size? = none }
-Saved is Json
 
 // A link that a friend has sent names a caravan, and otherwise a newcomer gets any.
 var first_number: CaravanNumber = linked_number() else (1 + Random.below(caravan_count))
 
-live saved = storage.slot("where-the-load-balances", Saved { journey: Journey(@first_number) })
+live saved = storage.slot("where-the-load-balances", Career(@first_number))
 
 pub live journey = @saved.value.journey
 pub live best = @saved.value.best
 
 live number = @journey.number
 pub live rounds = List.filled_by(round_count, index => caravan.deal(@number, index))
+pub live loaded = @saved.value.attempts(@rounds)
 
-// The bundles that have been left behind, with their pins.
-pub live loaded =
-  List.filled_by(@journey.loaded, i => Attempt { round: @rounds[i], pin: @journey.pins[i] })
-
-// The whole journey is saved as this tab shows it, so a pin never lands in another tab's bundle.
-fn save(changed: Journey) { @saved.set(Saved { journey: changed, best: @best }) }
-
+// The whole career is saved as this tab shows it, so a pin never lands in another tab's bundle.
 pub fn pin(point: Point) {
-  var changed = copy @journey
+  var changed = copy @saved.value
   changed.pin(point)
-  save(changed)
+  @saved.set(changed)
 }
 
 pub fn move_on() {
-  var changed = copy @journey
-  changed.move_on()
-  save(changed)
-  if changed.current() is none and tally.average_miss(@loaded) is some(average) {
-    @saved.set(Saved { journey: changed, best: min(average, @best else average) })
-  }
+  var changed = copy @saved.value
+  changed.move_on(@rounds)
+  @saved.set(changed)
 }
 
 // Starts any caravan but this one.
@@ -57,13 +43,13 @@ pub action start_another() {
 fn start(wanted: CaravanNumber) {
   var given_up: CaravanNumber? = none
   loop {
-    var changed = copy @journey
-    if changed.switch_to(wanted, given_up) { return save(changed) }
+    var changed = copy @saved.value
+    if changed.switch_to(wanted, given_up) { return @saved.set(changed) }
 
-    given_up = changed.number
+    given_up = changed.journey.number
     is_sure = await dialog.confirm(
-      "Leave caravan {changed.number} for caravan {wanted}?",
-      detail: if changed.current() is none {
+      "Leave caravan {changed.journey.number} for caravan {wanted}?",
+      detail: if changed.journey.current() is none {
         "Its reckoning will be lost. Your best average is kept."
       } else {
         "The pins that you’ve placed so far will be lost."

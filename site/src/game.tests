@@ -1,4 +1,6 @@
+import json { Json }
 import test_tabs { BrowserTab, css, open_blank_tab, open_tab, wait }
+import ./journey { Journey }
 import ./playing {
   aim_at, drawn_balance, drawn_pieces, on_stage, open_caravan, pin_and_move_on, pin_at,
   wait_for_bundle,
@@ -8,6 +10,10 @@ import ./sketch { Dot }
 with test_tabs
 
 const slot = "where-the-load-balances"
+
+// What the first release saved, which has to go on opening.
+data Saved { journey: Journey, best: Size? = none }
+Saved is Json
 
 // Opens caravan 1, with each bundle so far pinned this many units to the right of its true point.
 pub fn open_after(offsets: [Int], loaded: Int, best: Size? = none) -> BrowserTab {
