@@ -249,6 +249,42 @@ test "a journey that was saved before replays were told apart goes on, and isn't
   expect not tab.is_visible(replay_note)
 }
 
+// A career that has pinned every true point of each of these caravans but the last.
+fn career_through(numbers: [CaravanNumber]) -> Career {
+  var career = Career(numbers[0])
+  for next in numbers[1..] {
+    dealt = List.filled_by(12, index => caravan.deal(career.journey.number, index))
+    for round in dealt {
+      career.pin(round.balance)
+      career.move_on(dealt)
+    }
+
+    expect career.switch_to(next, career.journey.number)
+  }
+
+  career
+}
+
+test "whatever a tab does before it hears of another's play, that play isn't forgotten" {
+  set_time_limit(120s)
+  (pins, left_behind) = each((0, 0), (1, 0), (12, 11), (1, 1))
+  tab = open_after(List.filled(pins, 20), left_behind, best: 10)
+  wait(2s)
+  is_leaving = pins == left_behind == 1
+  if is_leaving { tab.visit("/?caravan=9") }
+
+  newest = career_through([5, 9])
+  tab.store(:local, slot, json.encode(newest), is_heard: false)
+  if is_leaving {
+    tab.click("Leave")
+  } else {
+    tab.click(css(if pins == 0 { ".stage" } else { ".story .primary" }))
+  }
+
+  expect json.try_decode<Career>(tab.stored(:local, slot) else "") == newest
+  expect tab.is_visible("Caravan 9") and tab.is_visible("Bundle 1 of 12")
+}
+
 test "two tabs play the same journey, and a bundle still takes one pin" {
   (first, second) = (open_caravan(), open_caravan())
   balance = drawn_balance(first)

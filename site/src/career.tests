@@ -1,0 +1,71 @@
+import ./bundle { Bundle, block }
+import ./geometry { Point }
+
+// Twelve bundles that balance at the origin, so that a pin at (2 * n, 0) misses by n tenths.
+fn planks() -> List<Round> {
+  List.filled(12, Round.lesson(Bundle(block(:white_salt, -140, -140, 14, 14))))
+}
+
+fn reloaded(career: Career) -> Career {
+  json.try_decode<Career>(json.encode(career)) else panic("the save can't be read")
+}
+
+// With few caravans, a player often comes back to one.
+type FewCaravans = Int where 1 <= it <= 3
+type Step = pin(miss: u8) | move_on | finish(miss: u8) | open(FewCaravans, is_sure: Bool) | reload
+
+// The rules for the best, in the words of README.md.
+data Diary {
+  number: Int = 1,
+  misses: List<Int> = [],
+  seen: Set<Int> = Set(),
+  is_replay: Bool = false,
+  best: Int? = none,
+}
+
+fn Diary.pin(edit self, miss: Int) {
+  @misses.push(miss)
+  @seen.add(@number)
+}
+
+fn Diary.move_on(edit self) {
+  if @misses.size < 12 or @is_replay { return }
+  average = (@misses.sum() + 6) / 12
+  if @best is none or average < (@best else 0) { @best = average }
+}
+
+fn Diary.open(edit self, number: Int, is_sure: Bool) {
+  if number == @number or not (is_sure or @misses.is_empty()) { return }
+  self = Diary { number, seen: @seen, is_replay: @seen.has(number), best: @best }
+}
+
+fn take_step(edit career: Career, edit diary: Diary, step: Step, rounds: [Round]) {
+  match step {
+    :pin(miss) => {
+      if diary.misses.size == career.journey.loaded < 12 { diary.pin(miss) }
+      career.pin(Point { x: 2 * Int(miss) })
+    }
+    :move_on => {
+      diary.move_on()
+      career.move_on(rounds)
+    }
+    :finish(miss) => for _ in 0..12 {
+      take_step(edit career, edit diary, :pin(miss), rounds)
+      take_step(edit career, edit diary, :move_on, rounds)
+    }
+    :open(number, is_sure) => {
+      diary.open(number, is_sure)
+      _ = career.switch_to(number, if is_sure { career.journey.number } else { none })
+    }
+    :reload => career = reloaded(career)
+  }
+}
+
+test "the best is that of the journeys that began on unseen caravans" (steps: List<Step>) {
+  rounds = planks()
+  var career = Career(1), diary = Diary {}
+  for step in steps {
+    take_step(edit career, edit diary, step, rounds)
+    expect career.best == diary.best
+  }
+}
