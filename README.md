@@ -18,7 +18,6 @@ It's written in Stet, whose pages are experimental. It has only been tried in Ch
 
 1. **Should two baits out of three make a habit?** A player with no habit, who misses by 1.1 to 2.5 squares in random directions, is told of one in about one journey in five. For pins anywhere inside the rope, it's one in four. Asking for all three would make the first about one in seventy, but would let some real habits go unnamed.
 2. **Does a jar's hollow count toward being biggest?** It does now. In 1,090 of the 2,997 bundles that test the biggest piece, another piece has more solid area.
-3. **Should a replayed caravan count toward the best average?** It does now, so a player can see the answers, leave, come back by a link and pin them.
 
 ## The rules
 
@@ -37,6 +36,9 @@ The brief left these open.
 - Only a bundle's first pin counts, even after a reload.
 - A pinch zooms the page. Once a second finger is on the picture, sky and all, nothing is aimed or pinned by touch until every finger has lifted. One finger aims at any zoom, and doesn't scroll.
 - One journey is kept at a time. If it has any pins, even a finished one, the page asks before leaving it for another caravan.
+- A caravan is seen once any pin has gone into it, and a journey that begins on a seen caravan is a replay. A reload, or the link of the journey that you're on, begins nothing. A replay is judged and ranked as usual, but never sets the best, and its reckoning and its copied result say so.
+- Only this browser's play is known. Another browser, a private window or cleared storage starts with nothing seen. A save from before replays were told apart knows only its own caravan, and its journey isn't a replay.
+- A tab that has missed another's play catches up at the next press, which pins nothing.
 
 ## What's proved
 

@@ -7,29 +7,78 @@ import ./tally { Attempt }
 
 pub type Career {
   pub readonly journey: Journey,
-  // The least average miss of any journey that's been finished.
+  // The least average miss of any journey that's been finished, apart from replays.
   pub readonly best: Size? = none,
+  // The caravans that had a pin put in them before this journey began.
+  seen_before: Set<CaravanNumber> = Set(),
 }
 
 pub Career is Json
 
-pub fn Career.new(number: CaravanNumber) -> Career { Career { journey: Journey(number) } }
+pub fn Career.new(first: CaravanNumber) -> Career {
+  claim result.best is none and not result.is_replay()
+  claim every number: CaravanNumber { not result.has_seen(number) }
+
+  Career { journey: Journey(first) }
+}
+
+// A caravan is seen once any pin has gone into it.
+pub fn Career.has_seen(self, number: CaravanNumber) -> Bool {
+  @seen_before.has(number) or (number == @journey.number and not @journey.pins.is_empty())
+}
+
+pub fn Career.is_replay(self) -> Bool { @seen_before.has(@journey.number) }
 
 // The bundles that have been left behind, with their pins. `rounds` are the caravan's twelve.
 pub fn Career.attempts(self, rounds: [Round]) -> List<Attempt> {
   List.filled_by(@journey.loaded, i => Attempt { round: rounds[i], pin: @journey.pins[i] })
 }
 
-pub fn Career.pin(edit self, point: Mark) { @journey.pin(point) }
+pub fn Career.pin(edit self, point: Mark) {
+  claim every number: CaravanNumber {
+    @has_seen(number) == (old @has_seen(number) or number == old @journey.number)
+  }
+
+  claim @best == old @best and @is_replay() == old @is_replay()
+
+  @journey.pin(point)
+}
 
 pub fn Career.move_on(edit self, rounds: [Round]) {
-  @journey.move_on()
-  if @journey.current() is none and tally.average_miss(@attempts(rounds)) is some(average) {
-    @best = min(average, @best else average)
+  spec counts = old @journey.loaded < 12 and old @journey.pins.size == 12 and not old @is_replay()
+  claim if counts {
+    tally.average_miss(@attempts(rounds)) is some(average)
+      and @best == some(min(average, old @best else average))
+  } else {
+    @best == old @best
   }
+
+  // The best never rises, and is never lost.
+  claim if old @best is some(before) { @best is some(after) and after <= before }
+  claim every number: CaravanNumber { @has_seen(number) == old @has_seen(number) }
+  claim @is_replay() == old @is_replay()
+
+  if @journey.current() is none { return }
+  @journey.move_on()
+  if @journey.current() is not none or @is_replay() { return }
+  average = tally.average_miss(@attempts(rounds)) else panic("a finished journey has no pins")
+  @best = min(average, @best else average)
 }
 
 // See `Journey.switch_to`.
 pub fn Career.switch_to(edit self, wanted: CaravanNumber, given_up: CaravanNumber?) -> Bool {
-  @journey.switch_to(wanted, given_up)
+  spec begins = wanted != old @journey.number
+    and (old @journey.pins.is_empty() or given_up == some(old @journey.number))
+  claim @is_replay() == if begins { old @has_seen(wanted) } else { old @is_replay() }
+  claim every number: CaravanNumber { @has_seen(number) == old @has_seen(number) }
+  claim @best == old @best
+
+  // Pins are never lost without a yes, or carried over to another caravan's bundles.
+  claim if given_up != some(old @journey.number) { @journey.pins == old @journey.pins }
+  claim if begins { @journey == Journey(wanted) } else { @journey == old @journey }
+
+  before = copy @journey
+  if not @journey.switch_to(wanted, given_up) { return false }
+  if wanted != before.number and not before.pins.is_empty() { @seen_before.add(before.number) }
+  true
 }

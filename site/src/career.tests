@@ -66,6 +66,16 @@ test "the best is that of the journeys that began on unseen caravans" (steps: Li
   var career = Career(1), diary = Diary {}
   for step in steps {
     take_step(edit career, edit diary, step, rounds)
-    expect career.best == diary.best
+    expect career.best == diary.best and career.is_replay() == diary.is_replay
+    for number in 1..=3 { expect career.has_seen(number) == diary.seen.has(number) }
   }
+}
+
+test "an old save's caravan is seen just if it has a pin, and its journey is no replay" {
+  (pins, is_seen) = each(("[]", false), (`[{"x":3,"y":4}]`, true))
+  text = `{"journey":{"number":7,"pins":` + pins + `,"loaded":0},"best":10}`
+  var career = json.try_decode<Career>(text) else panic("the save can't be read")
+  expect career.has_seen(7) == is_seen and not career.is_replay() and career.best == 10
+  expect career.switch_to(8, 7) and career.switch_to(7, none)
+  expect career.is_replay() == is_seen
 }

@@ -13,22 +13,22 @@ live saved = storage.slot("where-the-load-balances", Career(@first_number))
 
 pub live journey = @saved.value.journey
 pub live best = @saved.value.best
+pub live is_replay = @saved.value.is_replay()
 
 live number = @journey.number
 pub live rounds = List.filled_by(round_count, index => caravan.deal(@number, index))
 pub live loaded = @saved.value.attempts(@rounds)
 
-// The whole career is saved as this tab shows it, so a pin never lands in another tab's bundle.
+// Each change is made to the newest save, which this tab may not have heard of. If the journey has
+// gone on meanwhile, the tab just catches up, so a pin never lands in another tab's bundle.
 pub fn pin(point: Point) {
-  var changed = copy @saved.value
-  changed.pin(point)
-  @saved.set(changed)
+  shown = copy @journey
+  @saved.change(career => if career.journey == shown { career.pin(point) })
 }
 
 pub fn move_on() {
-  var changed = copy @saved.value
-  changed.move_on(@rounds)
-  @saved.set(changed)
+  (shown, dealt) = (copy @journey, copy @rounds)
+  @saved.change(career => if career.journey == shown { career.move_on(dealt) })
 }
 
 // Starts any caravan but this one.
@@ -43,13 +43,12 @@ pub action start_another() {
 fn start(wanted: CaravanNumber) {
   var given_up: CaravanNumber? = none
   loop {
-    var changed = copy @saved.value
-    if changed.switch_to(wanted, given_up) { return @saved.set(changed) }
+    if @saved.change(career => career.switch_to(wanted, given_up)) { return }
 
-    given_up = changed.journey.number
+    given_up = @number
     is_sure = await dialog.confirm(
-      "Leave caravan {changed.journey.number} for caravan {wanted}?",
-      detail: if changed.journey.current() is none {
+      "Leave caravan {@number} for caravan {wanted}?",
+      detail: if @journey.current() is none {
         "Its reckoning will be lost. Your best average is kept."
       } else {
         "The pins that you’ve placed so far will be lost."

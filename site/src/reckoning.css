@@ -8,6 +8,7 @@ h1 { max-width: 46rem; margin: 0; font-size: clamp(1.8rem, 5vw, 3rem); line-heig
 dl { display: flex; flex-wrap: wrap; justify-content: center; gap: 0.6rem 2.8rem; margin: 0.3rem 0; }
 dt { color: #f0edfa; font-size: 0.85rem; }
 dd { margin: 0; font: 700 1.5rem/1.3 var(--font-heading); }
+.replay { margin: 0; }
 .row { justify-content: center; }
 .row :global(button) { min-height: 2.8rem; padding-inline: 1.1rem; }
 

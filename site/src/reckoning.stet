@@ -31,12 +31,20 @@ pub view Reckoning(attempts: [Attempt]) {
             <div><dt>"Your best"</dt><dd>{wording.squares(best)}</dd></div>
           }
         </dl>
+        if game.is_replay {
+          <p class="replay">"A replay, so it doesn’t count toward your best."</p>
+        }
         <div class="row">
           <button class="primary" on.click={game.start_another()}>
             "Load another caravan"
             <Icon name={icons.arrow_right}/>
           </button>
-          <ShareButton number={game.journey.number} attempts={attempts} average={average}/>
+          <ShareButton
+            number={game.journey.number}
+            is_replay={game.is_replay}
+            attempts={attempts}
+            average={average}
+          />
         </div>
       </div>
     </header>

@@ -5,20 +5,20 @@ import widgets/toasts
 import ./tally { Attempt }
 import ./wording
 
-fn boast(number: Int, attempts: [Attempt], average: Int) -> Text {
+fn boast(number: Int, is_replay: Bool, attempts: [Attempt], average: Int) -> Text {
   [
-    "Where the Load Balances, caravan {number}",
+    "Where the Load Balances, caravan {number}" + if is_replay { " (a replay)" } else { "" },
     attempts.map(attempt => attempt.grade().mark).join(""),
     "{tally.rank_for(average)}, with an average miss of {wording.squares(average)}",
     "{window.origin}/?caravan={number}",
   ].join("\n")
 }
 
-pub view ShareButton(number: Int, attempts: [Attempt], average: Int) {
+pub view ShareButton(number: Int, is_replay: Bool, attempts: [Attempt], average: Int) {
   action share() {
     skip if running
 
-    if await Clipboard.write(boast(number, attempts, average)) {
+    if await Clipboard.write(boast(number, is_replay, attempts, average)) {
       toasts.show("Copied. The link deals a friend the same twelve bundles.", kind: :success)
     } else {
       toasts.show(
