@@ -37,6 +37,7 @@ The brief left these open.
 - A pinch zooms the page. Once a second finger is on the picture, sky and all, nothing is aimed or pinned by touch until every finger has lifted. One finger aims at any zoom, and doesn't scroll.
 - One journey is kept at a time. If it has any pins, even a finished one, the page asks before leaving it for another caravan.
 - A caravan is seen once any pin has gone into it, and a journey that begins on a seen caravan is a replay. A reload, or the link of the journey that you're on, begins nothing. A replay is judged and ranked as usual, but never sets the best, and its reckoning and its copied result say so.
+- "New caravan" and "Load another caravan" deal a caravan that's unseen, while there's any other that is.
 - Only this browser's play is known. Another browser, a private window or cleared storage starts with nothing seen. A save from before replays were told apart knows only its own caravan, and its journey isn't a replay.
 - A tab that has missed another's play catches up at the next press, which pins nothing.
 

@@ -1,6 +1,6 @@
 // All that a browser knows of its player's journeys.
 import json { Json }
-import ./caravan { CaravanNumber }
+import ./caravan { CaravanNumber, caravan_count }
 import ./journey { Journey, Mark }
 import ./round { Round }
 import ./tally { Attempt }
@@ -81,4 +81,31 @@ pub fn Career.switch_to(edit self, wanted: CaravanNumber, given_up: CaravanNumbe
   if not @journey.switch_to(wanted, given_up) { return false }
   if wanted != before.number and not before.pins.is_empty() { @seen_before.add(before.number) }
   true
+}
+
+// The caravans that can be dealt next: the other unseen ones, or any other once there are none.
+pub fn Career.next_caravans(self) -> List<CaravanNumber> {
+  spec is_any_unseen = any number: CaravanNumber {
+    number != @journey.number and not @has_seen(number)
+  }
+
+  claim every number: CaravanNumber {
+    result.has(number) == (number != @journey.number and not (is_any_unseen and @has_seen(number)))
+  }
+
+  var others = List<CaravanNumber>(), unseen = List<CaravanNumber>()
+  for next in 1..=caravan_count {
+    invariant every number: CaravanNumber {
+      others.has(number) == (number < next and number != @journey.number)
+        and unseen.has(number) == (others.has(number) and not @has_seen(number))
+    }
+
+    if next == @journey.number { continue }
+    others.push(next)
+    if not @has_seen(next) { unseen.push(next) }
+  }
+
+  if unseen.is_empty() { return others }
+  prove unseen.has(unseen[0])
+  unseen
 }

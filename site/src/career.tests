@@ -79,3 +79,21 @@ test "an old save's caravan is seen just if it has a pin, and its journey is no 
   expect career.switch_to(8, 7) and career.switch_to(7, none)
   expect career.is_replay() == is_seen
 }
+
+// A career that's on caravan 1, and has seen every caravan but these.
+pub fn seen_all_but(unseen: [Int]) -> Career {
+  var career = Career(caravan_count)
+  for number in reverse 2..=caravan_count {
+    if not unseen.has(number) { career.pin(Point {}) }
+    expect career.switch_to(CaravanNumber(number - 1), career.journey.number)
+  }
+
+  if not unseen.has(1) { career.pin(Point {}) }
+  career
+}
+
+test "the next caravan is an unseen one, or any other when this is the last" {
+  expect seen_all_but([1, 2, 999]).next_caravans() == [2, 999]
+  last = reloaded(seen_all_but(each([1], [0])))
+  expect last.next_caravans().size == 998 and not last.next_caravans().has(1)
+}

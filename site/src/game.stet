@@ -31,21 +31,21 @@ pub fn move_on() {
   @saved.change(career => if career.journey == shown { career.move_on(dealt) })
 }
 
-// Starts any caravan but this one.
 pub action start_another() {
   skip if running
 
-  await start((@number + Random.below(caravan_count - 1)) % caravan_count + 1)
+  await start(none)
 }
 
-// Another tab may change caravans while the question is open, and the answer then doesn't count
-// for the new one.
-fn start(wanted: CaravanNumber) {
-  var given_up: CaravanNumber? = none
+// Starts the linked caravan, or else deals one. Another tab may play on while the question is open.
+// The answer then doesn't count for a different caravan, and one that's now seen isn't dealt.
+fn start(linked: CaravanNumber?) {
+  var given_up: CaravanNumber? = none, offered: CaravanNumber? = none
   loop {
+    wanted = linked else deal_caravan(offered)
     if @saved.change(career => career.switch_to(wanted, given_up)) { return }
 
-    given_up = @number
+    (given_up, offered) = (@number, wanted)
     is_sure = await dialog.confirm(
       "Leave caravan {@number} for caravan {wanted}?",
       detail: if @journey.current() is none {
@@ -59,6 +59,14 @@ fn start(wanted: CaravanNumber) {
 
     if not is_sure { return }
   }
+}
+
+// Keeps to the caravan that the player was offered, if it can still be dealt.
+fn deal_caravan(offered: CaravanNumber?) -> CaravanNumber {
+  @saved.read_again()
+  choices = @saved.value.next_caravans()
+  if offered is some(kept) and choices.has(kept) { return kept }
+  choices[Random.below(choices.size)]
 }
 
 fn linked_number() -> CaravanNumber? {

@@ -1,5 +1,6 @@
 import json { Json }
 import test_tabs { BrowserTab, css, open_blank_tab, open_tab, wait }
+import ./career { seen_all_but }
 import ./journey { Journey }
 import ./playing {
   aim_at, drawn_balance, drawn_pieces, on_stage, open_caravan, pin_and_move_on, pin_at,
@@ -28,8 +29,12 @@ pub fn open_pinned(pins: [Point], loaded: Int, best: Size? = none) -> BrowserTab
     if index < loaded { played.move_on() }
   }
 
+  open_saved(json.encode(Saved { journey: played, best }))
+}
+
+fn open_saved(text: Str) -> BrowserTab {
   tab = open_blank_tab()
-  tab.store(:local, slot, json.encode(Saved { journey: played, best }))
+  tab.store(:local, slot, text)
   tab.visit("/")
   tab.set_frame_rate(10)
   tab
@@ -239,10 +244,7 @@ test "one pin makes a caravan seen, and its replay doesn't set even a first best
 test "a journey that was saved before replays were told apart goes on, and isn't one" {
   set_time_limit(120s)
   pins = json.encode(List.filled_by(5, index => caravan.deal(1, index).balance))
-  tab = open_blank_tab()
-  tab.store(:local, slot, `{"journey":{"number":1,"pins":` + pins + `,"loaded":5},"best":10}`)
-  tab.visit("/")
-  tab.set_frame_rate(10)
+  tab = open_saved(`{"journey":{"number":1,"pins":` + pins + `,"loaded":5},"best":10}`)
   expect tab.is_visible("Bundle 6 of 12")
   play(tab, 1, 5, 12, 0)
   expect tab.texts(css("dd")) == ["0.0 squares", "Master of the caravan", "0.0 squares"]
@@ -283,6 +285,36 @@ test "whatever a tab does before it hears of another's play, that play isn't for
 
   expect json.try_decode<Career>(tab.stored(:local, slot) else "") == newest
   expect tab.is_visible("Caravan 9") and tab.is_visible("Bundle 1 of 12")
+}
+
+test "either button deals the one caravan that's still unseen" {
+  set_time_limit(120s)
+  var career = seen_all_but([640])
+  button = each("New caravan", "Load another caravan")
+  if button != "New caravan" {
+    dealt = List.filled_by(12, index => caravan.deal(1, index))
+    for _ in 0..12 {
+      career.pin(Point {})
+      career.move_on(dealt)
+    }
+  }
+
+  tab = open_saved(json.encode(career))
+  tab.click(button)
+  tab.click("Leave")
+  expect tab.is_visible("Caravan 640")
+}
+
+test "the caravan that was offered is dealt, unless another tab has seen it meanwhile" {
+  set_time_limit(120s)
+  tab = open_saved(json.encode(seen_all_but([640])))
+  tab.click("New caravan")
+  expect tab.is_visible("Leave caravan 1 for caravan 640?")
+  (newest, arrived) =
+    each((seen_all_but([77]), 77), (seen_all_but(List.filled_by(998, i => i + 2)), 640))
+  tab.store(:local, slot, json.encode(newest), is_heard: false)
+  tab.click("Leave")
+  expect tab.is_visible("Caravan {arrived}")
 }
 
 test "two tabs play the same journey, and a bundle still takes one pin" {
@@ -372,6 +404,9 @@ test "the game goes on when nothing can be saved" {
   tab.set_storage_full(true)
   pin_and_move_on(tab, drawn_balance(tab))
   expect tab.is_visible("Bundle 2 of 12")
+  tab.click("New caravan")
+  tab.click("Leave")
+  expect tab.is_visible("Bundle 1 of 12") and not tab.is_visible("Caravan 1")
 }
 
 test "no order of clicks, keys and reloads breaks the page" {
