@@ -1,0 +1,90 @@
+import test_tabs { BoundingBox, BrowserTab, css, open_tab, wait }
+import ./playing { drawn_balance, numbers_of, pin_at, stage, wait_for_bundle }
+import ./pose { stage_size }
+
+with test_tabs
+
+fn middle(box: BoundingBox) -> Dot {
+  Dot { x: box.x + box.width / 2.0, y: box.y + box.height / 2.0 }
+}
+
+fn distance(box: BoundingBox, dot: Dot) -> F64 {
+  nearest = Dot {
+    x: dot.x.clamp(box.x, box.x + box.width),
+    y: dot.y.clamp(box.y, box.y + box.height),
+  }
+
+  (dot - nearest).length()
+}
+
+fn is_inside(box: BoundingBox, frame: BoundingBox) -> Bool {
+  frame.x <= box.x
+    and box.x + box.width <= frame.x + frame.width
+    and frame.y <= box.y
+    and box.y + box.height <= frame.y + frame.height
+}
+
+// A row of dots along each line that's drawn, and round the bait's ring, in the screen's pixels.
+fn strokes(tab: BrowserTab, frame: BoundingBox) -> List<Dot> {
+  var dots = List<Dot>()
+  for line in ["line.error.halo", "line.twist"] {
+    [x1, y1, x2, y2] = ["x1", "y1", "x2", "y2"].map(name => numbers_of(tab, line, name)[0])
+      else panic("another form")
+    (from, to) = (Dot { x: x1, y: y1 }, Dot { x: x2, y: max(y2, 0.0) })
+    for i in 0..=200 {
+      dot = from + (to - from) * (F64(i) / 200.0)
+      dots.push(Dot { x: frame.x, y: frame.y } + dot * (frame.width / stage_size))
+    }
+  }
+
+  if tab.count(css(".bait")) > 0 {
+    ring = tab.bounding_box(css(".bait .halo"))
+    radius = Dot { x: numbers_of(tab, ".bait .halo", "r")[0] * frame.width / stage_size }
+    for i in 0..63 { dots.push(middle(ring) + radius.turned(F64(i) / 10.0)) }
+  }
+
+  dots
+}
+
+// Goes by the boxes that Chromium gives the text, in its own fonts.
+fn expect_readable(tab: BrowserTab) {
+  frame = tab.bounding_box(css(stage))
+  words = tab.bounding_boxes(css(".weight text, .label"))
+  tags = tab.bounding_boxes(css(".weight circle"))
+  marks = tab.bounding_boxes(css(".pin .head, .true-point"))
+  dots = strokes(tab, frame)
+  expect marks.size == 2 and tags.size >= 2 and words.size > tags.size
+  for i, word in words {
+    expect is_inside(word, frame) and word.y >= 0.0
+    expect not words[..i].any(other => other.overlaps(word))
+    expect not marks.any(mark => mark.overlaps(word))
+    expect dots.all(dot => distance(word, dot) > 3.5 * frame.width / stage_size)
+
+    // The tags come first, and a number is on its own tag.
+    for at, tag in tags {
+      expect (distance(word, middle(tag)) < tag.width / 2.0) == (at == i)
+    }
+  }
+}
+
+test "a lopsided pin leaves every weight readable, hung either way" {
+  set_time_limit(120s)
+  (number, width, step, miss, weights) = each(
+    (1, 390, Dot { x: -20.0, y: -20.0 }, "1.5", "180 44 36"),
+    (23, 1280, Dot { x: -40.0, y: 10.0 }, "2.1", "180 44 21"),
+  )
+
+  tab = open_tab("/?caravan={number}")
+  tab.set_frame_rate(10)
+  tab.resize(width, 800)
+  wait_for_bundle()
+  pin_at(tab, drawn_balance(tab) + step)
+  wait(10s)
+  expect tab.texts(css(".words > *"))
+    == ["Lopsided", "Your pin was {miss} squares from the true point."]
+  expect tab.texts(css(".weight")).join(" ") == weights
+  expect_readable(tab)
+  tab.click("Hang from true point")
+  wait(10s)
+  expect_readable(tab)
+}
