@@ -91,6 +91,13 @@ fn store_journey(tab: BrowserTab, kept: Journey) {
   tab.store(:local, slot, json.encode(Saved { journey: kept }))
 }
 
+// Has another tab put this pin in a caravan's bundle.
+pub fn store_pinned(tab: BrowserTab, number: CaravanNumber, index: Int, point: Point) {
+  var kept = journey_after(number, index)
+  kept.pin(point)
+  store_journey(tab, kept)
+}
+
 fn stored_journey(tab: BrowserTab) -> Journey {
   (json.try_decode<Saved>(tab.stored(:local, slot) else "") else panic("nothing is saved")).journey
 }

@@ -1,6 +1,8 @@
 import test_tabs { BoundingBox, BrowserTab, css, open_tab, wait }
+import ./game { store_pinned }
 import ./playing { drawn_balance, numbers_of, pin_at, stage, wait_for_bundle }
 import ./pose { stage_size }
+import ./caravan
 
 with test_tabs
 
@@ -87,4 +89,30 @@ test "a lopsided pin leaves every weight readable, hung either way" {
   tab.click("Hang from true point")
   wait(10s)
   expect_readable(tab)
+}
+
+test "nothing lies over a weight or a label, in any kind of bundle and on any screen" {
+  set_time_limit(120s)
+  (width, height, number) = each((1280, 800, 2), (390, 800, 3), (320, 568, 4), (568, 320, 5))
+  tab = open_tab("/")
+  tab.set_frame_rate(10)
+  tab.set_reduced_motion(true)
+  tab.resize(width, height)
+  for index in 0..9 {
+    // The pin is near the true point, on the bait, or on a tag.
+    round = caravan.deal(number, index)
+    pieces = round.bundle.pieces
+    pin = match (index + number) % 3 {
+      0 => round.balance.plus(Dot { x: 22.0 }.turned(F64(index)).rounded())
+      1 => round.bait?.spot else round.balance
+      else => pieces[index % pieces.size].middle()
+    }
+
+    store_pinned(tab, number, index, pin)
+    wait(1s)
+    expect_readable(tab)
+    tab.click("Hang from true point")
+    wait(1s)
+    expect_readable(tab)
+  }
 }
