@@ -31,6 +31,7 @@ The brief left these open.
 - A pin takes the bait if it misses by over a square, heads within 30° of the habit's spot, and ends nearer that spot than the true point is. Two of a habit's three bundles make a habit. That's a game's verdict on a small sample, and a wild pin can take the bait by chance.
 - Pins, the habits' spots and the true point are rounded to a twentieth of a square, and a miss is rounded up to a tenth.
 - A pin within 0.3 squares is dead on. The bundle stays level only if the miss is 0.0. Any other pin swings it until the true point is straight below, even if that turns it over.
+- Once the bundle is at rest, nothing lies over a weight's number, and both labels are whole and apart. A label goes beside its own mark. A tag goes as near its piece's middle as there's room for, or off the piece on a string if there's none. They keep their places through a swing, and the marks never move for them.
 - A miss of up to 1.0 is a good eye, one of up to 2.5 is lopsided, and the camel objects to any more.
 - An average miss of up to 0.4 is hired as master of the caravan, up to 0.8 as head loader, up to 1.3 as loader and up to 2.0 as apprentice. Anyone else carries water.
 - Only a bundle's first pin counts, even after a reload.
@@ -86,6 +87,7 @@ Bundles are made by trial and error. A shape that doesn't cover whole squares, a
 - **That the picture is what's weighed.** test/weigh_the_pixels.py takes pictures of the built page in Chromium, at three sizes of screen. It measures each piece's paint in the net's own squares, and matches its color to the key. It compares that with the weights, the true point, the miss and the way that the bundle hangs, for six bundles of caravan 1, and weighs two again in the gallery. Page tests do the same sums on the drawn paths of all twelve, and check the baits' marks.
 - **That the reckoning's fan is where a pin takes the bait.** The script compares its pixels with the rule, and page tests put pins on each side of its edges.
 - **That the search for a fair bundle ends, and that each habit gets three trials.** slow/every_caravan.sh deals every bundle that there is. It checks each one's weight, true point, rope and spots in thin strips and with a protractor, with none of the page's formulas. `stet test` does that for four caravans.
+- **That the weights can be read.** Page tests measure the text that Chromium draws, on four screens. slow/every_caravan.sh checks the places of the tags and labels for ten or more pins in every bundle, hung both ways. It isn't proved that every pin leaves them room.
 - **That two fingers never pin.** Page tests try the orders in which three fingers can come and go. test/pinch.py zooms the built page in Chromium's imitation of a phone, and then pins the true point with one finger.
 - The ranks' limits, each habit's advice, the rest of the wording, the swing, the pointer and the keys, saving, the best average, links, two tabs at once, and what fits on a small screen.
 
@@ -98,7 +100,7 @@ The page is all in site/src.
 | Weighing | geometry, shape, piece, bundle |
 | Judging | habit, round, journey, tally, career, and ruler for their claims |
 | Making bundles | sketch, cutting, packing, caravan |
-| Moving them | pose, swing |
+| Moving them | pose, swing, and layout for their tags and labels |
 | The page | game has the state, and wording the sentences. app draws either yard or reckoning, and the rest are their parts |
 
 The page uses Stet's look, icons, dialog, toasts and data_table. It leaves out widgets/shortcuts, since its only keys steer a crosshair and need no palette, and widgets/tooltips, since just one button has no words. It leaves out extra/zoomable, since a press and a drag already aim the pin.

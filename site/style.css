@@ -35,7 +35,6 @@ body { margin: 0; background: var(--paper); }
   --gutter: 1.6rem;
   --dune-height: 11rem;
   --route-height: 4.5rem;
-  --label-size: 15px;
   --stage-size: min(100%, 100dvh - var(--route-height));
   display: grid;
   grid-template: "scene title" auto "scene panel" minmax(0, 1fr) / minmax(0, 1fr) var(--panel-width);
@@ -47,7 +46,7 @@ body { margin: 0; background: var(--paper); }
 .yard h1 { margin: 0; font-size: 1.55rem; }
 
 @media (max-aspect-ratio: 1/1), (max-height: 30rem) {
-  .yard { --gutter: 1rem; --dune-height: 6.5rem; --route-height: 3rem; --label-size: 21px; }
+  .yard { --gutter: 1rem; --dune-height: 6.5rem; --route-height: 3rem; }
   .yard > header { padding: 0.2rem 0.5rem 0.2rem var(--gutter); }
   .yard h1 { font-size: 1.2rem; }
 }

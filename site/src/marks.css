@@ -18,20 +18,23 @@
 .bait { fill: none; stroke: #7ff0e0; stroke-width: 3; stroke-dasharray: 7 4.5; }
 .bait .halo { stroke: var(--night); stroke-width: 7; stroke-dasharray: none; }
 
+.tag-string { fill: var(--paper); stroke: var(--paper); stroke-width: 2; }
+.tag-string .halo { stroke: var(--night); stroke-width: 5; }
+.tag-string circle { stroke: var(--night); stroke-width: 1.5; }
+
 .weight circle { fill: var(--paper); stroke: var(--rope-shadow); stroke-width: 1.5; }
-.weight text { font: 700 min(var(--label-size), 18px) var(--font-heading); fill: var(--night); text-anchor: middle; dominant-baseline: central; }
+.weight text { font: 700 min(1em, 18px) var(--font-heading); fill: var(--night); text-anchor: middle; dominant-baseline: central; }
 
 .label {
-  font: 700 var(--label-size) var(--font-sans);
+  font: 700 1em var(--font-sans);
   fill: #fff;
   stroke: var(--night);
   stroke-width: 6;
   stroke-linejoin: round;
   paint-order: stroke;
+  text-anchor: middle;
   dominant-baseline: central;
 }
-
-.label.left { text-anchor: end; }
 
 @keyframes ripple { from { opacity: 1; } to { scale: 6; } }
 

@@ -1,5 +1,6 @@
 // What's drawn over a bundle. These are placed on the stage, so they stay upright as it turns.
 import ./geometry { Point, Ring }
+import ./layout { Caption, Layout, bait_radius, is_well_on, tag_radius }
 import ./pose { Pose }
 import ./round { Round }
 import ./sketch { Dot }
@@ -48,39 +49,54 @@ pub view TruePoint(place: Dot) {
 }
 
 // Each piece's weight, the bait if there was one, and the way from the pin to the true point.
-pub view Answer(round: Round, pin: Point, pose: Pose) {
+pub view Answer(round: Round, pin: Point, pose: Pose, layout: Layout) {
   live truth = pose.to_stage(round.balance)
   live mark = pose.to_stage(pin)
   live bait = round.bait.map(it => pose.to_stage(it.spot))
 
-  // The two labels face away from each other, so that they never collide.
-  live is_bait_on_right = @bait is some(spot) and spot.x > @truth.x
-
-  <g class="answer">
+  <g class="answer" style.font-size="{layout.label_size}px">
     for i, piece in round.bundle.pieces key i {
-      <g class="weight" transform={at(pose.to_stage(piece.middle()))}>
-        <circle r="17"/>
-        <text>{piece.weight()}</text>
-      </g>
+      if not is_well_on(piece, layout.tags[i].rounded()) {
+        <TagString from={pose.to_stage(piece.middle())} tag={pose.dot_to_stage(layout.tags[i])}/>
+      }
     }
+    <g>
+      for i, piece in round.bundle.pieces key i {
+        <g class="weight" transform={at(pose.dot_to_stage(layout.tags[i]))}>
+          <circle r={tag_radius}/>
+          <text>{piece.weight()}</text>
+        </g>
+      }
+    </g>
     if @bait is some(spot) {
-      <g class="bait" transform={at(spot)}><circle class="halo" r="22"/><circle r="22"/></g>
-      <Label place={spot} gap={30.0} is_on_right={@is_bait_on_right}>"bait"</Label>
+      <g class="bait" transform={at(spot)}>
+        <circle class="halo" r={bait_radius}/><circle r={bait_radius}/>
+      </g>
+      <Label caption={:bait} place={spot + layout.bait_label} size={layout.label_size}/>
     }
     <line class="error halo" x1={@mark.x} y1={@mark.y} x2={@truth.x} y2={@truth.y}/>
     <line class="error" x1={@mark.x} y1={@mark.y} x2={@truth.x} y2={@truth.y}/>
     <TruePoint place={@truth}/>
-    <Label place={@truth} gap={20.0} is_on_right={not @is_bait_on_right}>"true point"</Label>
+    <Label caption={:truth} place={@truth + layout.truth_label} size={layout.label_size}/>
   </g>
 }
 
-view Label(place: Dot, gap: F64, is_on_right: Bool, children: view()) {
+view TagString(from: Dot, tag: Dot) {
+  <g class="tag-string">
+    <path class="halo" d="M {from.x} {from.y} L {tag.x} {tag.y}"/>
+    <path d="M {from.x} {from.y} L {tag.x} {tag.y}"/>
+    <circle cx={from.x} cy={from.y} r="4"/>
+  </g>
+}
+
+view Label(caption: Caption, place: Dot, size: F64) {
   <text
     class="label"
-    class.left={not is_on_right}
-    x={if is_on_right { place.x + gap } else { place.x - gap }}
+    x={place.x}
     y={place.y}
+    textLength={caption.ems * size}
+    lengthAdjust="spacingAndGlyphs"
   >
-    children()
+    {caption.words}
   </text>
 }

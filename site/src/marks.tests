@@ -1,6 +1,6 @@
 import test_tabs { BoundingBox, BrowserTab, css, open_tab, wait }
 import ./game { store_pinned }
-import ./playing { drawn_balance, numbers_of, pin_at, stage, wait_for_bundle }
+import ./playing { drawn_balance, numbers_of, on_stage, pin_at, place_of, stage, wait_for_bundle }
 import ./pose { stage_size }
 import ./caravan
 
@@ -114,5 +114,71 @@ test "nothing lies over a weight or a label, in any kind of bundle and on any sc
     tab.click("Hang from true point")
     wait(1s)
     expect_readable(tab)
+  }
+}
+
+test "a tag with no room on its piece is tied to it by a string, and no other is" {
+  tab = open_tab("/")
+  tab.set_frame_rate(10)
+  tab.resize(390, 800)
+  store_pinned(tab, 1, 7, Point { x: -83, y: 1 })
+  wait(10s)
+  expect_readable(tab)
+  [from_x, from_y, x, y] = numbers_of(tab, ".tag-string .halo", "d") else panic("another form")
+  pieces = caravan.deal(1, 7).bundle.pieces
+  tied = pieces.find_where(piece => {
+    (on_stage(tab, Dot.of(piece.middle())) - Dot { x: from_x, y: from_y }).length() < 0.01
+  }) else panic("the string starts at no piece's middle")
+
+  expect (place_of(tab, ".weight:nth-child({tied + 1})") - Dot { x, y }).length() < 0.01
+}
+
+// Each label's step from its mark, and each tag's place on the bundle.
+fn placements(tab: BrowserTab) -> List<Dot> {
+  var dots = List<Dot>()
+  for (label, mark) in [(".bait + .label", ".bait"), (".true-point + .label", ".true-point")] {
+    place = Dot { x: numbers_of(tab, label, "x")[0], y: numbers_of(tab, label, "y")[0] }
+    dots.push(place - place_of(tab, mark))
+  }
+
+  origin = on_stage(tab, Dot {})
+  across = on_stage(tab, Dot { x: 1.0 }) - origin
+  for i in 1..=tab.count(css(".weight")) {
+    step = place_of(tab, ".weight:nth-child({i})") - origin
+    dots.push(step.turned(-across.y.atan2(across.x)) / across.length())
+  }
+
+  dots
+}
+
+fn farthest_move(before: [Dot], after: [Dot]) -> F64 {
+  var farthest = 0.0
+  for i, dot in before { farthest = max(farthest, (after[i] - dot).length()) }
+  farthest
+}
+
+test "tags and labels keep their places in a swing, and glide when the bundle is hung anew" {
+  set_time_limit(120s)
+  tab = open_tab("/")
+  tab.set_frame_rate(20)
+  store_pinned(tab, 1, 3, caravan.deal(1, 3).bait?.spot else panic("no bait"))
+  wait(1700ms)
+  (first, early) = (placements(tab), place_of(tab, ".true-point"))
+  for _ in 0..8 {
+    wait(300ms)
+    expect farthest_move(first, placements(tab)) < 0.01
+  }
+
+  expect (place_of(tab, ".true-point") - early).length() > 1.0
+  tab.click("Hang from true point")
+  frames = List.filled_by(24, _ => {
+    wait(50ms)
+    placements(tab)
+  })
+
+  whole_way = farthest_move(first, frames[23])
+  expect whole_way > 20.0 and farthest_move(first, frames[0]) < whole_way / 10.0
+  for i in 1..24 {
+    expect farthest_move(frames[i - 1], frames[i]) < whole_way / 10.0
   }
 }

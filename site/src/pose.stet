@@ -25,9 +25,9 @@ pub fn Pose.framing(outline: Ring, anchor: Dot = Dot {}, angle: F64 = 0.0) -> Po
   Pose { anchor, place: middle - (low + high) * (zoom / 2.0), zoom, angle }
 }
 
-pub fn Pose.to_stage(self, point: Point) -> Dot {
-  @place + (Dot.of(point) - @anchor).turned(@angle) * @zoom
-}
+pub fn Pose.to_stage(self, point: Point) -> Dot { @dot_to_stage(Dot.of(point)) }
+
+pub fn Pose.dot_to_stage(self, dot: Dot) -> Dot { @place + (dot - @anchor).turned(@angle) * @zoom }
 
 pub fn Pose.to_bundle(self, dot: Dot) -> Point {
   (@anchor + (dot - @place).turned(-@angle) / @zoom).rounded()

@@ -2,6 +2,7 @@
 import browser
 import ./cargo { Cargo }
 import ./geometry { Point }
+import ./layout { Layout }
 import ./marks { Answer, Crosshair, Pin, Rope, Slings }
 import ./pose { Pose, stage_size }
 import ./round { Round }
@@ -25,8 +26,8 @@ fn is_on_picture(finger: Touch) -> Bool {
 }
 
 // A press only aims, and the pin goes in where it's let go. `on.stray` says that this was outside
-// the net, where a pin has nothing to hold.
-pub view Stage(round: Round, pose: Pose, pin: Point?, is_revealed: Bool, on.pin: Point, on.stray) {
+// the net, where a pin has nothing to hold. `answer` is none until it's revealed.
+pub view Stage(round: Round, pose: Pose, pin: Point?, answer: Layout?, on.pin: Point, on.stray) {
   var aim: Point? = none
   var pressing: Int? = none
   var is_lowered = false
@@ -121,7 +122,9 @@ pub view Stage(round: Round, pose: Pose, pin: Point?, is_revealed: Bool, on.pin:
     <g class="bundle" transform={pose.transform()}><Cargo bundle={round.bundle} serial={0}/></g>
     if pin is some(point) {
       <Rope from={pose.place}/>
-      if is_revealed { <Answer round={round} pin={point} pose={pose}/> }
+      if answer is some(layout) {
+        <Answer round={round} pin={point} pose={pose} layout={layout}/>
+      }
       <Pin place={pose.to_stage(point)}/>
     } else if @aim is some(point) {
       <Crosshair place={pose.to_stage(point)} is_allowed={@outline.contains(point)}/>

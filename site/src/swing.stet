@@ -11,7 +11,7 @@ const step_seconds = 0.004
 pub type Swing {
   start: Pose,
   // The pose at rest, in which the balance point is straight below the pin.
-  end: Pose,
+  pub readonly end: Pose,
   // The pull toward the resting angle, and the drag against the spin.
   stiffness: F64,
   drag: F64,
@@ -68,10 +68,15 @@ pub fn Swing.settle(edit self) {
   @seconds = max(@seconds, hoist_seconds)
 }
 
+// How far the hoist has got, from 0 to 1.
+pub fn Swing.hoisted(self) -> F64 {
+  part = min(@seconds / hoist_seconds, 1.0)
+  part * part * (3.0 - 2.0 * part)
+}
+
 // While it swings, the pin is hoisted to where there's room for the bundle to hang.
 pub fn Swing.pose(self) -> Pose {
-  part = min(@seconds / hoist_seconds, 1.0)
-  eased = part * part * (3.0 - 2.0 * part)
+  eased = @hoisted()
   Pose {
     anchor: @end.anchor,
     place: @start.place + (@end.place - @start.place) * eased,

@@ -4,6 +4,7 @@ import ./caravan { round_count }
 import ./game
 import ./geometry { Point }
 import ./heaviness_key { HeavinessKey }
+import ./layout { Layout }
 import ./pose { Pose }
 import ./round { Round }
 import ./scenery { Scenery }
@@ -15,6 +16,12 @@ import ./wording
 // The bundle gets this long to confess by itself, before the answer is shown.
 const suspense_seconds = 1.5
 
+// An upright or low screen has a small picture, which asks for larger words.
+fn label_size_for_screen() -> F64 {
+  (width, height) = Window.size()
+  if width <= height or height <= 480 { 21.0 } else { 15.0 }
+}
+
 // Give this a key, so that it starts over for each bundle.
 pub view Yard(round: Round, index: Int, pin: Point?) {
   var last_pin: Point? = none
@@ -22,9 +29,32 @@ pub view Yard(round: Round, index: Int, pin: Point?) {
   var is_revealed = false
   var has_strayed = false
   var is_hung_true = false
+  var label_size = label_size_for_screen()
+  var last_layout: Layout? = none
 
   live level = Pose.framing(round.bundle.outline())
   live pose = @swing.map(it => it.pose()) else @level
+
+  // The answer is laid out for the pose at rest, and glides there as the bundle is hung anew.
+  live resting_pose = @swing?.end
+  live resting_layout = if pin is some(point) and @resting_pose is some(rest) {
+    some(Layout(round, point, rest, @label_size))
+  } else {
+    none
+  }
+
+  live layout = if @last_layout is some(last) and @swing is some(motion) {
+    @resting_layout.map(it => last.toward(it, motion.hoisted()))
+  } else {
+    @resting_layout
+  }
+
+  task follow_screen {
+    loop {
+      await Window.wait_for(["resize"])
+      @label_size = label_size_for_screen()
+    }
+  }
 
   task hang {
     restart on pin, @is_hung_true
@@ -37,6 +67,7 @@ pub view Yard(round: Round, index: Int, pin: Point?) {
     point = pin else return
     var motion = Swing(round, if @is_hung_true { round.balance } else { point }, @pose)
     if Window.matches_media("(prefers-reduced-motion: reduce)") { motion.settle() }
+    @last_layout = @layout
     @swing = motion
     var last_frame = await Window.next_frame()
     while not motion.is_at_rest() {
@@ -66,7 +97,7 @@ pub view Yard(round: Round, index: Int, pin: Point?) {
       round={round}
       pose={@pose}
       pin={pin}
-      is_revealed={@is_revealed}
+      answer={if @is_revealed { @layout } else { none }}
       on.pin={game.pin(value)}
       on.stray={@has_strayed = true}
     />
