@@ -11,13 +11,8 @@ It's written in Stet, whose pages are experimental. It has only been tried in Ch
     stet run --watch        # serves it at http://127.0.0.1:8080
     stet prove --thorough
     stet test --thorough --scripts   # needs Chromium and Python 3
-    slow/every_caravan.sh   # checks all 11,988 bundles, in about two minutes
+    slow/every_caravan.sh   # checks all 11,988 bundles, in about five minutes
     stet release            # writes the site to site/dist
-
-## Questions for the owner
-
-1. **Should two baits out of three make a habit?** A player with no habit, who misses by 1.1 to 2.5 squares in random directions, is told of one in about one journey in five. For pins anywhere inside the rope, it's one in four. Asking for all three would make the first about one in seventy, but would let some real habits go unnamed.
-2. **Does a jar's hollow count toward being biggest?** It does now. In 1,090 of the 2,997 bundles that test the biggest piece, another piece has more solid area.
 
 ## The rules
 
@@ -27,10 +22,11 @@ It's written in Stet, whose pages are experimental. It has only been tried in Ch
 
 The brief left these open.
 
-- The outline is the rope, pulled tight, and its middle is where it would balance if it were evenly filled. The biggest piece is judged by its outline, hollow and all, and has to be a quarter bigger than any other. The darkest has to be plainly darker than any other.
-- A pin takes the bait if it misses by over a square, heads within 30° of the habit's spot, and ends nearer that spot than the true point is. Two of a habit's three bundles make a habit. That's a game's verdict on a small sample, and a wild pin can take the bait by chance.
+- The outline is the rope, pulled tight, and its middle is where it would balance if it were evenly filled. The biggest piece is judged by its outline, a jar's hollow and all, since that habit goes by looks. It has to be a quarter bigger than any other. The darkest has to be plainly darker than any other.
+- A pin takes the bait if it misses by over a square, heads within 30° of the habit's spot, and ends nearer that spot than the true point is.
+- Two baits of three make a habit. Three of three would name a 30% pull toward the biggest piece in 72% of journeys, down from 96%. It's a game's verdict on a small sample: a player with no habit, who misses by 1.1 to 2.5 squares in random directions, is told of one in about one journey in five. For pins anywhere inside the rope, it's one in four.
 - Pins, the habits' spots and the true point are rounded to a twentieth of a square, and a miss is rounded up to a tenth.
-- A pin within 0.3 squares is dead on. The bundle stays level only if the miss is 0.0. Any other pin swings it until the true point is straight below, even if that turns it over.
+- A pin within 0.3 squares is dead on. The bundle stays level only if the miss is 0.0. Any other pin swings it until the true point is straight below, so even a dead-on pin may turn it over.
 - Once the bundle is at rest, nothing lies over a weight's number, and both labels are whole and apart. A label goes beside its own mark. A tag goes as near its piece's middle as there's room for, or off the piece on a string if there's none. They keep their places through a swing, and the marks never move for them.
 - A miss of up to 1.0 is a good eye, one of up to 2.5 is lopsided, and the camel objects to any more.
 - An average miss of up to 0.4 is hired as master of the caravan, up to 0.8 as head loader, up to 1.3 as loader and up to 2.0 as apprentice. Anyone else carries water.
@@ -41,6 +37,7 @@ The brief left these open.
 - "New caravan" and "Load another caravan" deal a caravan that's unseen, while there's any other that is.
 - Only this browser's play is known. Another browser, a private window or cleared storage starts with nothing seen. A save from before replays were told apart knows only its own caravan, and its journey isn't a replay.
 - A tab that has missed another's play catches up at the next press, which pins nothing.
+- The smallest screen that everything has to fit is 320 by 568, either way up.
 
 ## What's proved
 
@@ -76,7 +73,14 @@ These claims measure distances and angles by their own formulas, in ruler.stet, 
 - Pinning never moves an earlier pin, and no bundle is left behind without one.
 - Changing caravans drops a journey's pins only if that very caravan was given up, and never carries them over.
 
-Those are of a journey in memory. Saving it, and asking the player which to give up, are only tested.
+**The best, and replays**
+
+- The best never rises. It changes only as the twelfth bundle of a journey that isn't a replay is left behind, and is then the lesser of that journey's average and the old best.
+- A pin makes its caravan seen, nothing else does, and a seen caravan stays seen.
+- A journey is a replay just when its caravan was seen as it began. Opening the caravan that you're on begins nothing.
+- The caravans that can be dealt next are just the other unseen ones, or all the others if there are none.
+
+These two groups are of play in memory. Saving it, asking the player which caravan to give up, handing the right bundles to the average and drawing the next caravan from that list are only tested.
 
 ## What's checked as it runs
 
@@ -89,7 +93,7 @@ Bundles are made by trial and error. A shape that doesn't cover whole squares, a
 - **That the search for a fair bundle ends, and that each habit gets three trials.** slow/every_caravan.sh deals every bundle that there is. It checks each one's weight, true point, rope and spots in thin strips and with a protractor, with none of the page's formulas. `stet test` does that for four caravans.
 - **That the weights can be read.** Page tests measure the text that Chromium draws, on four screens. slow/every_caravan.sh checks the places of the tags and labels for ten or more pins in every bundle, hung both ways. It isn't proved that every pin leaves them room.
 - **That two fingers never pin.** Page tests try the orders in which three fingers can come and go. test/pinch.py zooms the built page in Chromium's imitation of a phone, and then pins the true point with one finger.
-- The ranks' limits, each habit's advice, the rest of the wording, the swing, the pointer and the keys, saving, the best average, links, two tabs at once, and what fits on a small screen.
+- The ranks' limits, each habit's advice, the rest of the wording, the swing, the pointer and the keys, saving, old saves, links, two tabs at once, and what fits on a small screen.
 
 ## The code
 
@@ -103,4 +107,4 @@ The page is all in site/src.
 | Moving them | pose, swing, and layout for their tags and labels |
 | The page | game has the state, and wording the sentences. app draws either yard or reckoning, and the rest are their parts |
 
-The page uses Stet's look, icons, dialog, toasts and data_table. It leaves out widgets/shortcuts, since its only keys steer a crosshair and need no palette, and widgets/tooltips, since just one button has no words. It leaves out extra/zoomable, since a press and a drag already aim the pin.
+The page uses Stet's look, icons, dialog, toasts and data_table. It leaves out widgets/shortcuts, since its only keys steer a crosshair and need no palette, and widgets/tooltips, since just one button has no words. It leaves out extra/zoomable, since a press and a drag already aim the pin, and a pinch zooms the whole page.
