@@ -11,7 +11,7 @@ It's written in Stet, whose pages are experimental. It has only been tried in Ch
     stet run --watch        # serves it at http://127.0.0.1:8080
     stet prove --thorough
     stet test --thorough --scripts   # needs Chromium and Python 3
-    slow/every_caravan.sh   # checks all 11,988 bundles, in about five minutes
+    slow/every_caravan.sh   # checks all 11,988 bundles, in about six minutes
     stet release            # writes the site to site/dist
 
 ## The rules
