@@ -2,7 +2,7 @@
 
 Mark the balance point of a lopsided bundle of salt slabs, hollow jars and straw. Then watch it hang from your mark and confess the error.
 
-A caravan has twelve bundles. Three are lessons, and nine are packed to tempt a habit of the eye: the outline's middle, the biggest piece or the darkest one. At Timbuktu you hear which habits you have.
+A caravan has twelve bundles. Three are lessons, and nine are packed to tempt a habit of the eye: the outline's middle, the biggest piece or the darkest one. At Timbuktu you hear which habits you have. The ledger keeps your journeys and shows whether a habit is fading, and a drill lets you practice against one.
 
 Tap inside the rope to pin a bundle, or press, drag and let go. The arrow keys aim too, finely with Shift, and Enter pins. Your journey is saved in the browser, and `/?caravan=23` deals anyone the same bundles, for any number from 1 to 999.
 
@@ -19,6 +19,8 @@ It's written in Stet, whose pages are experimental. It has only been tried in Ch
 1. **The balance point comes from the shapes and materials that are shown.** Holes are subtracted, and no piece covers another. The net, the rope and the markings weigh nothing.
 2. **Every piece has a whole-number weight.** Each outline and each hollow covers a whole number of the net's squares, so no weight is rounded.
 3. **A bundle tests a habit only if that habit predicts a clearly different spot.** That spot is at least three squares from the true point. Each of the other two habits has to point at least 60° away from it, or else within a square of the true point.
+4. **Every finished journey has exactly one entry in the ledger, unless it's a replay.** An entry never changes or goes, and nothing else has one.
+5. **A drill never changes the journey, the best, the entries, the standings or the seen caravans.** Its bundles keep the first three rules.
 
 The brief left these open.
 
@@ -32,12 +34,30 @@ The brief left these open.
 - An average miss of up to 0.4 is hired as master of the caravan, up to 0.8 as head loader, up to 1.3 as loader and up to 2.0 as apprentice. Anyone else carries water.
 - Only a bundle's first pin counts, even after a reload.
 - A pinch zooms the page. Once a second finger is on the picture, sky and all, nothing is aimed or pinned by touch until every finger has lifted. One finger aims at any zoom, and doesn't scroll.
-- One journey is kept at a time. If it has any pins, even a finished one, the page asks before leaving it for another caravan.
+- One journey is kept at a time. If it has any pins, the page asks before leaving it for another caravan, unless it's finished and its entry is saved.
+- A double tap never skips a reckoning or a drill's result. For half a second after the press that brings one, its buttons that would leave it do nothing.
 - A caravan is seen once any pin has gone into it, and a journey that begins on a seen caravan is a replay. A reload, or the link of the journey that you're on, begins nothing. A replay is judged and ranked as usual, but never sets the best, and its reckoning and its copied result say so.
 - "New caravan" and "Load another caravan" deal a caravan that's unseen, while there's any other that is.
 - Only this browser's play is known. Another browser, a private window or cleared storage starts with nothing seen. A save from before replays were told apart knows only its own caravan, and its journey isn't a replay.
 - A tab that has missed another's play catches up at the next press, which pins nothing.
 - The smallest screen that everything has to fit is 320 by 568, either way up.
+
+### The ledger
+
+- "Ledger" opens it over any screen, and "Close" or Escape goes back to that screen as it was.
+- A journey gets its entry as its twelfth bundle is left behind. One that an older page finished gets it when this page first finds it, if it's still the journey that you're on.
+- Entries are listed newest first, with the caravan, the average miss, the rank and any habits that the reckoning named. The chart has their averages, oldest first. An entry reopens its reckoning, which can be copied, and leaves your journey alone.
+- With under three entries, a habit's card says "Too soon to say". After that it goes by the habit's nine trials in the latest three entries, and four baits or more is "Has hold of you", with the habit's advice.
+- With fewer, if any earlier three entries in a row had four or more, two or three is "Fading", and none or one is "Broken". Those three may overlap the latest three. Otherwise it's "No hold".
+
+### Drills
+
+- "Practice", on a habit's card in the ledger or in a reckoning, starts a drill in place of any that's under way. Every bundle tests that habit. They're new each time, and never a caravan's.
+- The habit and its advice are given before the pin, and nothing is marked on the bundle. Only the first pin counts.
+- A pin is clean if it doesn't take the bait and the camel doesn't object. Any other sets the run back to 0. The run that's shown changes with the verdict, so it doesn't give that away.
+- Moving on from a fourth clean pin in a row passes the drill, even on the twelfth bundle, and the ledger's card counts it. Otherwise the twelfth bundle ends it with "Not yet".
+- The journey waits meanwhile. A drill and its result survive a reload, and tabs share them as they do a journey.
+- "Back to the caravan", or any caravan's link, ends a drill without asking. A link may then still ask about the journey.
 
 ## What's proved
 
