@@ -1,5 +1,6 @@
 import ./bundle { Bundle, block }
 import ./geometry { Point }
+import ./ledger { Ledger }
 
 // Twelve bundles that balance at the origin, so that a pin at (2 * n, 0) misses by n tenths.
 fn planks() -> List<Round> {
@@ -14,13 +15,16 @@ fn reloaded(career: Career) -> Career {
 type FewCaravans = Int where 1 <= it <= 3
 type Step = pin(miss: u8) | move_on | finish(miss: u8) | open(FewCaravans, is_sure: Bool) | reload
 
-// The rules for the best, in the words of README.md.
+// The rules for the best and the ledger, in the words of README.md.
 data Diary {
   number: Int = 1,
   misses: List<Int> = [],
   seen: Set<Int> = Set(),
   is_replay: Bool = false,
   best: Int? = none,
+  is_finished: Bool = false,
+  // Each entry's caravan and average.
+  entries: List<(Int, Int)> = [],
 }
 
 fn Diary.pin(edit self, miss: Int) {
@@ -29,14 +33,16 @@ fn Diary.pin(edit self, miss: Int) {
 }
 
 fn Diary.move_on(edit self) {
-  if @misses.size < 12 or @is_replay { return }
+  if @misses.size < 12 or @is_replay or @is_finished { return }
+  @is_finished = true
   average = (@misses.sum() + 6) / 12
+  @entries.push((@number, average))
   if @best is none or average < (@best else 0) { @best = average }
 }
 
 fn Diary.open(edit self, number: Int, is_sure: Bool) {
   if number == @number or not (is_sure or @misses.is_empty()) { return }
-  self = Diary { number, seen: @seen, is_replay: @seen.has(number), best: @best }
+  self = Diary { number, seen: @seen, is_replay: @seen.has(number), best: @best, entries: @entries }
 }
 
 fn take_step(edit career: Career, edit diary: Diary, step: Step, rounds: [Round]) {
@@ -68,6 +74,21 @@ test "the best is that of the journeys that began on unseen caravans" (steps: Li
     take_step(edit career, edit diary, step, rounds)
     expect career.best == diary.best and career.is_replay() == diary.is_replay
     for number in 1..=3 { expect career.has_seen(number) == diary.seen.has(number) }
+  }
+}
+
+test "so are the entries, each once, however often the ledger is told" (steps: List<Step>) {
+  rounds = planks()
+  var career = Career(1), diary = Diary {}, book = Ledger()
+  for step in steps {
+    take_step(edit career, edit diary, step, rounds)
+    if step is :reload {
+      book = json.try_decode<Ledger>(json.encode(book)) else panic("the ledger can't be read")
+    }
+
+    book.enter(career, rounds)
+    expect book.entries.map(it => (Int(it.journey.number), Int(it.average))) == diary.entries
+    expect book.has_entry_for(career) == diary.is_finished
   }
 }
 

@@ -5,15 +5,20 @@ import widgets/dialog
 import ./caravan { CaravanNumber, caravan_count, round_count }
 import ./career { Career }
 import ./geometry { Point }
+import ./ledger { Ledger }
 
 // A link that a friend has sent names a caravan, and otherwise a newcomer gets any.
 var first_number: CaravanNumber = linked_number() else (1 + Random.below(caravan_count))
 
 live saved = storage.slot("where-the-load-balances", Career(@first_number))
 
+// The ledger has its own slot, where a tab that still runs an older page can't save over it.
+live saved_ledger = storage.slot("where-the-load-balances-ledger", Ledger())
+
 pub live journey = @saved.value.journey
 pub live best = @saved.value.best
 pub live is_replay = @saved.value.is_replay()
+pub live entries = @saved_ledger.value.entries
 
 live number = @journey.number
 pub live rounds = List.filled_by(round_count, index => caravan.deal(@number, index))
@@ -29,6 +34,26 @@ pub fn pin(point: Point) {
 pub fn move_on() {
   (shown, dealt) = (copy @journey, copy @rounds)
   @saved.change(career => if career.journey == shown { career.move_on(dealt) })
+  enter_journey()
+}
+
+fn enter_journey() {
+  if not @saved_ledger.value.owes_entry_to(@saved.value) { return }
+  (career, dealt) = (copy @saved.value, copy @rounds)
+  @saved_ledger.change(book => book.enter(career, dealt))
+}
+
+// An older page may have finished the journey.
+task enter_older_journey {
+  restart on @journey
+
+  enter_journey()
+}
+
+fn catch_up() {
+  @saved.read_again()
+  @saved_ledger.read_again()
+  enter_journey()
 }
 
 pub action start_another() {
@@ -42,6 +67,7 @@ pub action start_another() {
 fn start(linked: CaravanNumber?) {
   var given_up: CaravanNumber? = none, offered: CaravanNumber? = none
   loop {
+    catch_up()
     wanted = linked else deal_caravan(offered)
     if @saved.change(career => career.switch_to(wanted, given_up)) { return }
 
@@ -63,7 +89,6 @@ fn start(linked: CaravanNumber?) {
 
 // Keeps to the caravan that the player was offered, if it can still be dealt.
 fn deal_caravan(offered: CaravanNumber?) -> CaravanNumber {
-  @saved.read_again()
   choices = @saved.value.next_caravans()
   if offered is some(kept) and choices.has(kept) { return kept }
   choices[Random.below(choices.size)]

@@ -11,6 +11,7 @@ import ./sketch { Dot }
 with test_tabs
 
 const slot = "where-the-load-balances"
+const ledger_slot = "where-the-load-balances-ledger"
 
 // What the first release saved, which has to go on opening.
 data Saved { journey: Journey, best: Size? = none }
@@ -272,6 +273,46 @@ fn career_through(numbers: [CaravanNumber]) -> Career {
   }
 
   career
+}
+
+// The caravan of each entry that's saved, oldest first.
+fn stored_entries(tab: BrowserTab) -> List<Int> {
+  text = tab.stored(:local, ledger_slot) else return []
+  book = json.try_decode<Ledger>(text) else panic("the ledger can't be read")
+  book.entries.map(entry => Int(entry.journey.number))
+}
+
+test "two tabs that finish a journey together give it one entry" {
+  set_time_limit(120s)
+  first = open_after(List.filled(12, 0), 11)
+  second = open_tab("/")
+  wait(2s)
+  expect stored_entries(first).is_empty()
+  for tab in [first, second] {
+    tab.hover("The reckoning")
+    tab.pointer_down()
+  }
+
+  for tab in [first, second] { tab.pointer_up() }
+  second.reload()
+  expect stored_entries(first) == [1]
+}
+
+test "a tab that runs the older page takes no entry away, and its journey gets one" {
+  tab = open_after(List.filled(12, 0), 12)
+  store_journey(tab, journey_after(5, 3))
+  expect stored_entries(tab) == [1]
+  store_journey(tab, journey_after(5, 12))
+  expect stored_entries(tab) == [1, 5]
+}
+
+test "a journey that was finished while the question was open is entered before it's left" {
+  set_time_limit(120s)
+  tab = open_after([10], 1)
+  tab.visit("/?caravan=5")
+  tab.store(:local, slot, json.encode(Saved { journey: journey_after(1, 12) }), is_heard: false)
+  tab.click("Leave")
+  expect tab.is_visible("Caravan 5") and stored_entries(tab) == [1]
 }
 
 test "whatever a tab does before it hears of another's play, that play isn't forgotten" {

@@ -1,4 +1,5 @@
 // The shortcuts that an eye takes, and the spot that each of them would pick.
+import json { Json }
 import ./bundle { Bundle }
 import ./geometry { Point }
 import ./piece { Piece }
@@ -8,6 +9,8 @@ pub table Habit | label: Str {
   biggest       | "the biggest piece"
   darkest       | "the darkest piece"
 }
+
+pub Habit is Json
 
 // The piece at this position looks at least a quarter bigger than every other.
 spec fn is_biggest(pieces: [Piece], at: Int) -> Bool {

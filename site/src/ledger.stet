@@ -1,0 +1,93 @@
+// The journeys that a player has finished.
+import json { Json }
+import ./career { Career }
+import ./habit { Habit }
+import ./journey { Journey }
+import ./round { Round }
+import ./tally { Attempt }
+
+// The sums are kept beside the pins, since dealing every entry's bundles again would take minutes.
+pub type Entry {
+  pub readonly journey: Journey,
+  pub readonly average: Size,
+  // The habit behind each bait that was taken.
+  baits: List<Habit>,
+}
+  claim @journey.loaded == 12
+
+pub Entry is Json
+
+fn Entry.new(journey: Journey, attempts: [Attempt]) -> Entry {
+  require journey.loaded == 12, attempts.size == 12
+
+  // An entry says what its reckoning does.
+  claim result.journey == journey and tally.average_miss(attempts) == some(result.average)
+  claim every habit: Habit {
+    result.times_baited(habit) == tally.times_baited(attempts, habit)
+  }
+
+  claim every habit: Habit { result.has_habit(habit) == tally.has_habit(attempts, habit) }
+
+  var baits = List<Habit>()
+  for attempt in attempts {
+    if attempt.is_baited() and attempt.round.bait is some(bait) { baits.push(bait.habit) }
+  }
+
+  average = tally.average_miss(attempts) else panic("a finished journey has no pins")
+  Entry { journey, average, baits }
+}
+
+pub fn Entry.times_baited(self, habit: Habit) -> Int { @baits.count(it => it == habit) }
+
+pub fn Entry.has_habit(self, habit: Habit) -> Bool { @times_baited(habit) >= 2 }
+
+// The oldest entry is first.
+pub type Ledger { pub readonly entries: List<Entry> = [] }
+  // An entry never changes or goes.
+  claim every method {
+    @entries.size >= old @entries.size and @entries[..old @entries.size] == old @entries
+  }
+
+pub Ledger is Json
+
+pub fn Ledger.new() -> Ledger { Ledger {} }
+
+spec fn entries_of(ledger: Ledger, journey: Journey) -> Int {
+  ledger.entries.count(entry => entry.journey == journey)
+}
+
+// A replay has no entry, even if its pins are just those of the journey that has one.
+pub fn Ledger.has_entry_for(self, career: Career) -> Bool {
+  claim result == (not career.is_replay() and entries_of(self, career.journey) >= 1)
+  claim if result { career.journey.loaded == 12 }
+
+  not career.is_replay() and @entries.any(entry => entry.journey == career.journey)
+}
+
+pub fn Ledger.owes_entry_to(self, career: Career) -> Bool {
+  career.journey.current() is none and not career.is_replay() and not @has_entry_for(career)
+}
+
+// Gives the career's journey its entry, if it's owed one. `rounds` are its caravan's twelve.
+pub fn Ledger.enter(edit self, career: Career, rounds: [Round]) {
+  spec counts = career.journey.loaded == 12 and not career.is_replay()
+  claim if counts and entries_of(old self, career.journey) == 0 {
+    @entries == old @entries + [Entry(career.journey, career.attempts(rounds))]
+  } else {
+    @entries == old @entries
+  }
+
+  // A journey that counts is never left out or entered twice, and no other gets in.
+  claim every journey: Journey {
+    entries_of(self, journey)
+      == if counts and journey == career.journey {
+        max(1, entries_of(old self, journey))
+      } else {
+        entries_of(old self, journey)
+      }
+  }
+
+  if @owes_entry_to(career) {
+    @entries.push(Entry(career.journey, career.attempts(rounds)))
+  }
+}

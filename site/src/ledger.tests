@@ -1,0 +1,34 @@
+import ./caravan
+import ./geometry { Point }
+
+// Takes the bait on these bundles, which are counted from 1, and pins every other true point.
+pub fn pins_for(rounds: [Round], baited: [Int]) -> List<Point> {
+  List.filled_by(rounds.size, i => {
+    if baited.has(i + 1) { rounds[i].bait?.spot else panic("no bait") } else { rounds[i].balance }
+  })
+}
+
+// A ledger of these caravans, each with the bundles whose bait was taken.
+pub fn ledger_of(journeys: [(caravan.CaravanNumber, List<Int>)]) -> Ledger {
+  var book = Ledger()
+  for (number, baited) in journeys {
+    rounds = List.filled_by(12, index => caravan.deal(number, index))
+    var career = Career(number)
+    for point in pins_for(rounds, baited) {
+      career.pin(point)
+      career.move_on(rounds)
+    }
+
+    book.enter(career, rounds)
+  }
+
+  book
+}
+
+test "an entry has its journey's average, its baits and the habits that they make" {
+  [entry] = ledger_of([(1, [4, 5, 7, 11])]).entries else panic("not one entry")
+  expect entry.journey.number == 1
+  expect Habit.all.map(habit => entry.times_baited(habit)) == [0, 1, 3]
+  expect Habit.all.filter(habit => entry.has_habit(habit)) == [:darkest]
+  expect ledger_of([(1, [5, 7, 11]), (23, [6])]).entries.map(it => it.average) == [16, 5]
+}
