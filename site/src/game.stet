@@ -35,10 +35,20 @@ pub fn move_on() {
   (shown, dealt) = (copy @journey, copy @rounds)
   @saved.change(career => if career.journey == shown { career.move_on(dealt) })
   enter_journey()
+  arrive()
 }
 
+// A new screen can put a button under the second half of a double tap. While this is running, the
+// buttons that would leave that screen do nothing.
+action arrive() {
+  restart if running
+
+  await sleep(500ms)
+}
+
+// This also tries again to save any entry that the browser had no room for.
 fn enter_journey() {
-  if not @saved_ledger.value.owes_entry_to(@saved.value) { return }
+  if not @saved_ledger.value.owes_entry_to(@saved.value) and not @saved_ledger.has_failed { return }
   (career, dealt) = (copy @saved.value, copy @rounds)
   @saved_ledger.change(book => book.enter(career, dealt))
 }
@@ -59,6 +69,7 @@ fn catch_up() {
 pub action start_another() {
   skip if running
 
+  if arrive.running and @journey.current() is none { return }
   await start(none)
 }
 
@@ -69,6 +80,12 @@ fn start(linked: CaravanNumber?) {
   loop {
     catch_up()
     wanted = linked else deal_caravan(offered)
+
+    // There's nothing to ask about a journey that the ledger keeps.
+    if @saved_ledger.value.has_entry_for(@saved.value) and not @saved_ledger.has_failed {
+      given_up = @number
+    }
+
     if @saved.change(career => career.switch_to(wanted, given_up)) { return }
 
     (given_up, offered) = (@number, wanted)

@@ -92,6 +92,20 @@ fn store_journey(tab: BrowserTab, kept: Journey) {
   tab.store(:local, slot, json.encode(Saved { journey: kept }))
 }
 
+// Opens a replay of caravan 1 that has these pins, and has left every bundle behind.
+pub fn open_replayed(pins: [Point]) -> BrowserTab {
+  tab = open_blank_tab()
+  store_replay(tab, pins)
+  tab.visit("/")
+  tab
+}
+
+// The older page's save of a finished replay of caravan 1.
+pub fn store_replay(tab: BrowserTab, pins: [Point]) {
+  played = `{"number":1,"pins":` + json.encode(pins) + `,"loaded":12}`
+  tab.store(:local, slot, `{"journey":` + played + `,"best":5,"seen_before":[1]}`)
+}
+
 // Has another tab put this pin in a caravan's bundle.
 pub fn store_pinned(tab: BrowserTab, number: CaravanNumber, index: Int, point: Point) {
   var kept = journey_after(number, index)
@@ -108,7 +122,9 @@ test "pins are lost only by a yes to leaving their own caravan, whatever another
   (bundles, is_link) = (each(0, 1, 12), each(true, false))
   tab = open_blank_tab()
   start = journey_after(1, bundles)
-  store_journey(tab, start)
+
+  // Of finished journeys, only a replay is still asked about.
+  if bundles < 12 { store_journey(tab, start) } else { store_replay(tab, start.pins) }
   tab.visit(if is_link { "/?caravan=5" } else { "/" })
   if not is_link {
     tab.click(if bundles < 12 { "New caravan" } else { "Load another caravan" })
@@ -154,12 +170,41 @@ test "a question that was left open doesn't wipe the caravan that another tab ha
   expect second.is_visible("Caravan 5") and second.is_visible("Bundle 2 of 12")
 }
 
-test "a friend's link doesn't wipe a reckoning without asking" {
-  tab = open_after(List.filled(12, 0), 12)
+test "a friend's link doesn't wipe a replay's reckoning without asking" {
+  tab = open_replayed(List.filled(12, Point {}))
   tab.visit("/?caravan=5")
   expect tab.is_visible("Leave caravan 1 for caravan 5?")
   tab.click("Stay")
   expect tab.is_visible("Caravan 1 reaches Timbuktu")
+}
+
+test "a journey that has its entry is left without asking, by the button or by a link" {
+  tab = open_after(List.filled(12, 0), 12)
+  if each(true, false) { tab.click("Load another caravan") } else { tab.visit("/?caravan=5") }
+  expect tab.is_visible("Bundle 1 of 12") and tab.count(css("dialog")) == 0
+  expect stored_entries(tab) == [1]
+}
+
+test "a replay is asked about, even with the very pins of the caravan's entry" {
+  tab = open_after(List.filled(12, 0), 12)
+  store_replay(tab, stored_journey(tab).pins)
+  tab.click("Load another caravan")
+  expect tab.is_visible("Its reckoning will be lost. Your best average is kept.")
+  expect stored_entries(tab) == [1]
+}
+
+test "a journey is asked about until there's room to save its entry" {
+  set_time_limit(120s)
+  tab = open_after(List.filled(12, 0), 11)
+  wait(2s)
+  tab.set_storage_full(true)
+  tab.click("The reckoning")
+  wait(1s)
+  tab.click("Load another caravan")
+  tab.click("Stay")
+  tab.set_storage_full(false)
+  tab.click("Load another caravan")
+  expect tab.is_visible("Bundle 1 of 12") and stored_entries(tab) == [1]
 }
 
 test "a double tap on the last bundle's button doesn't wipe the reckoning unseen" {
@@ -168,6 +213,7 @@ test "a double tap on the last bundle's button doesn't wipe the reckoning unseen
   tab.click("The reckoning")
 
   // On a phone, this button can come up under the same finger.
+  wait(each(0ms, 400ms))
   tab.click("Load another caravan")
   expect tab.count(css(".reckoning")) == 1
 }
@@ -178,9 +224,8 @@ test "the best average is kept, and only a finished journey can beat it" {
   wait(2s)
   tab.click("The reckoning")
   expect tab.texts(css("dd")) == ["0.6 squares", "Head loader", after]
+  wait(500ms)
   tab.click("Load another caravan")
-  expect tab.is_visible("Its reckoning will be lost. Your best average is kept.")
-  tab.click("Leave")
   expect tab.is_visible("Bundle 1 of 12")
   kept = json.try_decode<Saved>(tab.stored(:local, slot) else "")
   expect kept?.best == min(before, 6)
@@ -223,7 +268,7 @@ test "a reload or the journey's own link begins no replay" {
 test "copying the answers sets no best, and a caravan that was only looked at still can" {
   set_time_limit(120s)
   tab = open_after(List.filled(12, 20), 12, best: 10)
-  leave_for(tab, 23)
+  tab.visit("/?caravan=23")
   tab.reload()
   tab.visit("/?caravan=1")
   play(tab, 1, 0, 12, 0)
@@ -349,7 +394,7 @@ test "either button deals the one caravan that's still unseen" {
 
   tab = open_saved(json.encode(career))
   tab.click(button)
-  tab.click("Leave")
+  if button == "New caravan" { tab.click("Leave") }
   expect tab.is_visible("Caravan 640")
 }
 

@@ -54,14 +54,12 @@ test "a player who always pins the biggest piece is told so" {
     == "{((F64(misses.sum()) / 12.0).round() / 10.0).to_fixed(1)} squares"
 
   tab.click("Load another caravan")
-  tab.click("Leave")
   expect tab.is_visible("Bundle 1 of 12") and tab.count(css(".passed")) == 0
 }
 
 test "a double click on the last button doesn't pin the next caravan's first bundle" {
   tab = open_after(List.filled(12, 0), 12)
   tab.click("Load another caravan")
-  tab.click("Leave")
   tab.click(css(stage))
   expect tab.count(css(".pin")) == 0
   wait_for_bundle()
