@@ -5,8 +5,7 @@ import ./game
 import ./habit { Habit }
 import ./marks { Pin, TruePoint }
 import ./pose { Pose, stage_size }
-import ./route { Camel }
-import ./scenery { Scenery }
+import ./report { Report }
 import ./sharing { ShareButton }
 import ./sketch { Dot }
 import ./tally { Attempt }
@@ -15,46 +14,42 @@ import ./wording
 pub view Reckoning(attempts: [Attempt]) {
   average = tally.average_miss(attempts) else return
 
-  <main class="reckoning light">
-    <header>
-      <Scenery/>
-      <div class="string">
-        for _ in 0..5 { <Camel/> }
-      </div>
-      <div class="summary">
-        <p class="caption">"Caravan {game.journey.number} reaches Timbuktu"</p>
-        <h1 tabindex="-1" autofocus>{wording.headline(attempts)}</h1>
-        <dl>
-          <div><dt>"Average miss"</dt><dd>{wording.squares(average)}</dd></div>
-          <div><dt>"You’re hired as"</dt><dd>{tally.rank_for(average)}</dd></div>
-          if game.best is some(best) {
-            <div><dt>"Your best"</dt><dd>{wording.squares(best)}</dd></div>
-          }
-        </dl>
-        if game.is_replay {
-          <p class="replay">"A replay, so it doesn’t count toward your best."</p>
+  <Report
+    class="reckoning"
+    caption="Caravan {game.journey.number} reaches Timbuktu"
+    headline={wording.headline(attempts)}
+  >
+    view summary() {
+      <dl>
+        <div><dt>"Average miss"</dt><dd>{wording.squares(average)}</dd></div>
+        <div><dt>"You’re hired as"</dt><dd>{tally.rank_for(average)}</dd></div>
+        if game.best is some(best) {
+          <div><dt>"Your best"</dt><dd>{wording.squares(best)}</dd></div>
         }
-        <div class="row">
-          <button class="primary" on.click={game.start_another()}>
-            "Load another caravan"
-            <Icon name={icons.arrow_right}/>
-          </button>
-          <ShareButton
-            number={game.journey.number}
-            is_replay={game.is_replay}
-            attempts={attempts}
-            average={average}
-          />
-        </div>
+      </dl>
+      if game.is_replay {
+        <p class="replay">"A replay, so it doesn’t count toward your best."</p>
+      }
+      <div class="row">
+        <button class="primary" on.click={game.start_another()}>
+          "Load another caravan"
+          <Icon name={icons.arrow_right}/>
+        </button>
+        <ShareButton
+          number={game.journey.number}
+          is_replay={game.is_replay}
+          attempts={attempts}
+          average={average}
+        />
       </div>
-    </header>
+    }
     <section>
       <h2>"Three habits of the eye"</h2>
       <p>
         "Each was tested on three bundles, where it predicts a spot at least three squares from the true point. "
         "A miss of over a square that lands in the shaded fan takes the bait, and two of those make a habit."
       </p>
-      <div class="findings">
+      <div class="cards">
         for habit in Habit.all { <Finding habit={habit} attempts={attempts}/> }
       </div>
     </section>
@@ -64,7 +59,7 @@ pub view Reckoning(attempts: [Attempt]) {
         for i, attempt in attempts key i { <Keepsake attempt={attempt} index={i}/> }
       </ol>
     </section>
-  </main>
+  </Report>
 }
 
 // In a finding's chart, the bait is this far to the right of the true point.
