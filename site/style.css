@@ -15,6 +15,7 @@
 
 html { font-size: clamp(100%, min(1.15vw, 2vh), 150%); }
 body { margin: 0; background: var(--paper); }
+html:has(.whole-screen) { overflow: hidden; }
 
 .caption { margin: 0; font: 600 0.72rem/1.3 var(--font-sans); letter-spacing: 0.09em; text-transform: uppercase; color: var(--muted-foreground); }
 
@@ -43,12 +44,14 @@ body { margin: 0; background: var(--paper); }
 }
 
 .yard > header { grid-area: title; display: flex; align-items: center; justify-content: space-between; padding: 1.1rem 1rem 0.9rem var(--gutter); }
-.yard h1 { margin: 0; font-size: 1.55rem; }
+.yard h1 { flex: 1; margin: 0; font-size: 1.45rem; line-height: 1; }
+.yard > header button { flex: none; }
+.yard > header button:not(.icon) { padding-inline: 0.5rem; }
 
 @media (max-aspect-ratio: 1/1), (max-height: 30rem) {
   .yard { --gutter: 1rem; --dune-height: 6.5rem; --route-height: 3rem; }
   .yard > header { padding: 0.2rem 0.5rem 0.2rem var(--gutter); }
-  .yard h1 { font-size: 1.2rem; }
+  .yard h1 { font-size: min(1.2rem, 5.3vmin); }
 }
 
 @media (max-aspect-ratio: 1/1) {

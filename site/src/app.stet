@@ -3,6 +3,7 @@ import icons { Icon }
 import widgets/dialog
 import widgets/toasts
 import ./game
+import ./ledger_screen { LedgerButton, LedgerScreen }
 import ./reckoning { Reckoning }
 import ./route { Route }
 import ./yard { Yard }
@@ -20,6 +21,7 @@ view Page() {
         >
           <Icon name={icons.rotate_ccw}/>
         </button>
+        <LedgerButton/>
       </header>
       <Yard
         key={(game.journey.number, index)}
@@ -32,6 +34,7 @@ view Page() {
   } else {
     <Reckoning attempts={game.loaded}/>
   }
+  <LedgerScreen/>
   <dialog.ConfirmDialog/>
   <toasts.ToastList/>
 }

@@ -60,7 +60,8 @@ task enter_older_journey {
   enter_journey()
 }
 
-fn catch_up() {
+// Takes in whatever other tabs have saved, which this one may not have heard of.
+pub fn catch_up() {
   @saved.read_again()
   @saved_ledger.read_again()
   enter_journey()

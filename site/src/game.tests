@@ -320,6 +320,20 @@ fn career_through(numbers: [CaravanNumber]) -> Career {
   career
 }
 
+// Opens the first bundle of caravan 900, with this ledger from earlier.
+pub fn open_with_ledger(book: Ledger) -> BrowserTab {
+  tab = open_blank_tab()
+  store_journey(tab, Journey(900))
+  store_ledger(tab, book)
+  tab.visit("/")
+  tab.set_frame_rate(10)
+  tab
+}
+
+pub fn store_ledger(tab: BrowserTab, book: Ledger, is_heard: Bool = true) {
+  tab.store(:local, ledger_slot, json.encode(book), is_heard: is_heard)
+}
+
 // The caravan of each entry that's saved, oldest first.
 fn stored_entries(tab: BrowserTab) -> List<Int> {
   text = tab.stored(:local, ledger_slot) else return []

@@ -3,6 +3,7 @@ import icons { Icon }
 import ./cargo { Cargo }
 import ./game
 import ./habit { Habit }
+import ./ledger_screen { LedgerButton }
 import ./marks { Pin, TruePoint }
 import ./pose { Pose, stage_size }
 import ./report { Report }
@@ -19,6 +20,7 @@ pub view Reckoning(attempts: [Attempt]) {
     caption="Caravan {game.journey.number} reaches Timbuktu"
     headline={wording.headline(attempts)}
   >
+    view corner() { <LedgerButton/> }
     view summary() {
       <dl>
         <div><dt>"Average miss"</dt><dd>{wording.squares(average)}</dd></div>

@@ -1,6 +1,11 @@
 .report { --dune-height: 9rem; min-height: 100dvh; padding-bottom: 3rem; background: var(--paper); }
-header { position: relative; padding: 3rem 1rem 9.5rem; overflow: hidden; background: var(--sky); color: #fff; }
+header { position: relative; padding: 3.2rem 1rem 9.5rem; overflow: hidden; background: var(--sky); color: #fff; }
 .string { position: absolute; bottom: 2.6rem; left: 50%; display: grid; grid-template-columns: repeat(5, min(4rem, 17vw)); translate: -50% 0; }
+
+.corner { position: relative; z-index: 3; height: 0; }
+.corner :global(button) { position: absolute; top: 0.4rem; right: 0.5rem; padding-inline: 0.7rem; border: 1px solid rgb(255 255 255 / 0.5); background: #2c3768; color: #fff; }
+.report :global(:is(.corner, header) :focus-visible:not(h1)) { outline: 2px solid #f5c452; outline-offset: 2px; }
+.corner :global(button:hover) { background: var(--night); }
 
 .summary { position: relative; display: grid; justify-items: center; gap: 1rem; text-align: center; }
 .caption { color: #e6e3f5; }
@@ -22,7 +27,3 @@ h1 { max-width: 46rem; margin: 0; font-size: clamp(1.8rem, 5vw, 3rem); line-heig
 .report :global(article.found) { border-color: var(--pin); box-shadow: 0 0 0 1px var(--pin); }
 .report :global(h3) { margin: 0 0 0.2rem; font: 700 1.2rem var(--font-heading); }
 .report :global(h3)::first-letter { text-transform: uppercase; }
-
-@media (max-width: 40rem) {
-  header { padding-top: 2rem; }
-}

@@ -2,8 +2,16 @@
 import ./route { Camel }
 import ./scenery { Scenery }
 
-pub view Report(caption: Str, headline: Str, summary: view(), children: view(), ...main) {
+pub view Report(
+  caption: Str,
+  headline: Str,
+  corner: view(),
+  summary: view(),
+  children: view(),
+  ...main,
+) {
   <main class="report light" ...>
+    <div class="corner">corner()</div>
     <header>
       <Scenery/>
       <div class="string">

@@ -2,6 +2,7 @@
 import ./bundle { Bundle }
 import ./geometry { Point }
 import ./habit { Habit }
+import ./ledger { Entry }
 import ./piece { Piece }
 import ./round { Round }
 import ./tally { Attempt }
@@ -75,4 +76,13 @@ pub table advice(habit: Habit) -> Str {
 pub fn footnote(attempt: Attempt) -> Text {
   bait = attempt.round.bait else return "A lesson"
   if attempt.is_baited() { "Drawn to {bait.habit.label}" } else { "Bait: {bait.habit.label}" }
+}
+
+pub fn journeys_kept(count: Int) -> Text {
+  if count == 0 { "No entries yet" } else { count.with_noun("entry", "entries") }
+}
+
+pub fn habits_named(entry: Entry) -> Text {
+  named = Habit.all.filter(habit => entry.has_habit(habit))
+  if named.is_empty() { "no habit" } else { named.map(habit => habit.label).join(", ") }
 }

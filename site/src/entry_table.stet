@@ -1,0 +1,35 @@
+// The ledger's entries, newest first.
+import fields { Fields }
+import extra/data_table
+import ./ledger { Entry }
+import ./wording
+import ./tally
+
+data Line { position: Int, caravan: Text, average: Text, rank: Text, habits: Text }
+Line is Fields
+
+fn line_for(position: Int, entry: Entry) -> Line {
+  Line {
+    position,
+    caravan: "Caravan {entry.journey.number}",
+    average: wording.squares(entry.average),
+    rank: tally.rank_for(entry.average),
+    habits: wording.habits_named(entry),
+  }
+}
+
+pub view EntryTable(entries: [Entry]) {
+  live lines = List.filled_by(entries.size, i => line_for(i, entries[i])).reversed()
+  live columns = [
+    data_table.column("caravan", "Caravan", sortable: false, width: 140),
+    data_table.column("average", "Average miss", sortable: false, width: 120),
+    data_table.column("rank", "Rank", sortable: false, width: 180),
+    data_table.column("habits", "Habits named", sortable: false),
+  ]
+  live table = data_table.table(@lines, line => "{line.position}", @columns)
+
+  <div class="entries">
+    <data_table.Table table={@table} label="Your journeys, newest first"/>
+    if entries.size > data_table.Query {}.page_size { <data_table.Footer table={@table}/> }
+  </div>
+}

@@ -1,0 +1,106 @@
+import test_tabs { BrowserTab, css, open_tab, wait }
+import ./caravan { CaravanNumber }
+import ./game { open_after, open_with_ledger, store_ledger, store_replay }
+import ./geometry { Point }
+import ./ledger { ledger_of, pins_for }
+import ./playing { open_caravan, pin_and_move_on }
+import ./sketch { Dot }
+import ./round
+
+with test_tabs
+
+fn rounds_of(number: CaravanNumber) -> List<round.Round> {
+  List.filled_by(12, index => caravan.deal(number, index))
+}
+
+// Plays the whole caravan that's showing, and takes the bait on these bundles.
+fn play(tab: BrowserTab, number: CaravanNumber, baited: [Int]) {
+  playing.wait_for_bundle()
+  for point in pins_for(rounds_of(number), baited) { pin_and_move_on(tab, Dot.of(point)) }
+}
+
+pub fn entries(tab: BrowserTab) -> List<Text> { tab.texts(css(".entries tbody tr")) }
+
+const first_entry = "Caravan 1 1.6 squares Apprentice the darkest piece"
+
+test "a finished journey gets an entry, which outlasts a reload and the next caravan" {
+  set_time_limit(120s)
+  tab = open_caravan()
+  tab.click("Ledger")
+  expect entries(tab).is_empty()
+    and tab.is_visible(
+      "Finish all twelve bundles of a caravan that’s new to you, and it gets an entry here."
+    )
+  tab.click("Close")
+  play(tab, 1, [5, 7, 11])
+  for _ in 0..2 {
+    tab.click("Ledger")
+    expect entries(tab) == [first_entry]
+    tab.reload()
+  }
+
+  tab.visit("/?caravan=23")
+  expect tab.is_visible("Caravan 23") and tab.count(css("dialog")) == 0
+  tab.click("Ledger")
+  expect entries(tab) == [first_entry]
+}
+
+test "the entries are listed newest first, even those that this tab hasn't heard of" {
+  tab = open_caravan()
+  store_ledger(tab, ledger_of([(1, [5, 7, 11]), (23, [6]), (77, [])]), is_heard: false)
+  tab.click("Ledger")
+  expect entries(tab) == [
+    "Caravan 77 0.0 squares Master of the caravan no habit",
+    "Caravan 23 0.5 squares Head loader no habit",
+    first_entry,
+  ]
+}
+
+test "an older save's finished journey gets its entry once, and keeps its best" {
+  set_time_limit(120s)
+  tab = open_after(List.filled(12, 20), 12, best: 5)
+  for step in 0..3 {
+    if step < 2 {
+      expect tab.texts(css("dd")) == ["1.0 squares", "Loader", "0.5 squares"]
+    }
+
+    tab.click("Ledger")
+    expect entries(tab) == ["Caravan 1 1.0 squares Loader no habit"]
+    tab.click("Close")
+    if step == 0 { tab.reload() } else if step == 1 { tab.click("Load another caravan") }
+  }
+
+  expect (tab.stored(:local, "where-the-load-balances") else "").contains(`"best":5`)
+}
+
+test "an older save's replay gets none" {
+  tab = game.open_replayed(rounds_of(1).map(it => it.balance.plus(Point { x: 20 })))
+  tab.click("Ledger")
+  expect entries(tab).is_empty() and tab.is_visible("No entries yet")
+}
+
+test "closing the ledger goes back to the screen as it was, by keyboard too" {
+  set_time_limit(120s)
+  tab = open_after([0, 30], 1)
+  wait(2s)
+  tab.click("Hang from true point")
+  wait(5s)
+  before = tab.screen()
+  tab.press_in("Ledger", "enter")
+  expect tab.is_focused(css(".ledger h1"))
+  if each(true, false) { tab.press("escape") } else { tab.press_in("Close", "enter") }
+  expect tab.screen() == before and tab.is_focused("Ledger")
+}
+
+test "a double tap on a phone shows the reckoning, and makes one entry" {
+  set_time_limit(120s)
+  (width, height) = each((390, 800), (320, 568), (568, 320))
+  tab = open_after(List.filled(12, 0), 11)
+  tab.resize(width, height)
+  wait(2s)
+  tab.double_click("The reckoning")
+  wait(1s)
+  expect tab.is_visible("Caravan 1 reaches Timbuktu") and tab.count(css("dialog, .stage")) == 0
+  tab.click("Ledger")
+  expect entries(tab).size == 1
+}
