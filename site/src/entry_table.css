@@ -1,2 +1,7 @@
 .entries { --border: var(--rule); display: grid; grid-template-columns: minmax(0, 1fr); gap: 0.8rem; margin-top: 1rem; }
 .entries :global(:is(div, tr, th)) { --row-background: var(--paper); background: none; }
+
+@media (max-width: 40rem) {
+  .entries :global(td:last-child) { grid-column: 1 / -1; }
+  .entries :global(nav button) { width: 1.8rem; min-width: 0; padding: 0; }
+}

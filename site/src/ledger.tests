@@ -32,3 +32,19 @@ test "an entry has its journey's average, its baits and the habits that they mak
   expect Habit.all.filter(habit => entry.has_habit(habit)) == [:darkest]
   expect ledger_of([(1, [5, 7, 11]), (23, [6])]).entries.map(it => it.average) == [16, 5]
 }
+
+// An entry for every caravan, of which only the last has true sums and pins.
+pub fn full_ledger() -> Ledger {
+  [last] = ledger_of([(999, [4])]).entries else panic("not one entry")
+  pins = json.encode(last.journey.pins)
+  var entries = List.filled_by(998, i => Entry {
+    journey: json.try_decode<Journey>(
+      `{"number":` + "{i + 1}" + `,"loaded":12,"pins":` + pins + "}"
+    ) else panic("no journey"),
+    average: 20 - i / 60 + i * i % 7,
+    baits: List.filled_by(i % 10, bait => Habit.all[bait % 3]),
+  })
+
+  entries.push(last)
+  Ledger { entries }
+}

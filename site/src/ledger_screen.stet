@@ -3,6 +3,7 @@ import widgets/dialog
 import ./entry_table { EntryTable }
 import ./game
 import ./report { Report }
+import ./trend { Trend }
 import ./wording
 
 var is_open = false
@@ -38,6 +39,11 @@ view Contents() {
       }
     }
     if not game.entries.is_empty() {
+      <section>
+        <h2>"Your average miss"</h2>
+        <p>"In squares, journey by journey. Lower is better."</p>
+        <Trend entries={game.entries}/>
+      </section>
       <section>
         <h2>"Your journeys"</h2>
         <p>"The newest is first."</p>

@@ -104,3 +104,40 @@ test "a double tap on a phone shows the reckoning, and makes one entry" {
   tab.click("Ledger")
   expect entries(tab).size == 1
 }
+
+test "the chart has the averages, oldest to newest, on the scale that it shows" {
+  tab = open_with_ledger(ledger_of([(1, [5, 7, 11]), (23, [6]), (77, [])]))
+  tab.click("Ledger")
+  expect tab.texts(css(".trend text")) == ["2.0", "1.0", "0.0"]
+  expect tab.name_of(css(".trend > svg"))
+    == "Average misses, from 1.6 squares in the oldest entry to 0.0 squares in the newest"
+  [top, _, bottom] = tab.bounding_boxes(css(".trend text")).map(it => it.y + it.height / 2.0)
+    else panic("another scale")
+  dots = tab.bounding_boxes(css(".trend circle"))
+  expect dots.size == 3 and dots[0].x < dots[1].x < dots[2].x
+  for i, average in [1.6, 0.5, 0.0] {
+    height = (bottom - dots[i].y - dots[i].height / 2.0) / (bottom - top)
+    expect (2.0 * height).is_near(average, 0.02)
+  }
+
+  line = playing.numbers_of(tab, ".trend polyline", "points")
+  expect [line[1], line[3], line[5]] == [20.0, 75.0, 100.0]
+}
+
+test "one perfect journey has a chart too" {
+  tab = open_with_ledger(ledger_of([(77, [])]))
+  tab.click("Ledger")
+  expect tab.texts(css(".trend text")) == ["1.0", "0.5", "0.0"]
+  expect tab.attribute(css(".trend circle"), "cy") == "100%"
+}
+
+test "a full ledger charts every entry, and lists them a page at a time" {
+  set_time_limit(120s)
+  tab = open_with_ledger(ledger.full_ledger())
+  tab.click("Ledger")
+  expect tab.is_visible("999 entries")
+    and playing.numbers_of(tab, ".trend polyline", "points").size == 2 * 999
+  expect entries(tab)[0].starts_with("Caravan 999 ")
+  tab.click("Page 40")
+  expect (entries(tab).last() else "").starts_with("Caravan 1 ")
+}

@@ -86,3 +86,12 @@ pub fn habits_named(entry: Entry) -> Text {
   named = Habit.all.filter(habit => entry.has_habit(habit))
   if named.is_empty() { "no habit" } else { named.map(habit => habit.label).join(", ") }
 }
+
+pub fn trend(entries: [Entry]) -> Text {
+  match entries.map(entry => squares(entry.average)) {
+    [] => "No average misses yet"
+    [only] => "One average miss, of {only}"
+    [oldest, .., newest] =>
+      "Average misses, from {oldest} in the oldest entry to {newest} in the newest"
+  }
+}
