@@ -4,7 +4,7 @@ import widgets/dialog
 import widgets/toasts
 import ./game
 import ./ledger_screen { LedgerButton, LedgerScreen }
-import ./reckoning { Reckoning }
+import ./reckoning { Arrival }
 import ./route { Route }
 import ./yard { Yard }
 
@@ -32,7 +32,7 @@ view Page() {
       <Route loaded={game.loaded}/>
     </main>
   } else {
-    <Reckoning attempts={game.loaded}/>
+    <Arrival/>
   }
   <LedgerScreen/>
   <dialog.ConfirmDialog/>

@@ -1,5 +1,6 @@
 .entries { --border: var(--rule); display: grid; grid-template-columns: minmax(0, 1fr); gap: 0.8rem; margin-top: 1rem; }
 .entries :global(:is(div, tr, th)) { --row-background: var(--paper); background: none; }
+.row-link { color: var(--primary-text); font-weight: 600; text-decoration: underline; }
 
 @media (max-width: 40rem) {
   .entries :global(td:last-child) { grid-column: 1 / -1; }

@@ -18,7 +18,8 @@ fn line_for(position: Int, entry: Entry) -> Line {
   }
 }
 
-pub view EntryTable(entries: [Entry]) {
+// `on.open` sends the position of the entry that was picked.
+pub view EntryTable(entries: [Entry], on.open: Int) {
   live lines = List.filled_by(entries.size, i => line_for(i, entries[i])).reversed()
   live columns = [
     data_table.column("caravan", "Caravan", sortable: false, width: 140),
@@ -29,7 +30,15 @@ pub view EntryTable(entries: [Entry]) {
   live table = data_table.table(@lines, line => "{line.position}", @columns)
 
   <div class="entries">
-    <data_table.Table table={@table} label="Your journeys, newest first"/>
+    <data_table.Table table={@table} label="Your journeys, newest first">
+      view cell(line, field) {
+        if field == "caravan" {
+          <button class="link row-link" on.click={on.open(line.position)}>{line.caravan}</button>
+        } else {
+          "{@table.cell_text(line, field)}"
+        }
+      }
+    </data_table.Table>
     if entries.size > data_table.Query {}.page_size { <data_table.Footer table={@table}/> }
   </div>
 }

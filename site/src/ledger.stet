@@ -5,6 +5,7 @@ import ./habit { Habit }
 import ./journey { Journey }
 import ./round { Round }
 import ./tally { Attempt }
+import ./caravan
 
 // The sums are kept beside the pins, since dealing every entry's bundles again would take minutes.
 pub type Entry {
@@ -35,6 +36,13 @@ fn Entry.new(journey: Journey, attempts: [Attempt]) -> Entry {
 
   average = tally.average_miss(attempts) else panic("a finished journey has no pins")
   Entry { journey, average, baits }
+}
+
+pub fn Entry.attempts(self) -> List<Attempt> {
+  List.filled_by(caravan.round_count, index => Attempt {
+    round: caravan.deal(@journey.number, index),
+    pin: @journey.pins[index],
+  })
 }
 
 pub fn Entry.times_baited(self, habit: Habit) -> Int { @baits.count(it => it == habit) }

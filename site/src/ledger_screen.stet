@@ -1,7 +1,11 @@
 // The ledger, which opens over any screen and leaves that screen as it was.
+import icons { Icon }
 import widgets/dialog
+import ./caravan
 import ./entry_table { EntryTable }
 import ./game
+import ./ledger { Entry }
+import ./reckoning { Reckoning }
 import ./report { Report }
 import ./trend { Trend }
 import ./wording
@@ -27,6 +31,8 @@ pub view LedgerScreen() {
 }
 
 view Contents() {
+  var opened: Int? = none
+
   <Report class="ledger" caption={wording.journeys_kept(game.entries.size)} headline="The ledger">
     view corner() {
       <button class="ghost" on.click={@is_open = false}>"Close"</button>
@@ -46,9 +52,34 @@ view Contents() {
       </section>
       <section>
         <h2>"Your journeys"</h2>
-        <p>"The newest is first."</p>
-        <EntryTable entries={game.entries}/>
+        <p>"The newest is first. Pick one to see its reckoning again."</p>
+        <EntryTable entries={game.entries} on.open={@opened = value}/>
       </section>
     }
   </Report>
+  if @opened is some(position) and game.entries.get(position) is some(entry) {
+    <Reopened entry={entry} on.close={@opened = none}/>
+  }
+}
+
+// The screen that's under the ledger may have a whole caravan's bundles, so these come after them.
+view Reopened(entry: Entry, on.close) {
+  live attempts = entry.attempts()
+
+  <dialog.Dialog class="whole-screen" aria-label="An entry’s reckoning" on.close={on.close()}>
+    <Reckoning
+      number={entry.journey.number}
+      attempts={@attempts}
+      is_replay={false}
+      first_serial={caravan.round_count}
+    >
+      view corner() {
+        <button class="ghost" on.click={on.close()}>"Ledger"</button>
+      }
+      <button class="primary" on.click={on.close()}>
+        <Icon name={icons.arrow_left}/>
+        "Back to the ledger"
+      </button>
+    </Reckoning>
+  </dialog.Dialog>
 }

@@ -141,3 +141,32 @@ test "a full ledger charts every entry, and lists them a page at a time" {
   tab.click("Page 40")
   expect (entries(tab).last() else "").starts_with("Caravan 1 ")
 }
+
+const reopened = "dialog .reckoning"
+
+test "an entry reopens its reckoning, and leaves the journey in hand alone" {
+  set_time_limit(120s)
+  tab = open_after([0, 30], 1)
+  store_ledger(tab, ledger_of([(23, [6]), (77, [])]))
+  wait(10s)
+  (before, saved) = (tab.screen(), tab.stored(:local, "where-the-load-balances"))
+  tab.click("Ledger")
+  tab.press_in("Caravan 23", "enter")
+  expect tab.is_visible("Caravan 23 reaches Timbuktu") and tab.is_focused(css("{reopened} h1"))
+  expect tab.texts(css("{reopened} dd")) == ["0.5 squares", "Head loader"]
+  expect tab.texts(css(".gallery small"))[5] == "Drawn to the darkest piece"
+  expect tab.count("Load another caravan") == 0
+
+  // A bundle's picture is clipped by ids, which the one on the stage has too.
+  expect tab.count(css("#piece-0-0")) == 1
+
+  match each(0..3) {
+    0 => tab.press("escape")
+    1 => tab.click("Back to the ledger")
+    else => tab.click(css("{reopened} button", text: "Ledger"))
+  }
+
+  expect tab.count(css(reopened)) == 0 and tab.is_focused("Caravan 23")
+  tab.click("Close")
+  expect tab.screen() == before and tab.stored(:local, "where-the-load-balances") == saved
+}

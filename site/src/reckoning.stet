@@ -12,15 +12,40 @@ import ./sketch { Dot }
 import ./tally { Attempt }
 import ./wording
 
-pub view Reckoning(attempts: [Attempt]) {
+// The reckoning of the journey that the player is on.
+pub view Arrival() {
+  <Reckoning
+    number={game.journey.number}
+    attempts={game.loaded}
+    is_replay={game.is_replay}
+    first_serial={0}
+  >
+    view corner() { <LedgerButton/> }
+    <button class="primary" on.click={game.start_another()}>
+      "Load another caravan"
+      <Icon name={icons.arrow_right}/>
+    </button>
+  </Reckoning>
+}
+
+// `children` is the button that leads on. The bundles are numbered from `first_serial`, for
+// `Cargo`.
+pub view Reckoning(
+  number: Int,
+  attempts: [Attempt],
+  is_replay: Bool,
+  first_serial: Int,
+  corner: view(),
+  children: view(),
+) {
   average = tally.average_miss(attempts) else return
 
   <Report
     class="reckoning"
-    caption="Caravan {game.journey.number} reaches Timbuktu"
+    caption="Caravan {number} reaches Timbuktu"
     headline={wording.headline(attempts)}
+    corner={corner}
   >
-    view corner() { <LedgerButton/> }
     view summary() {
       <dl>
         <div><dt>"Average miss"</dt><dd>{wording.squares(average)}</dd></div>
@@ -29,20 +54,12 @@ pub view Reckoning(attempts: [Attempt]) {
           <div><dt>"Your best"</dt><dd>{wording.squares(best)}</dd></div>
         }
       </dl>
-      if game.is_replay {
+      if is_replay {
         <p class="replay">"A replay, so it doesn’t count toward your best."</p>
       }
       <div class="row">
-        <button class="primary" on.click={game.start_another()}>
-          "Load another caravan"
-          <Icon name={icons.arrow_right}/>
-        </button>
-        <ShareButton
-          number={game.journey.number}
-          is_replay={game.is_replay}
-          attempts={attempts}
-          average={average}
-        />
+        children()
+        <ShareButton number={number} is_replay={is_replay} attempts={attempts} average={average}/>
       </div>
     }
     <section>
@@ -58,7 +75,7 @@ pub view Reckoning(attempts: [Attempt]) {
     <section>
       <h2>"The twelve bundles"</h2>
       <ol class="gallery">
-        for i, attempt in attempts key i { <Keepsake attempt={attempt} index={i}/> }
+        for i, attempt in attempts key i { <Keepsake attempt={attempt} serial={first_serial + i}/> }
       </ol>
     </section>
   </Report>
@@ -99,7 +116,7 @@ view Finding(habit: Habit, attempts: [Attempt]) {
   </article>
 }
 
-view Keepsake(attempt: Attempt, index: Int) {
+view Keepsake(attempt: Attempt, serial: Int) {
   live pose = Pose.framing(attempt.round.bundle.outline())
 
   <li>
@@ -108,7 +125,7 @@ view Keepsake(attempt: Attempt, index: Int) {
       role="img"
       aria-label={wording.contents(attempt.round.bundle)}
     >
-      <g transform={@pose.transform()}><Cargo bundle={attempt.round.bundle} serial={index}/></g>
+      <g transform={@pose.transform()}><Cargo bundle={attempt.round.bundle} serial={serial}/></g>
       <TruePoint place={@pose.to_stage(attempt.round.balance)}/>
       <Pin place={@pose.to_stage(attempt.pin)}/>
     </svg>
