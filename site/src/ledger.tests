@@ -48,3 +48,13 @@ pub fn full_ledger() -> Ledger {
   entries.push(last)
   Ledger { entries }
 }
+
+pub fn entry_with(baits: List<Habit>) -> Entry {
+  var journey = Journey(1)
+  for _ in 0..12 {
+    journey.pin(Point {})
+    journey.move_on()
+  }
+
+  Entry { journey, average: 0, baits }
+}

@@ -2,3 +2,12 @@
 
 /* The way out stays in reach, however long the ledger is. */
 .whole-screen :global(.report > .corner) { position: sticky; top: 0; }
+
+.habit { display: flex; flex-direction: column; gap: 0.3rem; }
+.habit p { margin: 0; }
+.standing { font: 700 1.6rem/1.2 var(--font-heading); }
+.too_soon .standing { color: var(--muted-foreground); }
+.has_hold .standing { color: #b0263f; }
+.fading .standing { color: #8f5a00; }
+.broken .standing { color: #0b6e63; }
+.no_hold .standing { color: #3d6b1f; }

@@ -4,9 +4,11 @@ import widgets/dialog
 import ./caravan
 import ./entry_table { EntryTable }
 import ./game
+import ./habit { Habit }
 import ./ledger { Entry }
 import ./reckoning { Reckoning }
 import ./report { Report }
+import ./standing { standing_of }
 import ./trend { Trend }
 import ./wording
 
@@ -44,6 +46,16 @@ view Contents() {
         </p>
       }
     }
+    <section>
+      <h2>"Where you stand"</h2>
+      <p>
+        "Each habit is judged by its nine trials in your latest three entries. "
+        "If you took the bait on four or more, it has hold of you."
+      </p>
+      <div class="cards">
+        for habit in Habit.all { <StandingCard habit={habit}/> }
+      </div>
+    </section>
     if not game.entries.is_empty() {
       <section>
         <h2>"Your average miss"</h2>
@@ -60,6 +72,17 @@ view Contents() {
   if @opened is some(position) and game.entries.get(position) is some(entry) {
     <Reopened entry={entry} on.close={@opened = none}/>
   }
+}
+
+view StandingCard(habit: Habit) {
+  live standing = standing_of(game.entries, habit)
+
+  <article class="habit {@standing.name}" class.found={@standing == :has_hold}>
+    <h3>{habit.label}</h3>
+    <p class="standing">{@standing.label}</p>
+    <p>{wording.evidence(game.entries, habit)}</p>
+    if @standing == :has_hold { <p>{wording.advice(habit)}</p> }
+  </article>
 }
 
 // The screen that's under the ledger may have a whole caravan's bundles, so these come after them.

@@ -1,7 +1,8 @@
 import test_tabs { BrowserTab, css, open_tab, wait }
 import ./caravan { CaravanNumber }
-import ./game { open_after, open_with_ledger, store_ledger, store_replay }
+import ./game { open_after, open_with_ledger, store_ledger }
 import ./geometry { Point }
+import ./habit { Habit }
 import ./ledger { ledger_of, pins_for }
 import ./playing { open_caravan, pin_and_move_on }
 import ./sketch { Dot }
@@ -21,6 +22,16 @@ fn play(tab: BrowserTab, number: CaravanNumber, baited: [Int]) {
 
 pub fn entries(tab: BrowserTab) -> List<Text> { tab.texts(css(".entries tbody tr")) }
 
+// The first two lines of each habit's card: the outline's, the biggest piece's and the darkest's.
+pub fn standings(tab: BrowserTab) -> List<Text> {
+  (labels, counts) = (tab.texts(css(".standing")), tab.texts(css(".standing + p")))
+  List.filled_by(labels.size, i => "{labels[i]}. {counts[i]}")
+}
+
+fn on_last_nine(label: Str, baits: Int) -> Text {
+  "{label}. You took the bait on {baits} of your last 9."
+}
+
 const first_entry = "Caravan 1 1.6 squares Apprentice the darkest piece"
 
 test "a finished journey gets an entry, which outlasts a reload and the next caravan" {
@@ -31,11 +42,13 @@ test "a finished journey gets an entry, which outlasts a reload and the next car
     and tab.is_visible(
       "Finish all twelve bundles of a caravan that’s new to you, and it gets an entry here."
     )
+  expect standings(tab) == List.filled(3, Text("Too soon to say. It takes 3 more entries to tell."))
   tab.click("Close")
   play(tab, 1, [5, 7, 11])
   for _ in 0..2 {
     tab.click("Ledger")
     expect entries(tab) == [first_entry]
+    expect tab.texts(css(".standing")) == List.filled(3, Text("Too soon to say"))
     tab.reload()
   }
 
@@ -169,4 +182,59 @@ test "an entry reopens its reckoning, and leaves the journey in hand alone" {
   expect tab.count(css(reopened)) == 0 and tab.is_focused("Caravan 23")
   tab.click("Close")
   expect tab.screen() == before and tab.stored(:local, "where-the-load-balances") == saved
+}
+
+const three_journeys: List<(CaravanNumber, List<Int>)> = [(1, [5, 7, 11]), (23, [6]), (77, [])]
+
+test "the third entry shows which habit has hold, with its advice" {
+  set_time_limit(120s)
+  tab = open_with_ledger(ledger_of(three_journeys[..2]))
+  tab.visit("/?caravan=77")
+  play(tab, 77, [])
+  tab.click("Ledger")
+  expect entries(tab).map(it => it.split(' ').list()[1]) == ["77", "23", "1"]
+  expect standings(tab)
+    == [on_last_nine("No hold", 0), on_last_nine("No hold", 0), on_last_nine("Has hold of you", 4)]
+  for habit in Habit.all {
+    expect tab.has_text(css(".ledger"), wording.advice(habit)) == (habit == :darkest)
+  }
+}
+
+test "a reckoning can name a habit that's fading, and the ledger goes on to call it broken" {
+  set_time_limit(120s)
+  tab = open_with_ledger(ledger_of(three_journeys))
+  tab.visit("/?caravan=2")
+  play(tab, 2, [6, 8])
+  expect tab.is_visible("Your eye is drawn to the darkest piece")
+  tab.click("Ledger")
+  expect standings(tab)[2] == on_last_nine("Fading", 3)
+  expect not tab.has_text(css(".ledger"), wording.advice(:darkest))
+
+  later: List<(CaravanNumber, List<Int>)> = [(2, [6, 8]), (3, []), (4, []), (5, [6])]
+  for (count, label, baits) in [(2, "Fading", 2), (3, "Fading", 2), (4, "Broken", 1)] {
+    store_ledger(tab, ledger_of(three_journeys + later[..count]))
+    expect standings(tab)[2] == on_last_nine(label, baits)
+  }
+}
+
+test "a replay changes no entry or standing, and its caravan's entry is the first journey" {
+  set_time_limit(120s)
+  tab = game.open_pinned(pins_for(rounds_of(1), [5, 7, 11]), 12)
+  store_ledger(tab, ledger_of(three_journeys))
+  tab.visit("/?caravan=77")
+  tab.visit("/?caravan=1")
+  play(tab, 1, [4, 9, 12])
+  expect tab.is_visible("Your eye is drawn to the biggest piece")
+    and tab.has_text(css(".reckoning"), "replay")
+  tab.click("Load another caravan")
+  tab.click("Stay")
+  tab.click("Ledger")
+  expect entries(tab).size == 3 and standings(tab)[1] == on_last_nine("No hold", 0)
+
+  tab.click("Caravan 1")
+  expect tab.texts(css("{reopened} h1")) == ["Your eye is drawn to the darkest piece"]
+  expect not tab.has_text(css(reopened), "replay")
+  tab.click(css("{reopened} button", text: "Copy my result"))
+  expect (tab.copied() else "").lines()[0] == "Where the Load Balances, caravan 1"
+  expect tab.is_visible("Copied. The link deals a friend the same twelve bundles.")
 }

@@ -1,10 +1,12 @@
 // What the page says about a bundle, and about a whole journey.
 import ./bundle { Bundle }
+import ./caravan
 import ./geometry { Point }
 import ./habit { Habit }
 import ./ledger { Entry }
 import ./piece { Piece }
 import ./round { Round }
+import ./standing { recent_baits, sample_size }
 import ./tally { Attempt }
 
 pub fn title(index: Int) -> Str {
@@ -93,5 +95,13 @@ pub fn trend(entries: [Entry]) -> Text {
     [only] => "One average miss, of {only}"
     [oldest, .., newest] =>
       "Average misses, from {oldest} in the oldest entry to {newest} in the newest"
+  }
+}
+
+pub fn evidence(entries: [Entry], habit: Habit) -> Text {
+  if recent_baits(entries, habit) is some(baits) {
+    "You took the bait on {baits} of your last {sample_size * caravan.trials_per_habit}."
+  } else {
+    "It takes {(sample_size - entries.size).with_noun("more entry", "more entries")} to tell."
   }
 }
