@@ -1,4 +1,4 @@
-// The twelve bundles of a caravan, which follow from its number.
+// The twelve bundles of a caravan, which follow from its number, and those of a drill.
 import random { Rng }
 import ./cutting { Order, cut }
 import ./habit { Habit }
@@ -20,6 +20,16 @@ pub fn deal(number: CaravanNumber, index: RoundIndex) -> Round {
   var rng = random.stream(number, index)
   if index < lesson_count { return deal_lesson(edit rng, index) }
   deal_trial(edit rng, habit_tested(number, index - lesson_count))
+}
+
+// A drill's bundles follow from its seed, which is never a caravan's number.
+pub type DrillSeed = Int where it > caravan_count
+
+pub fn deal_drill(seed: DrillSeed, habit: Habit, index: RoundIndex) -> Round {
+  claim result.bait?.habit == some(habit)
+
+  var rng = random.stream(seed, index)
+  deal_trial(edit rng, habit)
 }
 
 // Each run of three trials tests every habit once, in an order that can't be guessed.

@@ -157,3 +157,37 @@ pub fn check_caravans(first: CaravanNumber, last: CaravanNumber) -> Text {
   for number in first..=last { expect_fair_caravan(number) }
   "checked"
 }
+
+// Checks a drill of each habit from each of these seeds. slow/every_caravan.sh calls it too.
+pub fn check_drills(first: DrillSeed, last: DrillSeed) -> Text {
+  for seed in first..=last {
+    for habit in Habit.all {
+      for index in 0..12 {
+        round = deal_drill(seed, habit, index)
+        expect round.bait?.habit == some(habit)
+        expect_true_weights(round)
+        expect_tight_rope(round)
+        expect_fair_bait(round)
+      }
+    }
+  }
+
+  "checked"
+}
+
+test "a drill's bundles all test its habit, and are as a plain model says" {
+  set_time_limit(120s)
+  seed: DrillSeed = each(1000, 987_654_321_012)
+  expect check_drills(seed, seed) == "checked"
+}
+
+test "a drill's bundles aren't each other's, the next drill's or those of the nearest caravans" {
+  set_time_limit(120s)
+  var rounds = List<Round>()
+  for index in 0..12 {
+    for number in [1, 999] { rounds.push(deal(CaravanNumber(number), index)) }
+    for seed in 1000..=1001 { rounds.push(deal_drill(seed, :darkest, index)) }
+  }
+
+  for i, round in rounds { expect not rounds[..i].has(round) }
+}
