@@ -2,10 +2,12 @@
 import icons { Icon }
 import widgets/dialog
 import widgets/toasts
+import ./caravan { round_count }
 import ./game
 import ./ledger_screen { LedgerButton, LedgerScreen }
 import ./reckoning { Arrival }
 import ./route { Route }
+import ./wording
 import ./yard { Yard }
 
 view Page() {
@@ -26,9 +28,16 @@ view Page() {
       <Yard
         key={(game.journey.number, index)}
         round={game.rounds[index]}
-        index={index}
         pin={game.journey.current_pin()}
-      />
+        progress="Bundle {index + 1} of {round_count}"
+        title="Caravan {game.journey.number}"
+        onward={if index + 1 < round_count { "Next bundle" } else { "The reckoning" }}
+        on.pin={game.pin(value)}
+        on.move_on={game.move_on()}
+      >
+        <h2>{wording.title(index)}</h2>
+        <p>{wording.brief(index)}</p>
+      </Yard>
       <Route loaded={game.loaded}/>
     </main>
   } else {

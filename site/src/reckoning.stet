@@ -74,9 +74,7 @@ pub view Reckoning(
     </section>
     <section>
       <h2>"The twelve bundles"</h2>
-      <ol class="gallery">
-        for i, attempt in attempts key i { <Keepsake attempt={attempt} serial={first_serial + i}/> }
-      </ol>
+      <Gallery attempts={attempts} first_serial={first_serial}/>
     </section>
   </Report>
 }
@@ -114,6 +112,12 @@ view Finding(habit: Habit, attempts: [Attempt]) {
     <p class="count">"You took the bait on {@baited} of {@trials.size} bundles."</p>
     if tally.has_habit(attempts, habit) { <p class="advice">{wording.advice(habit)}</p> }
   </article>
+}
+
+pub view Gallery(attempts: [Attempt], first_serial: Int) {
+  <ol class="gallery">
+    for i, attempt in attempts key i { <Keepsake attempt={attempt} serial={first_serial + i}/> }
+  </ol>
 }
 
 view Keepsake(attempt: Attempt, serial: Int) {

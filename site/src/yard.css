@@ -6,8 +6,8 @@
 .story { display: flex; flex-direction: column; gap: 0.3rem; min-height: 14.6rem; }
 .caption { display: flex; justify-content: space-between; }
 .words { flex: 1; }
-h2 { margin: 0 0 0.4rem; font: 700 1.7rem/1.2 var(--font-heading); }
-.words p { margin: 0 0 0.4rem; font-size: 1rem; line-height: 1.4; }
+.words :global(h2) { margin: 0 0 0.4rem; font: 700 1.7rem/1.2 var(--font-heading); }
+.words :global(p) { margin: 0 0 0.4rem; font-size: 1rem; line-height: 1.4; }
 .verdict { color: var(--grade); }
 .confession { font-weight: 600; }
 .stray { color: var(--primary-text); font-weight: 600; }
@@ -26,7 +26,7 @@ button:not(.primary):hover { background: var(--rule); }
   /* While the player aims, the key has to be on the same screen as the bundle. */
   .aiming > :global(.key) { order: -1; }
 
-  h2 { margin-bottom: 0.2rem; font-size: 1.35rem; }
+  .words :global(h2) { margin-bottom: 0.2rem; font-size: 1.35rem; }
 }
 
 @media (hover: none) { .keys { display: none; } }

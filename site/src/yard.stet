@@ -1,7 +1,5 @@
 // The screen on which one bundle is pinned, hung and judged.
 import icons { Icon }
-import ./caravan { round_count }
-import ./game
 import ./geometry { Point }
 import ./heaviness_key { HeavinessKey }
 import ./layout { Layout }
@@ -22,8 +20,18 @@ fn label_size_for_screen() -> F64 {
   if width <= height or height <= 480 { 21.0 } else { 15.0 }
 }
 
-// Give this a key, so that it starts over for each bundle.
-pub view Yard(round: Round, index: Int, pin: Point?) {
+// Give this a key, so that it starts over for each bundle. `children` are the words that come
+// before the pin, and `onward` is the label of the button that comes after the verdict.
+pub view Yard(
+  round: Round,
+  pin: Point?,
+  progress: Str,
+  title: Str,
+  onward: Str,
+  children: view(),
+  on.pin: Point,
+  on.move_on,
+) {
   var last_pin: Point? = none
   var swing: Swing? = none
   var is_revealed = false
@@ -98,19 +106,24 @@ pub view Yard(round: Round, index: Int, pin: Point?) {
       pose={@pose}
       pin={pin}
       answer={if @is_revealed { @layout } else { none }}
-      on.pin={game.pin(value)}
+      on.pin={on.pin(value)}
       on.stray={@has_strayed = true}
     />
   </div>
   <div class="panel" class.aiming={pin is none}>
     <section class="story">
       <p class="caption">
-        <span>"Bundle {index + 1} of {round_count}"</span>
-        <span>"Caravan {game.journey.number}"</span>
+        <span>{progress}</span>
+        <span>{title}</span>
       </p>
       <div class="words" role="status">
         match pin {
-          none => <Brief index={index} has_strayed={@has_strayed}/>
+          none => {
+            children()
+            if @has_strayed {
+              <p class="stray">"A pin needs something to hold. Put it inside the rope."</p>
+            }
+          }
           some(point) if @is_revealed => <Verdict round={round} pin={point}/>
           some(_) => <h2>"Let go…"</h2>
         }
@@ -124,8 +137,8 @@ pub view Yard(round: Round, index: Int, pin: Point?) {
           <button on.click={@is_hung_true = not @is_hung_true}>
             if @is_hung_true { "Hang from my pin" } else { "Hang from true point" }
           </button>
-          <button id="next" class="primary" on.click={game.move_on()}>
-            if index + 1 < round_count { "Next bundle" } else { "The reckoning" }
+          <button id="next" class="primary" on.click={on.move_on()}>
+            {onward}
             <Icon name={icons.arrow_right}/>
           </button>
         </div>
@@ -134,14 +147,6 @@ pub view Yard(round: Round, index: Int, pin: Point?) {
     <HeavinessKey/>
     if @is_revealed { <WeighBill bundle={round.bundle}/> }
   </div>
-}
-
-view Brief(index: Int, has_strayed: Bool) {
-  <h2>{wording.title(index)}</h2>
-  <p>{wording.brief(index)}</p>
-  if has_strayed {
-    <p class="stray">"A pin needs something to hold. Put it inside the rope."</p>
-  }
 }
 
 view Verdict(round: Round, pin: Point) {
