@@ -3,6 +3,7 @@ import icons { Icon }
 import widgets/dialog
 import widgets/toasts
 import ./caravan { round_count }
+import ./drill_screen { DrillScreen }
 import ./game
 import ./ledger_screen { LedgerButton, LedgerScreen }
 import ./reckoning { Arrival }
@@ -11,7 +12,9 @@ import ./wording
 import ./yard { Yard }
 
 view Page() {
-  if game.journey.current() is some(index) {
+  if game.practice.drill is some(drill) {
+    <DrillScreen drill={drill} rounds={game.drill_rounds}/>
+  } else if game.journey.current() is some(index) {
     <main class="yard light">
       <header>
         <h1>"Where the Load Balances"</h1>

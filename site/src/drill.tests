@@ -1,5 +1,4 @@
 import ./caravan { deal_drill }
-import ./sketch { Dot }
 
 // A lopsided pin is 2.5 squares from the true point and a spilled one 2.6, both away from the bait.
 pub type Aim = true_point | lopsided | spilled | bait

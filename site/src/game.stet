@@ -1,10 +1,12 @@
-// The journey that's being played, which is saved after every pin.
+// The journey that's being played, the ledger and any drill, which are saved after every pin.
 import router
 import storage
 import widgets/dialog
 import ./caravan { CaravanNumber, caravan_count, round_count }
 import ./career { Career }
+import ./drill { Practice }
 import ./geometry { Point }
+import ./habit { Habit }
 import ./ledger { Ledger }
 
 // A link that a friend has sent names a caravan, and otherwise a newcomer gets any.
@@ -14,6 +16,7 @@ live saved = storage.slot("where-the-load-balances", Career(@first_number))
 
 // The ledger has its own slot, where a tab that still runs an older page can't save over it.
 live saved_ledger = storage.slot("where-the-load-balances-ledger", Ledger())
+live saved_practice = storage.slot("where-the-load-balances-drills", Practice())
 
 pub live journey = @saved.value.journey
 pub live best = @saved.value.best
@@ -23,6 +26,15 @@ pub live entries = @saved_ledger.value.entries
 live number = @journey.number
 pub live rounds = List.filled_by(round_count, index => caravan.deal(@number, index))
 pub live loaded = @saved.value.attempts(@rounds)
+
+pub live practice = @saved_practice.value
+live drill_deal = @practice.drill.map(it => (it.seed, it.habit))
+
+pub live drill_rounds = match @drill_deal {
+  some((seed, habit)) =>
+    List.filled_by(round_count, index => caravan.deal_drill(seed, habit, index))
+  none => []
+}
 
 // Each change is made to the newest save, which this tab may not have heard of. If the journey has
 // gone on meanwhile, the tab just catches up, so a pin never lands in another tab's bundle.
@@ -38,12 +50,40 @@ pub fn move_on() {
   arrive()
 }
 
-// A new screen can put a button under the second half of a double tap. While this is running, the
-// buttons that would leave that screen do nothing.
+pub fn pin_in_drill(point: Point) {
+  shown = copy @practice.drill
+  @saved_practice.change(it => if it.drill == shown { it.pin(point) })
+}
+
+pub fn move_on_in_drill() {
+  (shown, dealt) = (copy @practice.drill, copy @drill_rounds)
+  @saved_practice.change(it => if it.drill == shown { it.move_on(dealt) })
+  arrive()
+}
+
+pub fn begin_drill(habit: Habit) {
+  if @is_arriving { return }
+  luck = Random.below(1_000_000)
+  @saved_practice.change(it => it.begin(habit, luck))
+}
+
+pub fn end_drill() {
+  if @is_arriving { return }
+  @saved_practice.change(it => it.end())
+  arrive()
+}
+
+// A reckoning or a drill's result can put a button under the second half of a double tap. So for a
+// moment after the press that brings one, the buttons that would leave it do nothing.
 action arrive() {
   restart if running
 
   await sleep(500ms)
+}
+
+live is_arriving = arrive.running and match @practice.drill {
+  some(under_way) => under_way.current() is none
+  none => @journey.current() is none
 }
 
 // This also tries again to save any entry that the browser had no room for.
@@ -61,16 +101,22 @@ task enter_older_journey {
 }
 
 // Takes in whatever other tabs have saved, which this one may not have heard of.
-pub fn catch_up() {
+fn catch_up() {
   @saved.read_again()
   @saved_ledger.read_again()
   enter_journey()
 }
 
+// The ledger shows the newest saves, and its buttons work at once.
+pub fn prepare_ledger() {
+  catch_up()
+  arrive.stop()
+}
+
 pub action start_another() {
   skip if running
 
-  if arrive.running and @journey.current() is none { return }
+  if @is_arriving { return }
   await start(none)
 }
 

@@ -12,6 +12,7 @@ with test_tabs
 
 const slot = "where-the-load-balances"
 const ledger_slot = "where-the-load-balances-ledger"
+const drills_slot = "where-the-load-balances-drills"
 
 // What the first release saved, which has to go on opening.
 data Saved { journey: Journey, best: Size? = none }
@@ -332,6 +333,19 @@ pub fn open_with_ledger(book: Ledger) -> BrowserTab {
 
 pub fn store_ledger(tab: BrowserTab, book: Ledger, is_heard: Bool = true) {
   tab.store(:local, ledger_slot, json.encode(book), is_heard: is_heard)
+}
+
+pub fn store_practice(tab: BrowserTab, kept: Practice, is_heard: Bool = true) {
+  tab.store(:local, drills_slot, json.encode(kept), is_heard: is_heard)
+}
+
+pub fn stored_practice(tab: BrowserTab) -> Practice {
+  json.try_decode<Practice>(tab.stored(:local, drills_slot) else "") else panic("no drill is saved")
+}
+
+// All that's saved of the journey, the best, the seen caravans and the entries.
+pub fn stored_career(tab: BrowserTab) -> (Text?, Text?) {
+  (tab.stored(:local, slot), tab.stored(:local, ledger_slot))
 }
 
 // The caravan of each entry that's saved, oldest first.

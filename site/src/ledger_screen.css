@@ -3,8 +3,8 @@
 /* The way out stays in reach, however long the ledger is. */
 .whole-screen :global(.report > .corner) { position: sticky; top: 0; }
 
-.habit { display: flex; flex-direction: column; gap: 0.3rem; }
-.habit p { margin: 0; }
+.habit p { margin: 0 0 0.3rem; }
+.passes { color: var(--muted-foreground); }
 .standing { font: 700 1.6rem/1.2 var(--font-heading); }
 .too_soon .standing { color: var(--muted-foreground); }
 .has_hold .standing { color: #b0263f; }

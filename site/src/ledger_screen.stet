@@ -16,11 +16,23 @@ var is_open = false
 
 pub view LedgerButton() {
   fn open() {
-    game.catch_up()
+    game.prepare_ledger()
     @is_open = true
   }
 
   <button class="ghost" on.click={open()}>"Ledger"</button>
+}
+
+pub view PracticeButton(habit: Habit) {
+  fn begin() {
+    @is_open = false
+    game.begin_drill(habit)
+  }
+
+  <button aria-description={habit.label} on.click={begin()}>
+    <Icon name={icons.crosshair}/>
+    "Practice"
+  </button>
 }
 
 // Draw this once.
@@ -82,6 +94,12 @@ view StandingCard(habit: Habit) {
     <p class="standing">{@standing.label}</p>
     <p>{wording.evidence(game.entries, habit)}</p>
     if @standing == :has_hold { <p>{wording.advice(habit)}</p> }
+    <footer>
+      <PracticeButton habit={habit}/>
+      <span class="passes">
+        "{game.practice.times_passed(habit).with_noun("drill", "drills")} passed"
+      </span>
+    </footer>
   </article>
 }
 

@@ -3,7 +3,7 @@ import icons { Icon }
 import ./cargo { Cargo }
 import ./game
 import ./habit { Habit }
-import ./ledger_screen { LedgerButton }
+import ./ledger_screen { LedgerButton, PracticeButton }
 import ./marks { Pin, TruePoint }
 import ./pose { Pose, stage_size }
 import ./report { Report }
@@ -89,7 +89,6 @@ fn charted(drift: Dot) -> Dot {
 
 view Finding(habit: Habit, attempts: [Attempt]) {
   live trials = tally.trials_of(attempts, habit)
-  live baited = tally.times_baited(attempts, habit)
 
   <article class="finding" class.found={tally.has_habit(attempts, habit)}>
     <svg
@@ -109,8 +108,9 @@ view Finding(habit: Habit, attempts: [Attempt]) {
       }
     </svg>
     <h3>{habit.label}</h3>
-    <p class="count">"You took the bait on {@baited} of {@trials.size} bundles."</p>
+    <p class="count">{wording.baits_taken(attempts, habit)}</p>
     if tally.has_habit(attempts, habit) { <p class="advice">{wording.advice(habit)}</p> }
+    <footer><PracticeButton habit={habit}/></footer>
   </article>
 }
 

@@ -105,3 +105,10 @@ pub fn evidence(entries: [Entry], habit: Habit) -> Text {
     "It takes {(sample_size - entries.size).with_noun("more entry", "more entries")} to tell."
   }
 }
+
+pub fn baits_taken(attempts: [Attempt], habit: Habit) -> Text {
+  (baited, trials) = (tally.times_baited(attempts, habit), tally.trials_of(attempts, habit))
+  "You took the bait on {baited} of {trials.size} bundles."
+}
+
+pub fn run(count: Int) -> Text { "{count} clean in a row" }

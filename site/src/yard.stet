@@ -30,6 +30,7 @@ pub view Yard(
   onward: Str,
   children: view(),
   on.pin: Point,
+  on.reveal,
   on.move_on,
 ) {
   var last_pin: Point? = none
@@ -95,6 +96,7 @@ pub view Yard(
   task offer_next {
     run while @is_revealed
 
+    on.reveal()
     Window.scroll_into_view("next")
     Window.focus("next")
   }
