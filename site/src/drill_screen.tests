@@ -120,3 +120,148 @@ test "before the pin there's the habit's advice and no mark, and the run waits f
   expect run(tab) == "1 clean in a row" and tab.count(css(".bait, .true-point, .bill")) == 3
   expect tab.has_text(css(".diagnosis"), "The bait was {habit.label}")
 }
+
+// Opens a drill of the darkest piece that has moved on from these pins, over caravan 1's second
+// bundle.
+fn open_drill(aims: [Aim]) -> BrowserTab {
+  tab = open_after([10], 1)
+  store_practice(tab, practiced(:darkest, aims))
+  wait_for_bundle()
+  tab
+}
+
+test "going back ends a drill without asking, and a fourth clean pin alone passes nothing" {
+  set_time_limit(120s)
+  tab = open_drill(List.filled(3, Aim.true_point))
+  if each(false, true) { pin(tab, :true_point) }
+  tab.click("Back to the caravan")
+  tab.reload()
+  expect tab.is_visible("Bundle 2 of 12") and stored_practice(tab).times_passed(:darkest) == 0
+}
+
+test "any caravan's link ends a drill, and asks only about the journey" {
+  set_time_limit(120s)
+  tab = open_drill(each([Aim.bait], List.filled(4, Aim.true_point)))
+  tab.visit("/?caravan=0")
+  expect tab.is_visible("Back to the caravan")
+  if each(false, true) {
+    tab.visit("/?caravan=5")
+    expect tab.is_visible("Leave caravan 1 for caravan 5?") and stored_practice(tab).drill is none
+    tab.click("Stay")
+  } else {
+    tab.visit("/?caravan=1")
+  }
+
+  expect tab.is_visible("Bundle 2 of 12") and tab.count(css("dialog")) == 0
+}
+
+test "the ledger goes back to a drill, and its Practice replaces that drill" {
+  set_time_limit(120s)
+  tab = open_drill([:true_point])
+  pieces = drawn_pieces(tab)
+  tab.click("Ledger")
+  tab.click("Close")
+  expect run(tab) == "1 clean in a row" and drawn_pieces(tab) == pieces
+  habit = each(Habit.darkest, Habit.outline)
+  practice_from_ledger(tab, habit)
+  expect run(tab) == "0 clean in a row" and tab.is_visible("Resist {habit.label}")
+  expect tab.is_visible("Bundle 1 of up to 12") and tab.is_focused(css(stage))
+}
+
+test "a newcomer's caravan waits through a drill and a reload" {
+  set_time_limit(120s)
+  tab = open_tab("/")
+  (caption, pieces) = (tab.texts(css(".story .caption")), drawn_pieces(tab))
+  practice_from_ledger(tab, :outline)
+  tab.reload()
+  tab.click("Back to the caravan")
+  expect tab.texts(css(".story .caption")) == caption and drawn_pieces(tab) == pieces
+}
+
+test "two tabs that are pressed at once put in one pin, and pass a drill once" {
+  set_time_limit(120s)
+  first = open_drill(List.filled(3, Aim.true_point))
+  second = open_tab("/")
+  wait_for_bundle()
+  balance = drawn_balance(first)
+  playing.aim_at(first, balance + Dot { x: 16.0 })
+  playing.aim_at(second, balance)
+  for step in 0..2 {
+    for tab in [first, second] {
+      if step == 1 { tab.hover("The result") }
+      tab.pointer_down()
+    }
+
+    for tab in [first, second] { tab.pointer_up() }
+    wait(2s)
+    for tab in [first, second] {
+      expect tab.is_visible(["Your pin was 0.8 squares from the true point.", "Drill passed"][step])
+    }
+  }
+
+  expect stored_practice(first).times_passed(:darkest) == 1
+}
+
+test "a tab that has missed a drill catches up at the next press, and the journey waits" {
+  set_time_limit(120s)
+  (pins, left_behind, control) = each(
+    (0, 0, css(stage)),
+    (0, 0, "New caravan"),
+    (12, 11, "The reckoning"),
+    (12, 12, "Load another caravan"),
+  )
+
+  tab = open_after(List.filled(pins, 20), left_behind)
+  wait(2s)
+  before = stored_career(tab)
+  store_practice(tab, practiced(:darkest, [:true_point]), is_heard: false)
+  tab.click(control)
+  expect run(tab) == "1 clean in a row" and tab.count(css(".pin")) == 0
+  expect stored_career(tab) == before
+}
+
+test "a drill's tab that's behind catches up too, and changes nothing" {
+  set_time_limit(120s)
+  tab = open_drill([:true_point])
+  is_pinned = each(false, true)
+  if is_pinned { pin(tab, :true_point) }
+  var newest = practiced(:darkest, [:true_point, :bait])
+  if each(false, true) { newest.end() } else { newest.begin(:biggest, 0) }
+  before = stored_career(tab)
+  store_practice(tab, newest, is_heard: false)
+  tab.click(css(if is_pinned { ".story .primary" } else { stage }))
+  expect stored_practice(tab) == newest and stored_career(tab) == before
+  expect tab.is_visible(
+    if newest.drill is none { "Bundle 2 of 12" } else { "Bundle 1 of up to 12" }
+  )
+}
+
+test "a double tap skips neither a reckoning nor a drill's result" {
+  set_time_limit(120s)
+  tab = open_after(List.filled(12, 0), 11)
+  wait(2s)
+  tab.click("The reckoning")
+  tab.click(practice_button(".reckoning", :outline))
+  expect tab.is_visible("Caravan 1 reaches Timbuktu")
+
+  store_practice(tab, practiced(:darkest, List.filled(3, Aim.true_point)))
+  wait_for_bundle()
+  pin(tab, :true_point)
+  tab.click("The result")
+  for button in ["Drill again", "Back to the caravan"] { tab.click(button) }
+  expect tab.is_visible("Drill passed")
+
+  wait(500ms)
+  tab.click("Back to the caravan")
+  tab.click("Load another caravan")
+  expect tab.is_visible("Caravan 1 reaches Timbuktu")
+}
+
+test "a saved drill that makes no sense is dropped, and the journey isn't" {
+  tab = open_after([10], 1)
+  drill = each(`"seed":1`, `"seed":1000,"loaded":3`, `"seed":1000,"is_passed":true`)
+  text = `{"last_seed":1000,"drill":{"habit":"darkest",` + drill + "}}"
+  tab.store(:local, "where-the-load-balances-drills", text)
+  tab.reload()
+  expect tab.is_visible("Bundle 2 of 12")
+}

@@ -37,38 +37,52 @@ pub live drill_rounds = match @drill_deal {
 }
 
 // Each change is made to the newest save, which this tab may not have heard of. If the journey has
-// gone on meanwhile, the tab just catches up, so a pin never lands in another tab's bundle.
+// gone on meanwhile, or a drill has begun, the tab just catches up, so a pin never lands in another
+// tab's bundle.
 pub fn pin(point: Point) {
   shown = copy @journey
+  if has_missed_drill() { return }
   @saved.change(career => if career.journey == shown { career.pin(point) })
 }
 
 pub fn move_on() {
   (shown, dealt) = (copy @journey, copy @rounds)
+  if has_missed_drill() { return }
   @saved.change(career => if career.journey == shown { career.move_on(dealt) })
   enter_journey()
   arrive()
 }
 
+fn has_missed_drill() -> Bool {
+  catch_up()
+  @practice.drill is not none
+}
+
 pub fn pin_in_drill(point: Point) {
   shown = copy @practice.drill
+  catch_up()
   @saved_practice.change(it => if it.drill == shown { it.pin(point) })
 }
 
 pub fn move_on_in_drill() {
   (shown, dealt) = (copy @practice.drill, copy @drill_rounds)
+  catch_up()
   @saved_practice.change(it => if it.drill == shown { it.move_on(dealt) })
   arrive()
 }
 
 pub fn begin_drill(habit: Habit) {
   if @is_arriving { return }
+
+  // A newcomer's caravan isn't saved until now, and a reload would deal another.
+  @saved.change(_ => {})
   luck = Random.below(1_000_000)
   @saved_practice.change(it => it.begin(habit, luck))
 }
 
 pub fn end_drill() {
   if @is_arriving { return }
+  catch_up()
   @saved_practice.change(it => it.end())
   arrive()
 }
@@ -104,6 +118,7 @@ task enter_older_journey {
 fn catch_up() {
   @saved.read_again()
   @saved_ledger.read_again()
+  @saved_practice.read_again()
   enter_journey()
 }
 
@@ -116,7 +131,7 @@ pub fn prepare_ledger() {
 pub action start_another() {
   skip if running
 
-  if @is_arriving { return }
+  if @is_arriving or has_missed_drill() { return }
   await start(none)
 }
 
@@ -167,5 +182,6 @@ task follow_link {
 
   // The link is used up, or a reload would come back to it from a later caravan.
   router.replace("/")
+  if @practice.drill is not none { @saved_practice.change(it => it.end()) }
   await start(wanted)
 }
