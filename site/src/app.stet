@@ -12,6 +12,15 @@ import ./wording
 import ./yard { Yard }
 
 view Page() {
+  // A screen's way to the ledger, or back to the caravan, is at its top.
+  task show_top {
+    restart on game.practice.drill?.seed,
+      game.practice.drill?.loaded,
+      game.journey.current() is none
+
+    Window.scroll("html", 0, 0)
+  }
+
   if game.practice.drill is some(drill) {
     <DrillScreen drill={drill} rounds={game.drill_rounds}/>
   } else if game.journey.current() is some(index) {

@@ -2,8 +2,9 @@ import test_tabs { BrowserTab, css, open_tab, wait }
 import ./drill { Aim, drill_of, pin_for, practiced }
 import ./game { open_after, store_practice, stored_career, stored_practice }
 import ./habit { Habit }
-import ./playing { drawn_balance, drawn_pieces, pin_at, stage, wait_for_bundle }
+import ./playing { drawn_balance, drawn_pieces, expect_on_screen, pin_at, stage, wait_for_bundle }
 import ./sketch { Dot }
+import ./ledger
 
 with test_tabs
 
@@ -264,4 +265,53 @@ test "a saved drill that makes no sense is dropped, and the journey isn't" {
   tab.store(:local, "where-the-load-balances-drills", text)
   tab.reload()
   expect tab.is_visible("Bundle 2 of 12")
+}
+
+test "a drill fits the smallest screen, from a scrolled reckoning to its result" {
+  set_time_limit(120s)
+  (width, height) = each((320, 568), (568, 320))
+  habit = Habit.all[each(0..3)]
+  tab = open_after(List.filled(12, 0), 12)
+  tab.resize(width, height)
+  tab.click(practice_button(".reckoning", habit))
+  wait(1s)
+  aiming = "header button, .stage, .run, .key li, .words h2, .advice"
+  expect_on_screen(tab, aiming, width, height)
+
+  pin(tab, :bait)
+  wait(8s)
+  expect_on_screen(tab, ".pin .head, .weight, .run, .words, .choices button", width, height)
+  move_on(tab)
+  wait(1s)
+  expect_on_screen(tab, aiming, width, height)
+
+  store_practice(tab, practiced(habit, List.filled(3, Aim.true_point)))
+  wait(1s)
+  play(tab, [:true_point])
+  expect_on_screen(tab, "h1, .count, .corner button", width, height)
+}
+
+test "a drill can be begun, played and left with the keyboard alone" {
+  set_time_limit(120s)
+  tab = open_after([10], 1)
+  for key in ["shift+tab", "enter", "tab", "tab", "enter"] { tab.press(key) }
+  expect tab.is_visible("Resist the biggest piece") and tab.is_focused(css(stage))
+  for _ in 0..12 {
+    if tab.count(css(stage)) == 0 { break }
+    for _ in 0..2 { tab.press("enter") }
+    wait(2s)
+    tab.press("enter")
+  }
+
+  wait(500ms)
+  expect tab.is_focused(css(".result h1"))
+  for key in ["tab", "tab", "enter"] { tab.press(key) }
+  expect tab.is_visible("Bundle 2 of 12") and tab.is_focused(css(stage))
+}
+
+test "no order of clicks, keys and reloads breaks a drill or the ledger" {
+  set_time_limit(180s)
+  tab = open_drill(List.filled(3, Aim.true_point))
+  game.store_ledger(tab, ledger.ledger_of([(23, [6]), (77, [])]))
+  tab.run_random_steps(40)
 }

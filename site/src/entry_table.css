@@ -3,6 +3,6 @@
 .row-link { color: var(--primary-text); font-weight: 600; text-decoration: underline; }
 
 @media (max-width: 40rem) {
-  .entries :global(td:last-child) { grid-column: 1 / -1; }
+  .entries :global(td:last-child) { flex-basis: 100%; }
   .entries :global(nav button) { width: 1.8rem; min-width: 0; padding: 0; }
 }

@@ -238,3 +238,18 @@ test "a replay changes no entry or standing, and its caravan's entry is the firs
   expect (tab.copied() else "").lines()[0] == "Where the Load Balances, caravan 1"
   expect tab.is_visible("Copied. The link deals a friend the same twelve bundles.")
 }
+
+test "the ledger and an entry fit the smallest screen, and the way out stays in reach" {
+  set_time_limit(120s)
+  (width, height) = each((320, 568), (568, 320))
+  tab = open_with_ledger(ledger.full_ledger())
+  tab.resize(width, height)
+  playing.expect_on_screen(tab, "header h1, header button", width, height)
+  tab.click("Ledger")
+  tab.focus("Next page")
+  playing.expect_on_screen(tab, ".ledger .corner button", width, height)
+  expect not tab.overflows_horizontally(css("dialog, .ledger article, .entries div"))
+  tab.click("Caravan 999")
+  playing.expect_on_screen(tab, "{reopened} :is(h1, .corner button)", width, height)
+  expect not tab.overflows_horizontally(css("dialog"))
+}

@@ -102,3 +102,12 @@ pub fn pin_and_move_on(tab: BrowserTab, dot: Dot) {
   tab.click(css(".story .primary"))
   wait_for_bundle()
 }
+
+pub fn expect_on_screen(tab: BrowserTab, selector: Str, width: Int, height: Int) {
+  for box in tab.bounding_boxes(css(selector)) {
+    expect 0.0 <= box.x and (box.x + box.width).floor() <= F64(width)
+    expect 0.0 <= box.y and (box.y + box.height).floor() <= F64(height)
+  }
+
+  expect not tab.overflows_horizontally(css("html"))
+}
