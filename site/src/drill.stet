@@ -59,33 +59,6 @@ pub fn Drill.attempts(self, rounds: [Round]) -> List<Attempt> {
   List.filled_by(@pins.size, i => Attempt { round: rounds[i], pin: @pins[i] })
 }
 
-// Only a bundle's first pin counts.
-fn Drill.pin(edit self, point: Mark) {
-  spec is_open = old @current() is not none and old @pins.size == old @loaded
-  claim self == if is_open { Drill { ..old self, pins: @pins } } else { old self }
-  claim @pins == if is_open { old @pins + [point] } else { old @pins }
-
-  if @current() is not none and @current_pin() is none { @pins.push(point) }
-}
-
-fn Drill.move_on(edit self, rounds: [Round]) {
-  claim @loaded == old @pins.size and @pins == old @pins
-  claim @habit == old @habit and @seed == old @seed
-
-  // It's passed just by moving on from a fourth clean pin in a row.
-  claim @is_passed
-    == if old @pins.size > old @loaded {
-      @loaded >= 4 and every i in @loaded - 4..@loaded { is_clean(rounds[i], @pins[i]) }
-    } else {
-      old @is_passed
-    }
-
-  if @current_pin() is none { return }
-  has_run = run_of(@attempts(rounds)) >= run_to_pass
-  @loaded = @pins.size
-  @is_passed = has_run
-}
-
 // All that a browser knows of its player's drills.
 pub type Practice {
   // The drill that's under way, or whose result is showing.
@@ -114,13 +87,37 @@ pub fn Practice.begin(edit self, habit: Habit, luck: Size) {
   @drill = Drill { habit, seed: @last_seed }
 }
 
+// Only a bundle's first pin counts.
 pub fn Practice.pin(edit self, point: Mark) {
-  claim @passes == old @passes
+  claim (@drill is none) == (old @drill is none) and @passes == old @passes
+  claim if old @drill is some(before) and @drill is some(after) {
+    is_open = before.current() is not none and before.pins.size == before.loaded
+    after.pins == if is_open { before.pins + [point] } else { before.pins }
+      and Drill { ..before, pins: after.pins } == after
+  }
 
-  if edit @drill is some(drill) { drill.pin(point) }
+  if edit @drill is some(drill) and drill.current() is not none and drill.current_pin() is none {
+    drill.pins.push(point)
+  }
 }
 
+// `rounds` are the drill's twelve.
 pub fn Practice.move_on(edit self, rounds: [Round]) {
+  claim @drill?.habit == old @drill?.habit and @drill?.seed == old @drill?.seed
+
+  // A drill is passed just by moving on from a fourth clean pin in a row.
+  claim if old @drill is some(before) and @drill is some(after) {
+    end = before.pins.size
+    after.pins == before.pins
+      and after.loaded == end
+      and after.is_passed
+        == if end > before.loaded {
+          end >= 4 and every i in end - 4..end { is_clean(rounds[i], before.pins[i]) }
+        } else {
+          before.is_passed
+        }
+  }
+
   // A drill is counted once, as it's passed, and for its own habit.
   claim every habit: Habit {
     is_just_passed = @drill?.is_passed == some(true) and old @drill?.is_passed == some(false)
@@ -128,9 +125,11 @@ pub fn Practice.move_on(edit self, rounds: [Round]) {
     @times_passed(habit) == old @times_passed(habit) + gain
   }
 
-  if edit @drill is some(drill) and not drill.is_passed {
-    drill.move_on(rounds)
-    if drill.is_passed { @passes.get_or_insert(drill.habit, 0) += 1 }
+  if edit @drill is some(drill) and drill.current_pin() is not none {
+    has_run = run_of(drill.attempts(rounds)) >= run_to_pass
+    drill.loaded = drill.pins.size
+    drill.is_passed = has_run
+    if has_run { @passes.get_or_insert(drill.habit, 0) += 1 }
   }
 }
 

@@ -30,7 +30,11 @@ fn Entry.new(journey: Journey, attempts: [Attempt]) -> Entry {
   claim every habit: Habit { result.has_habit(habit) == tally.has_habit(attempts, habit) }
 
   var baits = List<Habit>()
-  for attempt in attempts {
+  for i, attempt in attempts {
+    invariant every habit: Habit {
+      baits.count(it => it == habit) == attempts[..i].count(it => tally.falls_for(it, habit))
+    }
+
     if attempt.is_baited() and attempt.round.bait is some(bait) { baits.push(bait.habit) }
   }
 

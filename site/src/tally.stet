@@ -45,7 +45,7 @@ spec fn misses_a_trial(attempt: Attempt, habit: Habit) -> Bool {
     and not is_within_tenths(attempt.pin, attempt.round.balance, 10)
 }
 
-spec fn falls_for(attempt: Attempt, habit: Habit) -> Bool {
+pub spec fn falls_for(attempt: Attempt, habit: Habit) -> Bool {
   bait = attempt.round.bait else return false
   bait.habit == habit and takes_bait(attempt.pin, bait.spot, attempt.round.balance)
 }
