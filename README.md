@@ -11,7 +11,7 @@ It's written in Stet, whose pages are experimental. It has only been tried in Ch
     stet run --watch        # serves it at http://127.0.0.1:8080
     stet prove --thorough
     stet test --thorough --scripts   # needs Chromium and Python 3
-    slow/every_caravan.sh   # checks all 11,988 bundles, in about six minutes
+    slow/every_caravan.sh   # checks all 11,988 bundles and 324 drills, in about seven minutes
     stet release            # writes the site to site/dist
 
 ## The rules
@@ -44,9 +44,10 @@ The brief left these open.
 
 ### The ledger
 
-- "Ledger" opens it over any screen, and "Close" or Escape goes back to that screen as it was.
+- "Ledger" opens it over any screen, and "Close" or Escape goes back to that screen as it was. A reload closes it too.
 - A journey gets its entry as its twelfth bundle is left behind. One that an older page finished gets it when this page first finds it, if it's still the journey that you're on.
-- Entries are listed newest first, with the caravan, the average miss, the rank and any habits that the reckoning named. The chart has their averages, oldest first. An entry reopens its reckoning, which can be copied, and leaves your journey alone.
+- Entries are listed newest first, 25 to a page, with the caravan, the average miss, the rank and any habits that the reckoning named. The chart has their averages, oldest first. An entry reopens its reckoning, which can be copied, and leaves your journey alone.
+- The ledger is saved apart from the journey, so a tab that still runs an older page can't wipe it. If the browser has no room for an entry, the page says so, and tries again at the next pin or change of caravan.
 - With under three entries, a habit's card says "Too soon to say". After that it goes by the habit's nine trials in the latest three entries, and four baits or more is "Has hold of you", with the habit's advice.
 - With fewer, if any earlier three entries in a row had four or more, two or three is "Fading", and none or one is "Broken". Those three may overlap the latest three. Otherwise it's "No hold".
 
@@ -55,7 +56,7 @@ The brief left these open.
 - "Practice", on a habit's card in the ledger or in a reckoning, starts a drill in place of any that's under way. Every bundle tests that habit. They're new each time, and never a caravan's.
 - The habit and its advice are given before the pin, and nothing is marked on the bundle. Only the first pin counts.
 - A pin is clean if it doesn't take the bait and the camel doesn't object. Any other sets the run back to 0. The run that's shown changes with the verdict, so it doesn't give that away.
-- Moving on from a fourth clean pin in a row passes the drill, even on the twelfth bundle, and the ledger's card counts it. Otherwise the twelfth bundle ends it with "Not yet".
+- Moving on from a fourth clean pin in a row passes the drill, even on the twelfth bundle, and the ledger's card counts it. Otherwise the twelfth bundle ends it with "Not yet". A drill that's left before moving on isn't passed.
 - The journey waits meanwhile. A drill and its result survive a reload, and tabs share them as they do a journey.
 - "Back to the caravan", or any caravan's link, ends a drill without asking. A link may then still ask about the journey.
 
@@ -102,18 +103,37 @@ These claims measure distances and angles by their own formulas, in ruler.stet, 
 
 These two groups are of play in memory. Saving it, asking the player which caravan to give up, handing the right bundles to the average and drawing the next caravan from that list are only tested.
 
+**The ledger and the standings**
+
+- Handed a finished journey that isn't a replay, the ledger adds its entry at the end, unless it's there already. Handed any other, it stays as it is. No entry ever changes or goes.
+- An entry has its journey's pins, and the same average, baits and habits as its reckoning.
+- Each of the five standings is given just when the rules above say so, and the count on a card is that of the latest three entries. Someone whose entries have none of a habit's baits is never told that it has hold, is fading or is broken.
+
+That the page hands the ledger every journey before leaving it, with the right bundles, is only tested. So are saving it, and when the page asks.
+
+**Drills**
+
+- Every bundle that's dealt for a drill tests its habit, and all that's said above of weighing and of fair trials holds for it.
+- Only a bundle's first pin counts, and no bundle is left behind without one.
+- The run is the number of clean pins since the last one that wasn't. A drill is passed just by moving on from a fourth in a row, and it's over just when it's passed or has left twelve bundles behind.
+- A habit's count goes up by one as its drill is passed, and at no other time.
+- A new drill has no pins, and its seed is greater than any caravan's number and any earlier drill's seed.
+
+That another seed gives other bundles is only tested. So is that a drill leaves the journey, the best, the entries and the seen caravans alone, though it's saved apart from them and its rules are never given them.
+
 ## What's checked as it runs
 
-Bundles are made by trial and error. A shape that doesn't cover whole squares, a place that overlaps another piece and an unfair trial are each refused, and the search goes on. So the proofs say that a bad bundle is never dealt, and not that a good one is ever found. A saved journey that breaks its rules is refused as it's read.
+Bundles are made by trial and error. A shape that doesn't cover whole squares, a place that overlaps another piece and an unfair trial are each refused, and the search goes on. So the proofs say that a bad bundle is never dealt, and not that a good one is ever found. A saved journey, entry or drill that breaks its rules is refused as it's read.
 
 ## What's only tested
 
 - **That the picture is what's weighed.** test/weigh_the_pixels.py takes pictures of the built page in Chromium, at three sizes of screen. It measures each piece's paint in the net's own squares, and matches its color to the key. It compares that with the weights, the true point, the miss and the way that the bundle hangs, for six bundles of caravan 1, and weighs two again in the gallery. Page tests do the same sums on the drawn paths of all twelve, and check the baits' marks.
 - **That the reckoning's fan is where a pin takes the bait.** The script compares its pixels with the rule, and page tests put pins on each side of its edges.
-- **That the search for a fair bundle ends, and that each habit gets three trials.** slow/every_caravan.sh deals every bundle that there is. It checks each one's weight, true point, rope and spots in thin strips and with a protractor, with none of the page's formulas. `stet test` does that for four caravans.
-- **That the weights can be read.** Page tests measure the text that Chromium draws, on four screens. slow/every_caravan.sh checks the places of the tags and labels for ten or more pins in every bundle, hung both ways. It isn't proved that every pin leaves them room.
+- **That the search for a fair bundle ends, and that each habit gets three trials.** slow/every_caravan.sh deals every bundle that there is. It checks each one's weight, true point, rope and spots in thin strips and with a protractor, with none of the page's formulas. `stet test` does that for four caravans. There's no end to the drills, so the script checks 324 of them that way, and `stet test` six.
+- **That the weights can be read.** Page tests measure the text that Chromium draws, on four screens. slow/every_caravan.sh checks the places of the tags and labels for ten or more pins in every caravan's bundles, hung both ways. It isn't proved that every pin leaves them room.
 - **That two fingers never pin.** Page tests try the orders in which three fingers can come and go. test/pinch.py zooms the built page in Chromium's imitation of a phone, and then pins the true point with one finger.
-- The ranks' limits, each habit's advice, the rest of the wording, the swing, the pointer and the keys, saving, old saves, links, two tabs at once, and what fits on a small screen.
+- **That a full ledger opens within a second.** test/full_ledger.py times the built page with 999 entries, which took 0.13 s.
+- The ledger's list and chart, double taps, the ranks' limits, each habit's advice, the rest of the wording, the swing, the pointer and the keys, saving, old saves, links, two tabs at once, and what fits on a small screen.
 
 ## The code
 
@@ -123,8 +143,9 @@ The page is all in site/src.
 |-|-|
 | Weighing | geometry, shape, piece, bundle |
 | Judging | habit, round, journey, tally, career, and ruler for their claims |
+| The ledger and drills | ledger, standing, drill |
 | Making bundles | sketch, cutting, packing, caravan |
 | Moving them | pose, swing, and layout for their tags and labels |
-| The page | game has the state, and wording the sentences. app draws either yard or reckoning, and the rest are their parts |
+| The page | game has the state, and wording the sentences. app draws yard, reckoning or drill_screen, with ledger_screen over it, and the rest are their parts |
 
-The page uses Stet's look, icons, dialog, toasts and data_table. It leaves out widgets/shortcuts, since its only keys steer a crosshair and need no palette, and widgets/tooltips, since just one button has no words. It leaves out extra/zoomable, since a press and a drag already aim the pin, and a pinch zooms the whole page.
+The page uses Stet's look, icons, dialog, toasts and data_table. It leaves out widgets/shortcuts, since its only keys steer a crosshair and need no palette, and widgets/tooltips, since just one button has no words. It leaves out extra/zoomable, since a press and a drag already aim the pin, and a pinch zooms the whole page. Stet has no part for charts, so the ledger's is plain SVG.

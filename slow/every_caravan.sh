@@ -7,6 +7,7 @@ cd "$(dirname "$0")/.."
 for first in $(seq 1 37 999); do
   stet eval site/src/caravan.tests "check_caravans($first, $((first + 36)))" | grep '=> "checked"'
   stet eval site/src/layout.tests --for 2m "check_layouts($first, $((first + 36)))" | grep '=> "checked"'
+
   # There's no end to the drills, so these are a sample.
   seed=$((first * 1000003))
   stet eval site/src/caravan.tests "check_drills($seed, $((seed + 3)))" | grep '=> "checked"'
