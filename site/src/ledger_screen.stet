@@ -29,10 +29,7 @@ pub view PracticeButton(habit: Habit) {
     game.begin_drill(habit)
   }
 
-  <button aria-description={habit.label} on.click={begin()}>
-    <Icon name={icons.crosshair}/>
-    "Practice"
-  </button>
+  <button aria-description={habit.label} on.click={begin()}>"Practice"</button>
 }
 
 // Draw this once.

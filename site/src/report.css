@@ -26,7 +26,7 @@ h1 { max-width: 46rem; margin: 0; font-size: clamp(1.8rem, 5vw, 3rem); line-heig
 .report :global(article) { display: flex; flex-direction: column; padding: 1rem; border: 1px solid var(--rule); border-radius: 0.6rem; background: #fdf8ee; }
 .report :global(article.found) { border-color: var(--pin); box-shadow: 0 0 0 1px var(--pin); }
 .report :global(article footer) { display: flex; align-items: center; justify-content: space-between; margin-top: auto; padding-top: 0.8rem; }
-.report :global(article button) { min-height: 2.5rem; background: #ebddc2; }
+.report :global(article button) { min-height: 2.5rem; padding-inline: 1.1rem; background: #ebddc2; }
 .report :global(article button:hover) { background: var(--rule); }
 .report :global(h3) { margin: 0 0 0.2rem; font: 700 1.2rem var(--font-heading); }
 .report :global(h3)::first-letter { text-transform: uppercase; }
