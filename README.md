@@ -109,7 +109,7 @@ These two groups are of play in memory. Saving it, asking the player which carav
 - An entry has its journey's pins, and the same average, baits and habits as its reckoning.
 - Each of the five standings is given just when the rules above say so, and the count on a card is that of the latest three entries. Someone whose entries have none of a habit's baits is never told that it has hold, is fading or is broken.
 
-That the page hands the ledger every journey before leaving it, with the right bundles, is only tested. So are saving it, and when the page asks.
+That the page hands the ledger every journey before leaving it, with the right bundles, is only tested. So are saving it, reopening an entry, and when the page asks.
 
 **Drills**
 
