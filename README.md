@@ -14,18 +14,25 @@ It's written in Stet, whose pages are experimental. It has only been tried in Ch
     slow/every_caravan.sh   # checks all 11,988 bundles and 324 drills, in about seven minutes
     stet release            # writes the site to site/dist
 
+## An open question
+
+**Should a verdict name a habit whose spot isn't clearly different?** The ticket that added "Your pin was drawn to…" asks only that the pin fit the habit. The brief lets a bundle diagnose a habit only when it predicts a clearly different spot, so rule 3 is kept, and such a habit goes unnamed. That leaves many verdicts as they were. Some habit can be named in 56% of first lessons, no second lesson, 60% of third lessons and about 70% of trials. The outline's middle almost never can unless it's the bait, since it lies near the true point or the same way as another habit. To name more, rule 3 would have to be eased for this sentence, with a way to choose between two habits that both fit.
+
 ## The rules
 
 1. **The balance point comes from the shapes and materials that are shown.** Holes are subtracted, and no piece covers another. The net, the rope and the markings weigh nothing.
 2. **Every piece has a whole-number weight.** Each outline and each hollow covers a whole number of the net's squares, so no weight is rounded.
-3. **A bundle tests a habit only if that habit predicts a clearly different spot.** That spot is at least three squares from the true point. Each of the other two habits has to point at least 60° away from it, or else within a square of the true point.
+3. **A bundle tests a habit, or says that a pin was drawn to it, only if that habit predicts a clearly different spot.** That spot is at least three squares from the true point. Each of the other two habits has to point at least 60° away from it, or else within a square of the true point.
 4. **Every finished journey has exactly one entry in the ledger, unless it's a replay.** An entry never changes or goes, and nothing else has one.
 5. **A drill never changes the journey, the best, the entries, the standings or the seen caravans.** Its bundles keep the first three rules.
+6. **A verdict says that a pin was drawn to one habit at most,** and to none if it's within a square of the true point.
+7. **Only the bait counts.** A pin that's drawn to another habit changes no reckoning, entry, standing, best or drill's run on that account.
 
 The brief left these open.
 
 - The outline is the rope, pulled tight, and its middle is where it would balance if it were evenly filled. The biggest piece is judged by its outline, a jar's hollow and all, since that habit goes by looks. It has to be a quarter bigger than any other. The darkest has to be plainly darker than any other.
 - A pin takes the bait if it misses by over a square, heads within 30° of the habit's spot, and ends nearer that spot than the true point is.
+- A pin that doesn't take the bait is tried by the same test against each other habit that meets rule 3 in that bundle. If it fits one, a trial or a drill says "Your pin was drawn to the biggest piece instead." in place of "Your miss doesn’t fit that habit." A lesson, which has no bait, says "Your pin was drawn to the biggest piece." Nothing more is marked on the bundle or in the gallery.
 - Two baits of three make a habit. Three of three would name a 30% pull toward the biggest piece in 72% of journeys, down from 96%. It's a game's verdict on a small sample: a player with no habit, who misses by 1.1 to 2.5 squares in random directions, is told of one in about one journey in five. For pins anywhere inside the rope, it's one in four.
 - Pins, the habits' spots and the true point are rounded to a twentieth of a square, and a miss is rounded up to a tenth.
 - A pin within 0.3 squares is dead on. The bundle stays level only if the miss is 0.0. Any other pin swings it until the true point is straight below, so even a dead-on pin may turn it over.
