@@ -1,5 +1,6 @@
 import ./round { degrees_between }
 import ./sketch { Dot }
+import ./geometry { Point }
 
 test "a caravan has three lessons, and then tests each habit three times" {
   for number in 1..=caravan_count {
@@ -137,6 +138,40 @@ fn expect_fair_caravan(number: CaravanNumber) {
 test "a caravan's weights, true points, ropes and baits are as a plain model says" {
   set_time_limit(120s)
   expect_fair_caravan(each(1, 2, 500, 999))
+}
+
+// The habits that a pin fits, by a protractor. `ways` lead from the true point to their spots.
+fn plain_pulls(ways: [Dot], miss: Dot) -> List<Habit> {
+  Habit.all.filter(habit => {
+    way = ways[Int(habit)]
+    alike = ways.count(other => other.length() > 20.0 and degrees_between(other, way) < 60.0)
+    is_clearly_different = way.length() >= 60.0 and alike == 1
+    is_clearly_different
+      and miss.length() > 20.0
+      and degrees_between(miss, way) < 30.0
+      and (miss - way).length() < way.length()
+  })
+}
+
+test "wherever a pin goes, it's drawn to the one habit that a plain model says, or to none" {
+  set_time_limit(120s)
+  var named = Set<Habit>()
+  for index in 0..12 {
+    for round in [deal(1, index), deal_drill(1000, Habit.all[index % 3], index)] {
+      spots = Habit.all.filter_map(habit => habit.spot(round.bundle))
+      ways = spots.map(spot => Dot.of(spot.minus(round.balance)))
+      for x in -180..=180 by 15 {
+        for y in -180..=180 by 15 {
+          pull = round.pull(round.balance.plus(Point { x, y }))
+          expect Habit.all.filter(it => pull == some(it))
+            == plain_pulls(ways, Dot.of(Point { x, y }))
+          if pull is some(habit) { named.add(habit) }
+        }
+      }
+    }
+  }
+
+  expect named.size == 3
 }
 
 // A saved journey or a shared link has only the caravan's number. So a change that breaks this test

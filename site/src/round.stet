@@ -136,6 +136,37 @@ pub proof fn habits_are_not_confused(round: Round, pin: Point, other: Habit, spo
   }
 }
 
+// The bundle could fairly test this habit, and the pin would then take its bait.
+spec fn is_drawn_to(round: Round, pin: Point, habit: Habit) -> Bool {
+  spot = habit.spot(round.bundle) else return false
+  is_fair(round.bundle, round.balance, habit, spot) and takes_bait(pin, spot, round.balance)
+}
+
+// The habit that drew a pin, whether or not it's the bait. This is only for the verdict's words,
+// and counts toward nothing. It's a diagnosis all the same, so the habit has to be one that the
+// bundle could have tested.
+pub fn Round.pull(self, pin: Point) -> Habit? {
+  // So no pin fits two habits, and the order in which they're tried decides nothing.
+  claim every habit: Habit { (result == some(habit)) == is_drawn_to(self, pin, habit) }
+
+  // The verdict never contradicts the reckoning.
+  claim @is_baited(pin) == (result is not none and result == @bait?.habit)
+
+  // Nobody is blamed for a good pin, for a habit that was nearly right, or for following another.
+  claim if result is some(habit) {
+    span(pin, @balance) > square * square
+      and habit.spot(@bundle) is some(spot)
+      and span(spot, @balance) >= 9 * square * square
+      and every other: Habit { other == habit or other.spot(@bundle) != some(pin) }
+  }
+
+  for habit in Habit.all {
+    if Round.trial(@bundle, habit) is some(trial) and trial.is_baited(pin) { return habit }
+  }
+
+  none
+}
+
 // How far a pin is from the balance point, in tenths of a square. It's rounded up, so that a miss
 // that's shown as 1.0 is always a good one.
 pub fn Round.miss(self, pin: Point) -> Int {

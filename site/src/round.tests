@@ -27,11 +27,13 @@ test "the spot has to be three squares from the balance point" {
   ])
 
   expect (Round.trial(bundle, :darkest) is not none) == is_fair
+  expect (Round.lesson(bundle).pull(Point { y: top + 20 }) == some(:darkest)) == is_fair
 }
 
 test "a bundle can't test habits that pull the same way" {
   bundle = bundle_of([block(:white_salt, 0, 0, 4, 4), block(:charred_straw, 200, 0, 6, 4)])
   expect Habit.all.all(habit => Round.trial(bundle, habit) is none)
+  expect Round.lesson(bundle).pull(Point { x: 260, y: 40 }) is none
 }
 
 test "only a real miss toward the spot counts against the habit" {
@@ -49,6 +51,11 @@ test "only a real miss toward the spot counts against the habit" {
 
   expect dark_trial().is_baited(Point { x, y }) == is_baited
   expect not Round.lesson(mast()).is_baited(Point { x, y })
+
+  // A pin is drawn to a habit by the same test, whether or not that habit is the bait.
+  for round in [dark_trial(), Round.lesson(mast())] {
+    expect round.pull(Point { x, y }) == if is_baited { some(Habit.darkest) } else { none }
+  }
 }
 
 test "a miss is rounded up to a tenth of a square, and graded by that" {
