@@ -163,7 +163,12 @@ with open_site("/?caravan=1") as tab:
         if index < 6:
             key = read_key(tab)
             weights.append(play_bundle(tab, key, turn=index))
-            for diagnosis in tab.texts(".diagnosis"):
+            diagnoses = tab.texts(".diagnosis")
+            if index < 3:
+                # Only the third lesson's pin heads for a habit's spot, which is the charred straw.
+                assert diagnoses == (["Your pin was drawn to the darkest piece."] if index == 2 else []), diagnoses
+            else:
+                [diagnosis] = diagnoses
                 habit = diagnosis.removeprefix("The bait was ").split(",")[0]
                 drifts[habit] = drift_of(tab, ".stage", ".pin")
                 assert ("drawn that way" in diagnosis) == (depth_in_fan(drifts[habit]) > 0), diagnosis

@@ -1,6 +1,6 @@
+import ./geometry { Point }
 import ./round { degrees_between }
 import ./sketch { Dot }
-import ./geometry { Point }
 
 test "a caravan has three lessons, and then tests each habit three times" {
   for number in 1..=caravan_count {

@@ -131,6 +131,19 @@ fn open_drill(aims: [Aim]) -> BrowserTab {
   tab
 }
 
+test "a drill names the habit that drew a pin instead, and that pin can still be clean" {
+  set_time_limit(120s)
+  tab = open_drill([:true_point, :true_point])
+  balance = drawn_balance(tab)
+  way = playing.biggest_middle(tab) - balance
+  pin_at(tab, balance + way * (40.0 / way.length()))
+  wait(2s)
+  verdict = tab.texts(css(".words > *"))
+  expect verdict[0] == "Lopsided" and verdict[2].starts_with("The bait was the darkest piece, ")
+  expect verdict[2].ends_with("true point. Your pin was drawn to the biggest piece instead.")
+  expect run(tab) == "3 clean in a row"
+}
+
 test "going back ends a drill without asking, and a fourth clean pin alone passes nothing" {
   set_time_limit(120s)
   tab = open_drill(List.filled(3, Aim.true_point))

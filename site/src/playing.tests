@@ -1,7 +1,7 @@
 // What the page tests share. These know a bundle only by what's drawn, as a player does.
 import test_tabs { BrowserTab, css, open_tab, wait }
 import ./caravan { Patch, weigh_in_strips }
-import ./sketch { Dot }
+import ./sketch { Dot, squares_in }
 
 pub const stage = ".stage"
 
@@ -83,6 +83,21 @@ pub fn drawn_pieces(tab: BrowserTab) -> List<Patch> {
 pub fn drawn_balance(tab: BrowserTab) -> Dot {
   balance = weigh_in_strips(drawn_pieces(tab)).1
   Dot { x: balance.x.round(), y: balance.y.round() }
+}
+
+// The middle of the piece that looks biggest. A piece's outline is its last line.
+pub fn biggest_middle(tab: BrowserTab) -> Dot {
+  outlines = drawn_pieces(tab).filter_map(piece => piece.lines.last())
+  outline =
+    outlines.max_by(line => squares_in(line).round().to_int_clamped()) else panic("no pieces")
+  middle_of(outline)
+}
+
+// The middle of the charred straw, or of the clay jar in a bundle that has none.
+pub fn darkest_middle(tab: BrowserTab) -> Dot {
+  dark = if tab.count(css(".charred_straw")) > 0 { ".charred_straw" } else { ".clay" }
+  lines = drawn_lines(tab, "{dark} .body")
+  place_of(tab, dark) + middle_of(lines[lines.size - 1])
 }
 
 pub fn aim_at(tab: BrowserTab, dot: Dot) {

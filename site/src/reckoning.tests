@@ -3,21 +3,12 @@ import ./caravan
 import ./game { open_after, open_pinned }
 import ./geometry { Point }
 import ./playing {
-  drawn_balance, drawn_pieces, middle_of, numbers_of, open_caravan, pin_at, place_of, stage,
-  wait_for_bundle,
+  biggest_middle, drawn_balance, numbers_of, open_caravan, pin_at, place_of, stage, wait_for_bundle,
 }
 import ./round { Round, degrees_between }
-import ./sketch { squares_in }
+import ./sketch { Dot }
 
 with test_tabs
-
-// The middle of the piece that looks biggest. A piece's outline is its last line.
-fn biggest_middle(tab: BrowserTab) -> Dot {
-  outlines = drawn_pieces(tab).filter_map(piece => piece.lines.last())
-  outline =
-    outlines.max_by(line => squares_in(line).round().to_int_clamped()) else panic("no pieces")
-  middle_of(outline)
-}
 
 test "a player who always pins the biggest piece is told so" {
   set_time_limit(120s)
@@ -28,7 +19,7 @@ test "a player who always pins the biggest piece is told so" {
     misses.push(((mark - drawn_balance(tab)).length() / 2.0).ceil().to_int_clamped())
     pin_at(tab, mark)
     wait(2s)
-    if tab.count(css(".diagnosis"), showing: "the biggest piece") == 1 {
+    if tab.count(css(".diagnosis"), showing: "The bait was the biggest piece") == 1 {
       expect (place_of(tab, ".bait") - place_of(tab, ".pin")).length() < 0.01
       distance = (F64(misses[misses.size - 1]) / 10.0).to_fixed(1)
       expect tab.texts(css(".diagnosis")) == [
@@ -42,6 +33,7 @@ test "a player who always pins the biggest piece is told so" {
   }
 
   expect diagnoses.size == 9 and diagnoses.count(words => words.contains("drawn that way")) == 3
+  expect diagnoses.count(words => words.ends_with("drawn to the biggest piece instead.")) == 2
   expect tab.texts(css("h1")) == ["Your eye is drawn to the biggest piece"]
   expect tab.texts(css(".count")) == [0, 3, 0].map(n => "You took the bait on {n} of 3 bundles.")
   expect tab.texts(css(".found h3")) == ["The biggest piece"] and tab.count(css(".advice")) == 1

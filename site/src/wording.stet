@@ -44,11 +44,14 @@ pub fn confession(round: Round, pin: Point) -> Text {
   "Your pin was {squares(miss)} from the true point."
 }
 
-// There's nothing to say in a lesson, since it tests no habit.
+// A lesson has no bait, so there's nothing to say of it unless a habit drew the pin.
 pub fn diagnosis(round: Round, pin: Point) -> Text? {
-  bait = try round.bait
+  pull = round.pull(pin)
+  bait = round.bait else return pull.map(habit => "Your pin was drawn to {habit.label}.")
   outcome = if round.is_baited(pin) {
     "Your pin was drawn that way."
+  } else if pull is some(habit) {
+    "Your pin was drawn to {habit.label} instead."
   } else if round.is_good(pin) {
     "You didn’t take it."
   } else {

@@ -40,6 +40,24 @@ test "a diagnosis tells a good pin from a miss toward the bait, and from a miss 
   expect diagnosis(deal(3, 0), pin) is none
 }
 
+test "a pin on a habit's very spot names that habit only if the spot is clearly different" {
+  (number, index, habit, ending) = each(
+    (43, 6, Habit.outline, "Your pin was drawn to the outline’s middle instead."),
+    (1, 4, :biggest, "Your pin was drawn to the biggest piece instead."),
+    (1, 5, :darkest, "Your pin was drawn to the darkest piece instead."),
+    // These spots are 2.8 and 1.4 squares from the true point.
+    (1, 5, :biggest, "Your miss doesn’t fit that habit."),
+    (1, 1, :biggest, ""),
+    // These are far enough, but the outline's middle lies 8° and 58° from them.
+    (1, 3, :darkest, "Your miss doesn’t fit that habit."),
+    (1, 0, :darkest, ""),
+  )
+
+  round = deal(number, index)
+  words = diagnosis(round, habit.spot(round.bundle) else panic("no spot")) else ""
+  expect (words.cut_text("true point. ").1 else words) == ending
+}
+
 test "a distance is written in squares, to one decimal place" {
   for count in 0..=400 {
     expect squares(count) == "{(F64(count) / 10.0).to_fixed(1)} squares"

@@ -1,9 +1,10 @@
 import test_tabs { css, in_row, wait }
 import ./caravan { weigh_in_strips }
 import ./game { open_after }
+import ./ledger_screen
 import ./playing {
-  aim_at, drawn_balance, drawn_lines, drawn_pieces, middle_of, numbers_of, on_stage, open_caravan,
-  pin_and_move_on, pin_at, place_of, stage, wait_for_bundle,
+  aim_at, biggest_middle, darkest_middle, drawn_balance, drawn_lines, drawn_pieces, middle_of,
+  numbers_of, on_stage, open_caravan, pin_and_move_on, pin_at, place_of, stage, wait_for_bundle,
 }
 import ./sketch { Dot, squares_in }
 
@@ -285,9 +286,7 @@ test "the bait is marked at the middle of the rope, or of the darkest piece, as 
       expect_bait_at(tab, middle_of(drawn_lines(tab, ".net")[0]))
       baits.add("outline")
     } else if tab.has_text(css(".diagnosis"), "the darkest piece") {
-      dark = if tab.count(css(".charred_straw")) > 0 { ".charred_straw" } else { ".clay" }
-      lines = drawn_lines(tab, "{dark} .body")
-      expect_bait_at(tab, place_of(tab, dark) + middle_of(lines[lines.size - 1]))
+      expect_bait_at(tab, darkest_middle(tab))
       baits.add("darkest")
     }
 
@@ -301,4 +300,89 @@ test "the bait is marked at the middle of the rope, or of the darkest piece, as 
 fn expect_bait_at(tab: test_tabs.BrowserTab, spot: Dot) {
   expect (place_of(tab, ".bait") - on_stage(tab, spot)).length() < 0.01
   expect (spot - drawn_balance(tab)).length() >= 60.0
+}
+
+// Opens this bundle of caravan 1, counting from 1, with every earlier pin on its true point.
+fn open_bundle(number: Int) -> test_tabs.BrowserTab {
+  tab = open_after(List.filled(number - 1, 0), number - 1)
+  wait_for_bundle()
+  tab
+}
+
+fn verdict_on(tab: test_tabs.BrowserTab, mark: Dot) -> List<Text> {
+  pin_at(tab, mark)
+  wait(2s)
+  tab.texts(css(".words > *"))
+}
+
+const seventh_bait = "The bait was the darkest piece, 5.9 squares from the true point."
+
+test "a trial names the habit that drew the pin instead, and marks only the bait" {
+  tab = open_bundle(7)
+  verdict = verdict_on(tab, biggest_middle(tab))
+  expect verdict == [
+    "The camel objects",
+    "Your pin was 5.5 squares from the true point.",
+    "{seventh_bait} Your pin was drawn to the biggest piece instead.",
+  ]
+
+  tab.reload()
+  wait(2s)
+  expect tab.texts(css(".words > *")) == verdict and tab.count(css(".bait")) == 1
+  expect_bait_at(tab, darkest_middle(tab))
+}
+
+test "a lesson names the habit that drew the pin, with no word or mark of a bait" {
+  tab = open_bundle(3)
+  expect verdict_on(tab, darkest_middle(tab)) == [
+    "The camel objects",
+    "Your pin was 4.5 squares from the true point.",
+    "Your pin was drawn to the darkest piece.",
+  ]
+
+  expect tab.count(css(".bait")) == 0 and not tab.screen().lower_ascii().contains("bait")
+}
+
+test "another habit is named only for a miss of over a square that heads its way" {
+  set_time_limit(120s)
+  (step, grade, ending) = each(
+    (Dot { y: -22.0 }, "Lopsided", "Your pin was drawn to the biggest piece instead."),
+    (Dot { y: -20.0 }, "A good eye", "You didn’t take it."),
+    (Dot { x: -40.0 }, "Lopsided", "Your miss doesn’t fit that habit."),
+  )
+
+  tab = open_bundle(7)
+  verdict = verdict_on(tab, drawn_balance(tab) + step)
+  expect verdict[0] == grade and verdict[2..] == ["{seventh_bait} {ending}"]
+}
+
+test "a lesson says no more of a miss that fits no habit" {
+  tab = open_bundle(3)
+  expect verdict_on(tab, drawn_balance(tab) + Dot { x: -40.0 })
+    == ["Lopsided", "Your pin was 2.0 squares from the true point."]
+}
+
+test "a pin that takes the bait is drawn to no other habit" {
+  tab = open_bundle(7)
+  expect verdict_on(tab, darkest_middle(tab))[2..]
+    == ["{seventh_bait} Your pin was drawn that way."]
+}
+
+test "a habit that's named when it wasn't the bait counts toward nothing" {
+  set_time_limit(120s)
+  tab = open_caravan()
+  for number in 1..=12 {
+    is_drawn = number is 3 | 6 | 8 | 10 | 12
+    verdict = verdict_on(tab, if is_drawn { darkest_middle(tab) } else { drawn_balance(tab) })
+    expect verdict.any(it => it.contains("Your pin was drawn to the darkest piece")) == is_drawn
+    tab.click(css(".story .primary"))
+    wait_for_bundle()
+  }
+
+  expect tab.texts(css("h1, dd"))
+    == ["You never took the bait", "2.0 squares", "Apprentice", "2.0 squares"]
+  expect tab.texts(css(".count")) == List.filled(3, Text("You took the bait on 0 of 3 bundles."))
+  expect tab.count(css(".gallery small")) == 12 and not tab.has_text(css(".gallery"), "Drawn to")
+  tab.click("Ledger")
+  expect ledger_screen.entries(tab) == ["Caravan 1 2.0 squares Apprentice no habit"]
 }
