@@ -29,4 +29,7 @@ button:not(.primary):hover { background: var(--rule); }
   .words :global(h2) { margin-bottom: 0.2rem; font-size: 1.35rem; }
 }
 
+/* A fourth line would scroll the top of the bundle away. */
+@media (max-width: 22rem) { .words .diagnosis { font-size: 0.9rem; } }
+
 @media (hover: none) { .keys { display: none; } }

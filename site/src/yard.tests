@@ -1,11 +1,14 @@
 import test_tabs { css, in_row, wait }
 import ./caravan { weigh_in_strips }
 import ./game { open_after }
+import ./geometry { Point }
 import ./ledger_screen
 import ./playing {
-  aim_at, biggest_middle, darkest_middle, drawn_balance, drawn_lines, drawn_pieces, middle_of,
-  numbers_of, on_stage, open_caravan, pin_and_move_on, pin_at, place_of, stage, wait_for_bundle,
+  aim_at, biggest_middle, darkest_middle, drawn_balance, drawn_lines, drawn_pieces,
+  expect_on_screen, middle_of, numbers_of, on_stage, open_caravan, pin_and_move_on, pin_at,
+  place_of, stage, wait_for_bundle,
 }
+import ./pose
 import ./sketch { Dot, squares_in }
 
 with test_tabs
@@ -385,4 +388,34 @@ test "a habit that's named when it wasn't the bait counts toward nothing" {
   expect tab.count(css(".gallery small")) == 12 and not tab.has_text(css(".gallery"), "Drawn to")
   tab.click("Ledger")
   expect ledger_screen.entries(tab) == ["Caravan 1 2.0 squares Apprentice no habit"]
+}
+
+test "a verdict that names another habit is on the smallest screen with \"Next bundle\"" {
+  tab = open_bundle(7)
+  tab.resize(320, 568)
+  expect verdict_on(tab, biggest_middle(tab))[2].ends_with("drawn to the biggest piece instead.")
+  expect tab.is_visible("Next bundle")
+  expect_on_screen(tab, ".words, .choices button", 320, 568)
+}
+
+test "the longest verdicts don't scroll away the top of the bundle" {
+  set_time_limit(120s)
+  (width, height) = each((320, 568), (360, 560), (375, 553), (568, 320))
+  tab = open_caravan()
+  tab.set_reduced_motion(true)
+  tab.resize(width, height)
+
+  // Each has another pair of habits, and hangs up to the top of the picture.
+  for (number, index, x, y) in [
+    (21, 5, -90, 144), (47, 4, 151, 43), (5, 8, -124, 49), (650, 6, 0, 53), (145, 6, 87, -71),
+  ] {
+    game.store_pinned(tab, number, index, Point { x, y })
+    wait(1s)
+    expect tab.has_text(css(".diagnosis"), "instead.")
+    expect_on_screen(tab, ".pin .head, .weight, .label, .words, .choices button", width, height)
+    picture = tab.bounding_box(css(stage))
+    top = drawn_lines(tab, ".net")[0].map(corner => on_stage(tab, corner).y).min()
+      else panic("no rope")
+    expect picture.y + top * picture.height / pose.stage_size >= 0.0
+  }
 }
