@@ -132,7 +132,7 @@ pub view Yard(
       </div>
       if pin is none {
         <p id="keys" class="keys">
-          "Or aim with the arrow keys, finely with Shift, and pin with Enter."
+          "Click inside the rope, or aim with the arrow keys, finely with Shift, and pin with Enter."
         </p>
       } else if @is_revealed {
         <div class="choices">

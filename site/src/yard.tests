@@ -169,6 +169,8 @@ test "whatever the pointer has done, a bundle's first key never pins it, and a s
 
 test "a bundle can be played with the keyboard alone" {
   tab = open_caravan()
+  expect tab.texts(css(".keys"))
+    == ["Click inside the rope, or aim with the arrow keys, finely with Shift, and pin with Enter."]
   balance = drawn_balance(tab)
   tab.press("enter")
   expect tab.count(css(".pin")) == 0
