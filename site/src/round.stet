@@ -142,15 +142,35 @@ spec fn is_drawn_to(round: Round, pin: Point, habit: Habit) -> Bool {
   is_fair(round.bundle, round.balance, habit, spot) and takes_bait(pin, spot, round.balance)
 }
 
+fn Round.fits(self, pin: Point, habit: Habit) -> Bool {
+  claim result == is_drawn_to(self, pin, habit)
+
+  Round.trial(@bundle, habit) is some(trial) and trial.is_baited(pin)
+}
+
+// Two fair spots are at least 60° apart, so no pin heads within 30° of both.
+proof fn one_habit_at_most(round: Round, pin: Point, habit: Habit, other: Habit) {
+  require is_drawn_to(round, pin, habit)
+  claim other == habit or not is_drawn_to(round, pin, other)
+
+  if is_drawn_to(round, pin, other)
+      and habit.spot(round.bundle) is some(spot)
+      and other.spot(round.bundle) is some(rival) {
+    ruler.angles_add(round.balance, pin, rival, spot)
+  }
+}
+
 // The habit that drew a pin, whether or not it's the bait. This is only for the verdict's words,
 // and counts toward nothing. It's a diagnosis all the same, so the habit has to be one that the
 // bundle could have tested.
 pub fn Round.pull(self, pin: Point) -> Habit? {
-  // So no pin fits two habits, and the order in which they're tried decides nothing.
+  // This holds of every habit, so the order in which they're tried decides nothing.
   claim every habit: Habit { (result == some(habit)) == is_drawn_to(self, pin, habit) }
 
   // The verdict never contradicts the reckoning.
-  claim @is_baited(pin) == (result is not none and result == @bait?.habit)
+  claim if @bait is some(bait) {
+    (result == some(bait.habit)) == takes_bait(pin, bait.spot, @balance)
+  }
 
   // Nobody is blamed for a good pin, for a habit that was nearly right, or for following another.
   claim if result is some(habit) {
@@ -161,7 +181,13 @@ pub fn Round.pull(self, pin: Point) -> Habit? {
   }
 
   for habit in Habit.all {
-    if Round.trial(@bundle, habit) is some(trial) and trial.is_baited(pin) { return habit }
+    if @fits(pin, habit) {
+      prove every other: Habit { other == habit or not is_drawn_to(self, pin, other) } by {
+        one_habit_at_most(self, pin, habit, other)
+      }
+
+      return habit
+    }
   }
 
   none
