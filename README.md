@@ -16,7 +16,7 @@ It's written in Stet, whose pages are experimental. It has only been tried in Ch
 
 ## An open question
 
-**Should a verdict name a habit whose spot isn't clearly different?** The ticket that added "Your pin was drawn to…" asks only that the pin fit the habit. The brief lets a bundle diagnose a habit only when it predicts a clearly different spot, so rule 3 is kept, and such a habit goes unnamed. That leaves many verdicts as they were. Some habit can be named in 56% of first lessons, no second lesson, 60% of third lessons and about 70% of trials. The outline's middle almost never can unless it's the bait, since it lies near the true point or the same way as another habit. To name more, rule 3 would have to be eased for this sentence, with a way to choose between two habits that both fit.
+**Should a verdict name a habit whose spot isn't clearly different?** The ticket that added "Your pin was drawn to…" asks only that the pin fit the habit. The brief lets a bundle diagnose a habit only when it predicts a clearly different spot, so rule 3 is kept, and such a habit goes unnamed. That leaves many verdicts as they were. A habit that isn't the bait can be named in 56% of first lessons, no second lesson, 60% of third lessons and about 70% of trials. The outline's middle almost never can unless it's the bait, since it lies near the true point or the same way as another habit. To name more, rule 3 would have to be eased for this sentence, with a way to choose between two habits that both fit.
 
 ## The rules
 
@@ -26,7 +26,7 @@ It's written in Stet, whose pages are experimental. It has only been tried in Ch
 4. **Every finished journey has exactly one entry in the ledger, unless it's a replay.** An entry never changes or goes, and nothing else has one.
 5. **A drill never changes the journey, the best, the entries, the standings or the seen caravans.** Its bundles keep the first three rules.
 6. **A verdict says that a pin was drawn to one habit at most,** and to none if it's within a square of the true point.
-7. **Only the bait counts.** A pin that's drawn to another habit changes no reckoning, entry, standing, best or drill's run on that account.
+7. **Only the bait counts.** That a pin was drawn to another habit changes no reckoning, entry, standing, best or drill's run.
 
 The brief left these open.
 
@@ -90,7 +90,8 @@ Finding the rope, and the middle of a rope or a piece, is only tested. So is tha
 
 - A miss is the distance from the pin to the true point, rounded up to a tenth of a square. It's 0.0 only on the true point, and 1.0 or less just when the pin is a good one. The four grades change at 0.3, 1.0 and 2.5 squares.
 - A pin takes the bait just when the rule above says so. One that's right on the tested habit's spot always does. A pin in a lesson, or within a square of the true point, never does. Nor does one that heads within 30° of another habit's spot, if that spot is over a square from the true point.
-- A habit is named just when its bait was taken at least twice, and so never without two misses of over a square on bundles that tested it.
+- A pin is found to be drawn to a habit just when that habit meets rule 3 in the bundle and the pin passes a bait's test for it. No pin does so for two habits, and none that's within a square of the true point does for any. It's the bait's habit just when the pin takes the bait. Putting that into the verdict's words is only tested.
+- A reckoning names a habit just when its bait was taken at least twice, and so never without two misses of over a square on bundles that tested it.
 - A player who pins one habit's spot on every trial is given that habit once it's been tested twice, and never another.
 - The average is the mean of the misses, to the nearest tenth.
 
