@@ -61,6 +61,7 @@ proof fn tangents_add(a: Int, x: Int, b: Int, y: Int) {
   spec (along, across) = (a * b + x * y, a * y - x * b)
   claim along > 0 and across * across < 3 * along * along
 
+  // These show why the second product below is positive.
   prove (3 * x * y) * (3 * x * y) < (a * b) * (a * b)
   prove a * b + 3 * x * y > 0
 
