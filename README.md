@@ -69,15 +69,15 @@ The brief left these open.
 
 ## What's proved
 
-These hold for every call that returns. They're about the numbers behind the page, and no proof says what's drawn or written on it.
+The proofs are about the rules and numbers behind the page, and hold whenever the code gives an answer. The page's use of those rules is only tested: that a pin goes in when and where the player meant it, that each pin is judged against its own bundle, that the results are saved and read back, and all that's drawn or written.
 
 **Weighing**
 
 - A piece's weight is a whole number of at least 1, and is exactly its heaviness times its area less its holes. A bundle weighs what its pieces do.
 - Any two pieces of a bundle have a straight line between them.
-- The pieces' pulls about the true point cancel, across and down, apart from its rounding.
+- The pieces balance at the true point, both across and down, apart from its rounding.
 
-These take the formulas for one ring's area and moment as given. Those are only tested, and so is the check that no ring crosses itself or another in its piece.
+These rely on the formulas for the area and middle of one outline or hole. Those are only tested, and so is the check that a piece's outline and holes never cross.
 
 **Fair bundles**
 
@@ -90,7 +90,8 @@ Finding the rope, and the middle of a rope or a piece, is only tested. So is tha
 
 - A miss is the distance from the pin to the true point, rounded up to a tenth of a square. It's 0.0 only on the true point, and 1.0 or less just when the pin is a good one. The four grades change at 0.3, 1.0 and 2.5 squares.
 - A pin takes the bait just when the rule above says so. One that's right on the tested habit's spot always does. A pin in a lesson, or within a square of the true point, never does. Nor does one that heads within 30° of another habit's spot, if that spot is over a square from the true point.
-- A pin is found to be drawn to a habit just when that habit meets rule 3 in the bundle and the pin passes a bait's test for it. No pin does so for two habits, and none that's within a square of the true point does for any. It's the bait's habit just when the pin takes the bait. Putting that into the verdict's words is only tested.
+- A pin is drawn to a habit just when the bundle could fairly test that habit, by rule 3, and the pin would then take its bait. So it's drawn to the habit that's being tested just when it takes the bait.
+- No pin is drawn to two habits, and a pin within a square of the true point is drawn to none.
 - A reckoning names a habit just when its bait was taken at least twice, and so never without two misses of over a square on bundles that tested it.
 - A player who pins one habit's spot on every trial is given that habit once it's been tested twice, and never another.
 - The average is the mean of the misses, to the nearest tenth.
@@ -100,24 +101,22 @@ These claims measure distances and angles by their own formulas, in ruler.stet, 
 **A journey**
 
 - Pinning never moves an earlier pin, and no bundle is left behind without one.
-- Changing caravans drops a journey's pins only if that very caravan was given up, and never carries them over.
+- Changing caravans never carries pins over, and drops them only with permission to leave that very caravan. The page gets that by asking, or from the journey's saved entry, which is only tested.
 
 **The best, and replays**
 
 - The best never rises. It changes only as the twelfth bundle of a journey that isn't a replay is left behind, and is then the lesser of that journey's average and the old best.
 - A pin makes its caravan seen, nothing else does, and a seen caravan stays seen.
 - A journey is a replay just when its caravan was seen as it began. Opening the caravan that you're on begins nothing.
-- The caravans that can be dealt next are just the other unseen ones, or all the others if there are none.
-
-These two groups are of play in memory. Saving it, asking the player which caravan to give up, handing the right bundles to the average and drawing the next caravan from that list are only tested.
+- The choices for the next caravan are just the other unseen ones, or all the others if there are none. Picking one of them is only tested.
 
 **The ledger and the standings**
 
-- Handed a finished journey that isn't a replay, the ledger adds its entry at the end, unless it's there already. Handed any other, it stays as it is. No entry ever changes or goes.
+- When the ledger is given a finished journey that isn't a replay, it adds one entry for it, unless it has that entry already. No other journey gets one, and the ledger never changes or removes an entry.
 - An entry has its journey's pins, and the same average, baits and habits as its reckoning.
 - Each of the five standings is given just when the rules above say so, and the count on a card is that of the latest three entries. Someone whose entries have none of a habit's baits is never told that it has hold, is fading or is broken.
 
-That the page hands the ledger every journey before leaving it, with the right bundles, is only tested. So are saving it, reopening an entry, and when the page asks.
+That every journey is given to the ledger before it's left is only tested, and so is reopening an entry.
 
 **Drills**
 
@@ -125,13 +124,13 @@ That the page hands the ledger every journey before leaving it, with the right b
 - Only a bundle's first pin counts, and no bundle is left behind without one.
 - The run is the number of clean pins since the last one that wasn't. A drill is passed just by moving on from a fourth in a row, and it's over just when it's passed or has left twelve bundles behind.
 - A habit's count goes up by one as its drill is passed, and at no other time.
-- A new drill has no pins, and its seed is greater than any caravan's number and any earlier drill's seed.
+- A new drill has no pins. Its bundles are dealt from a number that no caravan has, and that no earlier drill in this browser had.
 
-That another seed gives other bundles is only tested. So is that a drill leaves the journey, the best, the entries and the seen caravans alone, though it's saved apart from them and its rules are never given them.
+That another number deals other bundles is only tested. So is that a drill leaves the journey, the best, the entries and the seen caravans alone.
 
 ## What's checked as it runs
 
-Bundles are made by trial and error. A shape that doesn't cover whole squares, a place that overlaps another piece and an unfair trial are each refused, and the search goes on. So the proofs say that a bad bundle is never dealt, and not that a good one is ever found. A saved journey, entry or drill that breaks its rules is refused as it's read.
+Bundles are made by trial and error. A shape that doesn't cover whole squares, a place that overlaps another piece and an unfair trial are each refused, and the search goes on. So the proofs say that a bad bundle is never dealt, and not that a good one is ever found. A save that breaks its rules is refused whole as it's read, with no warning, so one bad entry leaves the ledger empty.
 
 ## What's only tested
 
