@@ -14,15 +14,11 @@ It's written in Stet, whose pages are experimental. It has only been tried in Ch
     slow/every_caravan.sh   # checks all 11,988 bundles and 324 drills, in about seven minutes
     stet release            # writes the site to site/dist
 
-## An open question
-
-**Should a verdict name a habit whose spot isn't clearly different?** The ticket that added "Your pin was drawn to…" asks only that the pin fit the habit. The brief lets a bundle diagnose a habit only when it predicts a clearly different spot, so rule 3 is kept, and such a habit goes unnamed. That leaves many verdicts as they were. A habit that isn't the bait can be named in 56% of first lessons, no second lesson, 60% of third lessons and about 70% of trials. The outline's middle almost never can unless it's the bait, since it lies near the true point or the same way as another habit. To name more, rule 3 would have to be eased for this sentence, with a way to choose between two habits that both fit.
-
 ## The rules
 
 1. **The balance point comes from the shapes and materials that are shown.** Holes are subtracted, and no piece covers another. The net, the rope and the markings weigh nothing.
 2. **Every piece has a whole-number weight.** Each outline and each hollow covers a whole number of the net's squares, so no weight is rounded.
-3. **A bundle tests a habit, or says that a pin was drawn to it, only if that habit predicts a clearly different spot.** That spot is at least three squares from the true point. Each of the other two habits has to point at least 60° away from it, or else within a square of the true point.
+3. **A bundle tests a habit, or says that a pin was drawn to it, only if that habit predicts a clearly different spot.** That spot is at least three squares from the true point. Each of the other two habits has to point at least 60° away from it, or else within a square of the true point. So a verdict names no habit whose spot isn't clearly different, however well the pin fits it.
 4. **Every finished journey has exactly one entry in the ledger, unless it's a replay.** An entry never changes or goes, and nothing else has one.
 5. **A drill never changes the journey, the best, the entries, the standings or the seen caravans.** Its bundles keep the first three rules.
 6. **A verdict says that a pin was drawn to one habit at most,** and to none if it's within a square of the true point.
@@ -55,6 +51,7 @@ The brief left these open.
 - A journey gets its entry as its twelfth bundle is left behind. One that an older page finished gets it when this page first finds it, if it's still the journey that you're on.
 - Entries are listed newest first, 25 to a page, with the caravan, the average miss, the rank and any habits that the reckoning named. The chart has their averages, oldest first. An entry reopens its reckoning, which can be copied, and leaves your journey alone.
 - The ledger is saved apart from the journey, so a tab that still runs an older page can't wipe it. If the browser has no room for an entry, the page says so, and tries again at the next pin or change of caravan.
+- An entry that the browser never has room for is lost at a reload. The page's warnings are enough.
 - With under three entries, a habit's card says "Too soon to say". After that it goes by the habit's nine trials in the latest three entries, and four baits or more is "Has hold of you", with the habit's advice.
 - With fewer, if any earlier three entries in a row had four or more, two or three is "Fading", and none or one is "Broken". Those three may overlap the latest three. Otherwise it's "No hold".
 
