@@ -39,3 +39,92 @@ test "a slow double click on \"Load another caravan\" leaves the new one unseen"
   kept = game.stored_career(tab).0 else panic("nothing is saved")
   expect kept.contains(`"pins":[]`) and kept.contains(`"seen_before":[1]`)
 }
+
+// Every screen that has buttons, and how many differ. A bundle is waiting behind most of them.
+table Screen    | buttons: Int {
+  bundle        | 2
+  verdict       | 4
+  question      | 2
+  link_question | 2
+  ledger        | 2
+  reckoning     | 4
+  drill         | 2
+  drill_verdict | 4
+  drill_result  | 3
+}
+
+fn open_screen(screen: Screen) -> BrowserTab {
+  tab = match screen {
+    :verdict => open_after([0], 0)
+    :reckoning => open_after(List.filled(12, 0), 12)
+    else => open_after([0], 1)
+  }
+
+  match screen {
+    :question => tab.click("New caravan")
+    :link_question => tab.visit("/?caravan=5")
+    :ledger => tab.click("Ledger")
+    :drill | :drill_verdict => store_practice(tab, practiced(:darkest, []))
+    :drill_result => store_practice(tab, practiced(:darkest, List.filled(4, Aim.true_point)))
+    else => {}
+  }
+
+  wait(1s)
+  if screen == :drill_verdict { tab.click(css(stage)) }
+  wait(2s)
+  tab
+}
+
+// The buttons that can be pressed. Of the three cards' "Practice", this has the first.
+fn buttons_on(tab: BrowserTab) -> List<Text> {
+  scope = if tab.count(css("dialog")) > 0 { "dialog" } else { "main" }
+  selector = "{scope} button:not(article + article *)"
+  tab.texts(css(selector)).map(label => css(selector, text: label))
+}
+
+test "whichever button leaves a bundle waiting, only a press that begins later pins it" {
+  set_time_limit(120s)
+  screen = Screen.all[each(0..Screen.all.size)]
+  position = each(0..screen.buttons)
+  tab = open_screen(screen)
+  expect buttons_on(tab).size == screen.buttons
+  tab.click(buttons_on(tab)[position])
+  if not is_waiting(tab) { return }
+
+  // The tap is over within the half second, and the click isn't.
+  wait(490ms)
+  playing.aim_at(tab, drawn_balance(tab))
+  tab.pointer_down()
+  tab.tap(css(stage))
+  wait(200ms)
+  tab.pointer_up()
+  expect is_waiting(tab)
+
+  wait(500ms)
+  pin_at(tab, drawn_balance(tab))
+  expect tab.count(css(".pin")) == 1
+}
+
+test "the second half of a double Enter doesn't pin what the first has aimed at" {
+  tab = open_caravan()
+  tab.press(each("enter", "space"))
+  wait(each(150ms, 490ms))
+  tab.press("enter")
+  expect is_waiting(tab) and tab.count(css(".crosshair")) == 1
+  wait(500ms)
+  tab.press("enter")
+  expect tab.count(css(".pin")) == 1
+}
+
+test "the second half of a double tap doesn't pin, where the first just missed the rope" {
+  tab = open_caravan()
+  (corner, truth) = (playing.drawn_lines(tab, ".net")[0][0], drawn_balance(tab))
+  inward = (truth - corner) / (truth - corner).length()
+  for (gap, step, pins) in [(0ms, -3.0, 0), (150ms, 3.0, 0), (500ms, 3.0, 1)] {
+    wait(gap)
+    place = playing.on_stage(tab, corner + inward * step)
+    tab.finger_down(css(stage), place.x, place.y)
+    tab.finger_up()
+    expect tab.count(css(".pin")) == pins
+  }
+}
