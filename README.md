@@ -38,6 +38,8 @@ The brief left these open.
 - Only a bundle's first pin counts, even after a reload.
 - A pinch zooms the page. Once a second finger is on the picture, sky and all, nothing is aimed or pinned by touch until every finger has lifted. One finger aims at any zoom, and doesn't scroll.
 - One journey is kept at a time. If it has any pins, the page asks before leaving it for another caravan, unless it's finished and its entry is saved.
+- The second half of a double click, tap or Enter never pins a bundle. That's a press that begins within half a second of the last one's end, within 40 pixels of it or with Enter or Space again. A third press counts as a first.
+- A click or tap pins nothing if it begins within half a second of a bundle's coming, or of a press of any button.
 - A double tap never skips a reckoning or a drill's result. For half a second after the press that brings one, its buttons that would leave it do nothing.
 - A caravan is seen once any pin has gone into it, and a journey that begins on a seen caravan is a replay. A reload, or the link of the journey that you're on, begins nothing. A replay is judged and ranked as usual, but never sets the best, and its reckoning and its copied result say so.
 - "New caravan" and "Load another caravan" deal a caravan that's unseen, while there's any other that is.
@@ -150,6 +152,6 @@ The page is all in site/src.
 | The ledger and drills | ledger, standing, drill |
 | Making bundles | sketch, cutting, packing, caravan |
 | Moving them | pose, swing, and layout for their tags and labels |
-| The page | game has the state, and wording the sentences. app draws yard, reckoning or drill_screen, with ledger_screen over it, and the rest are their parts |
+| The page | game has the state, double_press tells a second half from a first, and wording has the sentences. app draws yard, reckoning or drill_screen, with ledger_screen over it, and the rest are their parts |
 
 The page uses Stet's look, icons, dialog, toasts and data_table. It leaves out widgets/shortcuts, since its only keys steer a crosshair and need no palette, and widgets/tooltips, since just one button has no words. It leaves out extra/zoomable, since a press and a drag already aim the pin, and a pinch zooms the whole page. Stet has no part for charts, so the ledger's is plain SVG.

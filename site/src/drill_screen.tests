@@ -311,7 +311,11 @@ test "a drill can be begun, played and left with the keyboard alone" {
   expect tab.is_visible("Resist the biggest piece") and tab.is_focused(css(stage))
   for _ in 0..12 {
     if tab.count(css(stage)) == 0 { break }
-    for _ in 0..2 { tab.press("enter") }
+    for _ in 0..2 {
+      wait(500ms)
+      tab.press("enter")
+    }
+
     wait(2s)
     tab.press("enter")
   }

@@ -4,6 +4,7 @@ import storage
 import widgets/dialog
 import ./caravan { CaravanNumber, caravan_count, round_count }
 import ./career { Career }
+import ./double_press
 import ./drill { Practice }
 import ./geometry { Point }
 import ./habit { Habit }
@@ -92,7 +93,7 @@ pub fn end_drill() {
 action arrive() {
   restart if running
 
-  await sleep(500ms)
+  await sleep(double_press.longest_gap)
 }
 
 live is_arriving = arrive.running and match @practice.drill {

@@ -1,6 +1,7 @@
 // The bundle, first to be aimed at and then hanging.
 import browser
 import ./cargo { Cargo }
+import ./double_press
 import ./geometry { Point }
 import ./layout { Layout }
 import ./marks { Answer, Crosshair, Pin, Rope, Slings }
@@ -30,17 +31,20 @@ fn is_on_picture(finger: Touch) -> Bool {
 pub view Stage(round: Round, pose: Pose, pin: Point?, answer: Layout?, on.pin: Point, on.stray) {
   var aim: Point? = none
   var pressing: Int? = none
-  var is_lowered = false
+  var is_ready = false
   var has_steered = false
   var is_pinching = false
 
   live outline = round.bundle.outline()
 
-  // Presses are ignored while the bundle is being lowered, so that a double click on the button
-  // that brought it doesn't pin it.
-  task lower {
-    await sleep(400ms)
-    @is_lowered = true
+  // The pointer's presses are ignored for a moment after the bundle comes, and after any button,
+  // which may have uncovered it.
+  task get_ready {
+    restart on double_press.buttons_pressed
+
+    @is_ready = false
+    await sleep(double_press.longest_gap)
+    @is_ready = true
   }
 
   // Pointer events stop once the browser starts to zoom, but touch events go on to the last finger.
@@ -64,7 +68,8 @@ pub view Stage(round: Round, pose: Pose, pin: Point?, answer: Layout?, on.pin: P
   }
 
   fn press(event: PointerEvent) {
-    if not @is_lowered or event.button != 0 or (@pressing is not none and event.touch) { return }
+    if not @is_ready or double_press.is_second_half { return }
+    if event.button != 0 or (@pressing is not none and event.touch) { return }
     @pressing = event.id
     follow(event)
   }
@@ -78,8 +83,7 @@ pub view Stage(round: Round, pose: Pose, pin: Point?, answer: Layout?, on.pin: P
 
   fn let_go() { (@aim, @pressing) = (none, none) }
 
-  // The first key never pins, even where a mouse is aiming, so an extra Enter on "Next bundle"
-  // costs nothing.
+  // The first key never pins, even where a mouse is aiming.
   fn steer(event: KeyEvent) {
     if pin is not none or event.ctrl or event.alt or event.meta { return }
     is_pin_key = event.key is "Enter" | " "
@@ -87,7 +91,7 @@ pub view Stage(round: Round, pose: Pose, pin: Point?, answer: Layout?, on.pin: P
     if not is_pin_key and heading is none { return }
     event.prevent_default()
 
-    if is_pin_key and event.repeat { return }
+    if is_pin_key and (event.repeat or double_press.is_second_half) { return }
     if is_pin_key and @has_steered and @aim is not none { return drive_pin() }
     @has_steered = true
     from = @aim.map(point => pose.to_stage(point)) else Dot { x: stage_size, y: stage_size } / 2.0

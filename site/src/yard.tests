@@ -163,6 +163,7 @@ test "whatever the pointer has done, a bundle's first key never pins it, and a s
 
   tab.press(key)
   expect tab.count(css(".pin")) == 0 and tab.count(css(".crosshair")) == 1
+  wait(500ms)
   tab.press(key)
   expect tab.count(css(".pin")) == 1
 }
