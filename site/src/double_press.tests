@@ -128,3 +128,31 @@ test "the second half of a double tap doesn't pin, where the first just missed t
     expect tab.count(css(".pin")) == pins
   }
 }
+
+// Opens the first bundle of caravan 1 or of a drill. With reduced motion, a verdict comes at once.
+fn open_still(is_drill: Bool) -> BrowserTab {
+  tab = open_caravan()
+  tab.set_reduced_motion(true)
+  if is_drill { store_practice(tab, practiced(:darkest, [])) }
+  wait_for_bundle()
+  tab
+}
+
+fn is_on_first_verdict(tab: BrowserTab, is_drill: Bool) -> Bool {
+  tab.count(css(".verdict")) == 1
+    and tab.is_visible(if is_drill { "Bundle 1 of up to 12" } else { "Bundle 1 of 12" })
+}
+
+test "with reduced motion, a double Enter leaves the verdict showing" {
+  set_time_limit(120s)
+  is_drill = each(false, true)
+  tab = open_still(is_drill)
+  tab.press("right")
+  tab.press("enter")
+  wait(each(150ms, 400ms))
+  tab.press("enter")
+  expect is_on_first_verdict(tab, is_drill)
+  wait(1s)
+  tab.press("enter")
+  expect tab.is_visible(if is_drill { "Bundle 2 of up to 12" } else { "Bundle 2 of 12" })
+}
