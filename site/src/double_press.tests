@@ -156,3 +156,74 @@ test "with reduced motion, a double Enter leaves the verdict showing" {
   tab.press("enter")
   expect tab.is_visible(if is_drill { "Bundle 2 of up to 12" } else { "Bundle 2 of 12" })
 }
+
+test "for half a second after a pin, no button moves on from it" {
+  set_time_limit(120s)
+  (is_drill, screen) = each((false, Screen.verdict), (true, Screen.drill_verdict))
+  position = each(0..screen.buttons)
+  tab = open_still(is_drill)
+  tab.click(css(stage))
+  wait(490ms)
+  tab.click(buttons_on(tab)[position])
+  if tab.count(css("dialog")) > 0 { tab.press("escape") }
+  expect is_on_first_verdict(tab, is_drill)
+}
+
+// What a double press's first half does, which leaves its second on "Next bundle".
+type FirstHalf = pins | waits_out_the_swing | stays | ends_a_drill
+
+test "whatever a double Enter's first half did, its second skips no verdict, even if it's held" {
+  set_time_limit(120s)
+  (deed, key) = (FirstHalf.all[each(0..FirstHalf.all.size)], each("enter", "space"))
+  tab = open_still(false)
+  if deed == :waits_out_the_swing { tab.set_reduced_motion(false) }
+  tab.press("right")
+  if deed != :pins { tab.press("enter") }
+  match deed {
+    :pins => {}
+    :waits_out_the_swing => wait(1400ms)
+    :stays => {
+      tab.visit("/?caravan=5")
+      wait(1s)
+      tab.focus("Stay")
+    }
+    :ends_a_drill => {
+      store_practice(tab, practiced(:darkest, []))
+      wait(1s)
+      tab.focus("Back to the caravan")
+    }
+  }
+
+  tab.press(key)
+  wait(490ms)
+  tab.focus("Next bundle")
+  tab.key_down(key)
+  wait(200ms)
+  tab.key_repeat(key)
+  tab.key_up(key)
+  expect is_on_first_verdict(tab, false)
+  wait(500ms)
+  tab.press(key)
+  expect tab.is_visible("Bundle 2 of 12")
+}
+
+test "a double click skips no verdict, if \"Next bundle\" comes up under its second half" {
+  tab = open_after([30], 0)
+  wait(2s)
+  next = tab.bounding_box("Next bundle")
+  tab.reload()
+  wait(1400ms)
+  expect tab.is_visible("Let go…")
+  tab.point_at(css("html"), next.x + 20.0, next.y + 20.0)
+  for pause in [0ms, 290ms] {
+    wait(pause)
+    tab.pointer_down()
+    wait(pause)
+    tab.pointer_up()
+  }
+
+  expect is_on_first_verdict(tab, false)
+  wait(500ms)
+  tab.click("Next bundle")
+  expect tab.is_visible("Bundle 2 of 12")
+}
