@@ -38,8 +38,9 @@ The brief left these open.
 - Only a bundle's first pin counts, even after a reload.
 - A pinch zooms the page. Once a second finger is on the picture, sky and all, nothing is aimed or pinned by touch until every finger has lifted. One finger aims at any zoom, and doesn't scroll.
 - One journey is kept at a time. If it has any pins, the page asks before leaving it for another caravan, unless it's finished and its entry is saved.
-- The second half of a double click, tap or Enter never pins a bundle. That's a press that begins within half a second of the last one's end, within 40 pixels of it or with Enter or Space again. A third press counts as a first.
+- The second half of a double click, tap or Enter never pins a bundle or skips a verdict. That's a press that begins within half a second of the last one's end, within 40 pixels of it or with Enter or Space again. A third press counts as a first.
 - A click or tap pins nothing if it begins within half a second of a bundle's coming, or of a press of any button.
+- For half a second after a pin, nothing moves on from it. That goes for a drill's "Back to the caravan" too.
 - A double tap never skips a reckoning or a drill's result. For half a second after the press that brings one, its buttons that would leave it do nothing.
 - A caravan is seen once any pin has gone into it, and a journey that begins on a seen caravan is a replay. A reload, or the link of the journey that you're on, begins nothing. A replay is judged and ranked as usual, but never sets the best, and its reckoning and its copied result say so.
 - "New caravan" and "Load another caravan" deal a caravan that's unseen, while there's any other that is.

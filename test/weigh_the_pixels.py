@@ -175,6 +175,7 @@ with open_site("/?caravan=1") as tab:
         else:
             tab.click_at(place_of(tab, ".stage", ".net"))
             tab.wait_for(".confession")
+        time.sleep(0.5)  # Nothing moves on from a fresh pin.
         tab.press(".story .primary")
 
     print("the reckoning", flush=True)

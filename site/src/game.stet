@@ -44,9 +44,11 @@ pub fn pin(point: Point) {
   shown = copy @journey
   if has_missed_drill() { return }
   @saved.change(career => if career.journey == shown { career.pin(point) })
+  linger()
 }
 
 pub fn move_on() {
+  if @is_lingering { return }
   (shown, dealt) = (copy @journey, copy @rounds)
   if has_missed_drill() { return }
   @saved.change(career => if career.journey == shown { career.move_on(dealt) })
@@ -63,9 +65,11 @@ pub fn pin_in_drill(point: Point) {
   shown = copy @practice.drill
   catch_up()
   @saved_practice.change(it => if it.drill == shown { it.pin(point) })
+  linger()
 }
 
 pub fn move_on_in_drill() {
+  if @is_lingering { return }
   (shown, dealt) = (copy @practice.drill, copy @drill_rounds)
   catch_up()
   @saved_practice.change(it => if it.drill == shown { it.move_on(dealt) })
@@ -82,11 +86,20 @@ pub fn begin_drill(habit: Habit) {
 }
 
 pub fn end_drill() {
-  if @is_arriving { return }
+  if @is_arriving or @is_lingering { return }
   catch_up()
   @saved_practice.change(it => it.end())
   arrive()
 }
+
+// Nothing moves on from a verdict for a moment after its pin, or with a double press's second half.
+action linger() {
+  restart if running
+
+  await sleep(double_press.longest_gap)
+}
+
+live is_lingering = linger.running or double_press.is_second_half
 
 // A reckoning or a drill's result can put a button under the second half of a double tap. So for a
 // moment after the press that brings one, the buttons that would leave it do nothing.
