@@ -2,6 +2,7 @@ import json { Json }
 import test_tabs { BrowserTab, css, open_blank_tab, open_tab, wait }
 import ./career { seen_all_but }
 import ./journey { Journey }
+import ./ledger_screen
 import ./playing {
   aim_at, drawn_balance, drawn_pieces, on_stage, open_caravan, pin_and_move_on, pin_at,
   wait_for_bundle,
@@ -206,6 +207,55 @@ test "a journey is asked about until there's room to save its entry" {
   tab.set_storage_full(false)
   tab.click("Load another caravan")
   expect tab.is_visible("Bundle 1 of 12") and stored_entries(tab) == [1]
+}
+
+// Pins the last bundle of caravan 1 this far above its true point, and asks for the reckoning.
+fn finish(tab: BrowserTab, height: F64) {
+  wait_for_bundle()
+  pin_at(tab, drawn_balance(tab) - Dot { y: height })
+  wait(2s)
+  tab.click("The reckoning")
+  wait(500ms)
+}
+
+fn listed_entries(tab: BrowserTab) -> List<Text> {
+  tab.click("Ledger")
+  listed = ledger_screen.entries(tab)
+  tab.click("Close")
+  listed
+}
+
+const kept_entry = "Caravan 1 0.3 squares Master of the caravan no habit"
+
+test "once there's room for an entry, its journey and the best are saved too" {
+  set_time_limit(120s)
+  tab = open_after(List.filled(11, 0), 11)
+  tab.set_storage_full(true)
+  finish(tab, 60.0)
+  expect tab.texts(css("dd"))[0] == "0.3 squares"
+  tab.set_storage_full(false)
+  expect listed_entries(tab) == [kept_entry]
+  tab.reload()
+  expect tab.texts(css("dd")) == ["0.3 squares", "Master of the caravan", "0.3 squares"]
+  expect not tab.is_visible(replay_note) and listed_entries(tab) == [kept_entry]
+}
+
+test "finishing a caravan that has an entry is a replay, though the journey's save is behind" {
+  set_time_limit(120s)
+  tab = open_after(List.filled(11, 0), 11)
+  behind = stored_journey(tab)
+  finish(tab, 60.0)
+  store_journey(tab, behind)
+  tab.reload()
+
+  // The second of these is the entry's very pin.
+  (height, average) = each((0.0, "0.0 squares"), (60.0, "0.3 squares"))
+  finish(tab, height)
+  for _ in 0..2 {
+    expect tab.texts(css("dd")) == [average, "Master of the caravan"]
+    expect tab.is_visible(replay_note) and listed_entries(tab) == [kept_entry]
+    tab.reload()
+  }
 }
 
 test "a double tap on the last bundle's button doesn't wipe the reckoning unseen" {
