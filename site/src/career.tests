@@ -34,6 +34,8 @@ fn Diary.pin(edit self, miss: Int) {
 
 fn Diary.move_on(edit self) {
   if @misses.size < 12 or @is_replay or @is_finished { return }
+  @is_replay = @entries.any(entry => entry.0 == @number)
+  if @is_replay { return }
   @is_finished = true
   average = (@misses.sum() + 6) / 12
   @entries.push((@number, average))
@@ -89,6 +91,26 @@ test "so are the entries, each once, however often the ledger is told" (steps: L
     book.enter(career, rounds)
     expect book.entries.map(it => (Int(it.journey.number), Int(it.average))) == diary.entries
     expect book.has_entry_for(career) == diary.is_finished
+  }
+}
+
+test "a caravan that has an entry is a replay, whichever visits' journeys went unsaved" (
+  visits: List<(List<Step>, Bool)>,
+) {
+  rounds = planks()
+  var career = Career(1), diary = Diary {}, book = Ledger()
+  for (steps, is_saved) in visits {
+    (saved, saved_diary) = (copy career, copy diary)
+    for step in steps {
+      take_step(edit career, edit diary, step, rounds)
+      book.enter(career, rounds)
+      expect career.best == diary.best and career.is_replay() == diary.is_replay
+      expect book.entries.map(it => (Int(it.journey.number), Int(it.average))) == diary.entries
+    }
+
+    if not is_saved {
+      (career, diary) = (saved, Diary { ..saved_diary, entries: diary.entries })
+    }
   }
 }
 

@@ -240,6 +240,33 @@ test "once there's room for an entry, its journey and the best are saved too" {
   expect not tab.is_visible(replay_note) and listed_entries(tab) == [kept_entry]
 }
 
+test "whichever press finds room again, a reload then takes nothing back" {
+  set_time_limit(120s)
+  tab = open_after(List.filled(11, 0), 11)
+  tab.set_storage_full(true)
+  finish(tab, 60.0)
+  (first, then) = each(
+    ("", "Ledger"),
+    ("", "Load another caravan"),
+    ("", css("article:first-child button")),
+    (css("article:first-child button"), "Ledger"),
+    (css("article:first-child button"), css(".stage")),
+    (css("article:first-child button"), "Back to the caravan"),
+  )
+
+  if not first.is_empty() { tab.click(first) }
+  wait(1s)
+  tab.set_storage_full(false)
+  tab.click(then)
+  if then == "Ledger" { tab.click("Close") }
+  wait(2s)
+  shown = tab.screen()
+  tab.reload()
+  wait(2s)
+  expect tab.screen() == shown and stored_entries(tab) == [1]
+  expect json.try_decode<Career>(tab.stored(:local, slot) else "")?.best == 3
+}
+
 test "finishing a caravan that has an entry is a replay, though the journey's save is behind" {
   set_time_limit(120s)
   tab = open_after(List.filled(11, 0), 11)

@@ -1,11 +1,11 @@
 // The journeys that a player has finished.
 import json { Json }
+import ./caravan { CaravanNumber }
 import ./career { Career }
 import ./habit { Habit }
 import ./journey { Journey }
 import ./round { Round }
 import ./tally { Attempt }
-import ./caravan
 
 // The sums are kept beside the pins, since dealing every entry's bundles again would take minutes.
 pub type Entry {
@@ -59,10 +59,20 @@ pub type Ledger { pub readonly entries: List<Entry> = [] }
   claim every method {
     @entries.size >= old @entries.size and @entries[..old @entries.size] == old @entries
   }
+  // No caravan gets a second entry, though an older page may have saved two.
+  claim every method {
+    every number: CaravanNumber {
+      entries_of_caravan(@entries, number) <= max(1, entries_of_caravan(old @entries, number))
+    }
+  }
 
 pub Ledger is Json
 
 pub fn Ledger.new() -> Ledger { Ledger {} }
+
+pub spec fn entries_of_caravan(entries: [Entry], number: CaravanNumber) -> Int {
+  entries.count(entry => entry.journey.number == number)
+}
 
 spec fn entries_of(ledger: Ledger, journey: Journey) -> Int {
   ledger.entries.count(entry => entry.journey == journey)
