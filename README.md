@@ -19,7 +19,7 @@ It's written in Stet, whose pages are experimental. It has only been tried in Ch
 1. **The balance point comes from the shapes and materials that are shown.** Holes are subtracted, and no piece covers another. The net, the rope and the markings weigh nothing.
 2. **Every piece has a whole-number weight.** Each outline and each hollow covers a whole number of the net's squares, so no weight is rounded.
 3. **A bundle tests a habit, or says that a pin was drawn to it, only if that habit predicts a clearly different spot.** That spot is at least three squares from the true point. Each of the other two habits has to point at least 60° away from it, or else within a square of the true point. So a verdict names no habit whose spot isn't clearly different, however well the pin fits it.
-4. **Every finished journey has exactly one entry in the ledger, unless it's a replay.** An entry never changes or goes, and nothing else has one.
+4. **Every finished journey has exactly one entry in the ledger, unless it's a replay.** An entry never changes or goes, nothing else has one, and no caravan gets a second.
 5. **A drill never changes the journey, the best, the entries, the standings or the seen caravans.** Its bundles keep the first three rules.
 6. **A verdict says that a pin was drawn to one habit at most,** and to none if it's within a square of the true point.
 7. **Only the bait counts.** That a pin was drawn to another habit changes no reckoning, entry, standing, best or drill's run.
@@ -42,7 +42,7 @@ The brief left these open.
 - A click or tap pins nothing if it begins within half a second of a bundle's coming, or of a press of any button.
 - For half a second after a pin, nothing moves on from it. That goes for a drill's "Back to the caravan" too.
 - A double tap never skips a reckoning or a drill's result. For half a second after the press that brings one, its buttons that would leave it do nothing.
-- A caravan is seen once any pin has gone into it, and a journey that begins on a seen caravan is a replay. A reload, or the link of the journey that you're on, begins nothing. A replay is judged and ranked as usual, but never sets the best, and its reckoning and its copied result say so.
+- A caravan is seen once any pin has gone into it, and a journey that begins on a seen caravan is a replay. A reload, or the link of the journey that you're on, begins nothing. Whatever was or wasn't saved, finishing a caravan that already has an entry is a replay too. A replay is judged and ranked as usual, but never sets the best, and its reckoning and its copied result say so.
 - "New caravan" and "Load another caravan" deal a caravan that's unseen, while there's any other that is.
 - Only this browser's play is known. Another browser, a private window or cleared storage starts with nothing seen. A save from before replays were told apart knows only its own caravan, and its journey isn't a replay.
 - A tab that has missed another's play catches up at the next press, which pins nothing.
@@ -53,7 +53,8 @@ The brief left these open.
 - "Ledger" opens it over any screen, and "Close" or Escape goes back to that screen as it was. A reload closes it too.
 - A journey gets its entry as its twelfth bundle is left behind. One that an older page finished gets it when this page first finds it, if it's still the journey that you're on.
 - Entries are listed newest first, 25 to a page, with the caravan, the average miss, the rank and any habits that the reckoning named. The chart has their averages, oldest first. An entry reopens its reckoning, which can be copied, and leaves your journey alone.
-- The ledger is saved apart from the journey, so a tab that still runs an older page can't wipe it. If the browser has no room for an entry, the page says so, and tries again at the next pin or change of caravan.
+- The ledger is saved apart from the journey, so a tab that still runs an older page can't wipe it. A ledger that already has two entries for one caravan keeps both.
+- If the browser has no room for a save, the page says so. It tries again when you pin, move on, change caravans, begin or end a drill, or open the ledger, and then saves the journey, the best and any drill along with the entry.
 - An entry that the browser never has room for is lost at a reload. The page's warnings are enough.
 - With under three entries, a habit's card says "Too soon to say". After that it goes by the habit's nine trials in the latest three entries, and four baits or more is "Has hold of you", with the habit's advice.
 - With fewer, if any earlier three entries in a row had four or more, two or three is "Fading", and none or one is "Broken". Those three may overlap the latest three. Otherwise it's "No hold".
@@ -105,18 +106,18 @@ These claims measure distances and angles by their own formulas, in ruler.stet, 
 
 **The best, and replays**
 
-- The best never rises. It changes only as the twelfth bundle of a journey that isn't a replay is left behind, and is then the lesser of that journey's average and the old best.
+- The best never rises. It changes only as the twelfth bundle of a journey that isn't a replay is left behind, never for a caravan that has an entry, and is then the lesser of that journey's average and the old best.
 - A pin makes its caravan seen, nothing else does, and a seen caravan stays seen.
-- A journey is a replay just when its caravan was seen as it began. Opening the caravan that you're on begins nothing.
+- A journey is a replay just when its caravan was seen as it began, or had an entry as it was finished. Opening the caravan that you're on begins nothing.
 - The choices for the next caravan are just the other unseen ones, or all the others if there are none. Picking one of them is only tested.
 
 **The ledger and the standings**
 
-- When the ledger is given a finished journey that isn't a replay, it adds one entry for it, unless it has that entry already. No other journey gets one, and the ledger never changes or removes an entry.
+- When the ledger is given a finished journey that isn't a replay, it adds one entry for it, unless that caravan has one already. No other journey gets one, no caravan gets a second, and the ledger never changes or removes an entry.
 - An entry has its journey's pins, and the same average, baits and habits as its reckoning.
 - Each of the five standings is given just when the rules above say so, and the count on a card is that of the latest three entries. Someone whose entries have none of a habit's baits is never told that it has hold, is fading or is broken.
 
-That every journey is given to the ledger before it's left is only tested, and so is reopening an entry.
+That every journey is given to the ledger before it's left is only tested. So are reopening an entry, and calling a journey a replay if an older page finished it on a caravan that had an entry.
 
 **Drills**
 

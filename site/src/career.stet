@@ -2,6 +2,7 @@
 import json { Json }
 import ./caravan { CaravanNumber, caravan_count }
 import ./journey { Journey, Mark }
+import ./ledger { Ledger, entries_of_caravan }
 import ./round { Round }
 import ./tally { Attempt }
 
@@ -44,9 +45,11 @@ pub fn Career.pin(edit self, point: Mark) {
   @journey.pin(point)
 }
 
-pub fn Career.move_on(edit self, rounds: [Round]) {
-  spec counts = old @journey.loaded < 12 and old @journey.pins.size == 12 and not old @is_replay()
-  claim if counts {
+// The ledger is saved apart, so it may know of an earlier journey that this save has missed.
+pub fn Career.move_on(edit self, rounds: [Round], book: Ledger) {
+  spec finishes = old @journey.loaded < 12 and old @journey.pins.size == 12
+  spec has_entry = entries_of_caravan(book.entries, old @journey.number) >= 1
+  claim if finishes and not old @is_replay() and not has_entry {
     tally.average_miss(@attempts(rounds)) is some(average)
       and @best == some(min(average, old @best else average))
   } else {
@@ -56,11 +59,13 @@ pub fn Career.move_on(edit self, rounds: [Round]) {
   // The best never rises, and is never lost.
   claim if old @best is some(before) { @best is some(after) and after <= before }
   claim every number: CaravanNumber { @has_seen(number) == old @has_seen(number) }
-  claim @is_replay() == old @is_replay()
+  claim @is_replay() == (old @is_replay() or (finishes and has_entry))
 
   if @journey.current() is none { return }
   @journey.move_on()
-  if @journey.current() is not none or @is_replay() { return }
+  if @journey.current() is not none { return }
+  if book.has_caravan(@journey.number) { @seen_before.add(@journey.number) }
+  if @is_replay() { return }
   average = tally.average_miss(@attempts(rounds)) else panic("a finished journey has no pins")
   @best = min(average, @best else average)
 }

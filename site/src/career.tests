@@ -47,7 +47,7 @@ fn Diary.open(edit self, number: Int, is_sure: Bool) {
   self = Diary { number, seen: @seen, is_replay: @seen.has(number), best: @best, entries: @entries }
 }
 
-fn take_step(edit career: Career, edit diary: Diary, step: Step, rounds: [Round]) {
+fn take_step(edit career: Career, edit diary: Diary, step: Step, rounds: [Round], book: Ledger) {
   match step {
     :pin(miss) => {
       if diary.misses.size == career.journey.loaded < 12 { diary.pin(miss) }
@@ -55,11 +55,11 @@ fn take_step(edit career: Career, edit diary: Diary, step: Step, rounds: [Round]
     }
     :move_on => {
       diary.move_on()
-      career.move_on(rounds)
+      career.move_on(rounds, book)
     }
     :finish(miss) => for _ in 0..12 {
-      take_step(edit career, edit diary, :pin(miss), rounds)
-      take_step(edit career, edit diary, :move_on, rounds)
+      take_step(edit career, edit diary, :pin(miss), rounds, book)
+      take_step(edit career, edit diary, :move_on, rounds, book)
     }
     :open(number, is_sure) => {
       diary.open(number, is_sure)
@@ -73,7 +73,7 @@ test "the best is that of the journeys that began on unseen caravans" (steps: Li
   rounds = planks()
   var career = Career(1), diary = Diary {}
   for step in steps {
-    take_step(edit career, edit diary, step, rounds)
+    take_step(edit career, edit diary, step, rounds, Ledger())
     expect career.best == diary.best and career.is_replay() == diary.is_replay
     for number in 1..=3 { expect career.has_seen(number) == diary.seen.has(number) }
   }
@@ -83,7 +83,7 @@ test "so are the entries, each once, however often the ledger is told" (steps: L
   rounds = planks()
   var career = Career(1), diary = Diary {}, book = Ledger()
   for step in steps {
-    take_step(edit career, edit diary, step, rounds)
+    take_step(edit career, edit diary, step, rounds, book)
     if step is :reload {
       book = json.try_decode<Ledger>(json.encode(book)) else panic("the ledger can't be read")
     }
@@ -102,7 +102,7 @@ test "a caravan that has an entry is a replay, whichever visits' journeys went u
   for (steps, is_saved) in visits {
     (saved, saved_diary) = (copy career, copy diary)
     for step in steps {
-      take_step(edit career, edit diary, step, rounds)
+      take_step(edit career, edit diary, step, rounds, book)
       book.enter(career, rounds)
       expect career.best == diary.best and career.is_replay() == diary.is_replay
       expect book.entries.map(it => (Int(it.journey.number), Int(it.average))) == diary.entries

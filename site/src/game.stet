@@ -21,7 +21,7 @@ live saved_practice = storage.slot("where-the-load-balances-drills", Practice())
 
 pub live journey = @saved.value.journey
 pub live best = @saved.value.best
-pub live is_replay = @saved.value.is_replay()
+pub live is_replay = @saved_ledger.value.is_replay(@saved.value)
 pub live entries = @saved_ledger.value.entries
 
 live number = @journey.number
@@ -51,7 +51,8 @@ pub fn move_on() {
   if @is_lingering { return }
   (shown, dealt) = (copy @journey, copy @rounds)
   if has_missed_drill() { return }
-  @saved.change(career => if career.journey == shown { career.move_on(dealt) })
+  book = copy @saved_ledger.value
+  @saved.change(career => if career.journey == shown { career.move_on(dealt, book) })
   enter_journey()
   arrive()
 }
@@ -78,6 +79,7 @@ pub fn move_on_in_drill() {
 
 pub fn begin_drill(habit: Habit) {
   if @is_arriving { return }
+  catch_up()
 
   // A newcomer's caravan isn't saved until now, and a reload would deal another.
   @saved.change(_ => {})
@@ -128,12 +130,21 @@ task enter_older_journey {
   enter_journey()
 }
 
-// Takes in whatever other tabs have saved, which this one may not have heard of.
+// Takes in whatever other tabs have saved, which this one may not have heard of, and tries again to
+// save whatever the browser had no room for. The journey goes first, since a reload can make its
+// entry again, but not the other way round.
 fn catch_up() {
   @saved.read_again()
   @saved_ledger.read_again()
   @saved_practice.read_again()
+  if @saved.has_failed {
+    @saved.change(_ => {})
+  }
+
   enter_journey()
+  if @saved_practice.has_failed {
+    @saved_practice.change(_ => {})
+  }
 }
 
 // The ledger shows the newest saves, and its buttons work at once.

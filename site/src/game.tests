@@ -285,6 +285,24 @@ test "finishing a caravan that has an entry is a replay, though the journey's sa
   }
 }
 
+test "a journey that an older page finished is a replay, if its caravan has another's entry" {
+  tab = open_blank_tab()
+  store_ledger(tab, ledger.ledger_of([(1, [])]))
+  store_journey(tab, journey_after(1, 12))
+  tab.visit("/")
+  expect tab.is_visible(replay_note) and stored_entries(tab) == [1]
+}
+
+test "a ledger that has two entries for a caravan keeps both" {
+  set_time_limit(120s)
+  tab = open_after(List.filled(12, 0), 12)
+  store_ledger(tab, ledger.doubled_ledger())
+  expect not tab.is_visible(replay_note)
+  store_journey(tab, journey_after(5, 12))
+  tab.reload()
+  expect stored_entries(tab) == [1, 1, 5] and listed_entries(tab).size == 3
+}
+
 test "a double tap on the last bundle's button doesn't wipe the reckoning unseen" {
   tab = open_after(List.filled(12, 0), 11)
   wait(2s)
@@ -389,7 +407,7 @@ fn career_through(numbers: [CaravanNumber]) -> Career {
     dealt = List.filled_by(12, index => caravan.deal(career.journey.number, index))
     for round in dealt {
       career.pin(round.balance)
-      career.move_on(dealt)
+      career.move_on(dealt, Ledger())
     }
 
     expect career.switch_to(next, career.journey.number)
@@ -493,7 +511,7 @@ test "either button deals the one caravan that's still unseen" {
     dealt = List.filled_by(12, index => caravan.deal(1, index))
     for _ in 0..12 {
       career.pin(Point {})
-      career.move_on(dealt)
+      career.move_on(dealt, Ledger())
     }
   }
 

@@ -78,6 +78,12 @@ spec fn entries_of(ledger: Ledger, journey: Journey) -> Int {
   ledger.entries.count(entry => entry.journey == journey)
 }
 
+pub fn Ledger.has_caravan(self, number: CaravanNumber) -> Bool {
+  claim result == (entries_of_caravan(@entries, number) >= 1)
+
+  @entries.any(entry => entry.journey.number == number)
+}
+
 // A replay has no entry, even if its pins are just those of the journey that has one.
 pub fn Ledger.has_entry_for(self, career: Career) -> Bool {
   claim result == (not career.is_replay() and entries_of(self, career.journey) >= 1)
@@ -86,14 +92,23 @@ pub fn Ledger.has_entry_for(self, career: Career) -> Bool {
   not career.is_replay() and @entries.any(entry => entry.journey == career.journey)
 }
 
+// An older page may have finished a journey without knowing that its caravan had another's entry.
+pub fn Ledger.is_replay(self, career: Career) -> Bool {
+  career.is_replay() or (@has_caravan(career.journey.number) and not @has_entry_for(career))
+}
+
 pub fn Ledger.owes_entry_to(self, career: Career) -> Bool {
-  career.journey.current() is none and not career.is_replay() and not @has_entry_for(career)
+  career.journey.current() is none
+    and not career.is_replay()
+    and not @has_caravan(career.journey.number)
 }
 
 // Gives the career's journey its entry, if it's owed one. `rounds` are its caravan's twelve.
 pub fn Ledger.enter(edit self, career: Career, rounds: [Round]) {
-  spec counts = career.journey.loaded == 12 and not career.is_replay()
-  claim if counts and entries_of(old self, career.journey) == 0 {
+  spec counts = career.journey.loaded == 12
+    and not career.is_replay()
+    and entries_of_caravan(old @entries, career.journey.number) == 0
+  claim if counts {
     @entries == old @entries + [Entry(career.journey, career.attempts(rounds))]
   } else {
     @entries == old @entries
@@ -102,11 +117,7 @@ pub fn Ledger.enter(edit self, career: Career, rounds: [Round]) {
   // A journey that counts is never left out or entered twice, and no other gets in.
   claim every journey: Journey {
     entries_of(self, journey)
-      == if counts and journey == career.journey {
-        max(1, entries_of(old self, journey))
-      } else {
-        entries_of(old self, journey)
-      }
+      == if counts and journey == career.journey { 1 } else { entries_of(old self, journey) }
   }
 
   if @owes_entry_to(career) {

@@ -16,7 +16,7 @@ pub fn ledger_of(journeys: [(caravan.CaravanNumber, List<Int>)]) -> Ledger {
     var career = Career(number)
     for point in pins_for(rounds, baited) {
       career.pin(point)
-      career.move_on(rounds)
+      career.move_on(rounds, book)
     }
 
     book.enter(career, rounds)
@@ -31,6 +31,11 @@ test "an entry has its journey's average, its baits and the habits that they mak
   expect Habit.all.map(habit => entry.times_baited(habit)) == [0, 1, 3]
   expect Habit.all.filter(habit => entry.has_habit(habit)) == [:darkest]
   expect ledger_of([(1, [5, 7, 11]), (23, [6])]).entries.map(it => it.average) == [16, 5]
+}
+
+// The ledger that an older page could save, with both of these journeys through one caravan.
+pub fn doubled_ledger() -> Ledger {
+  Ledger { entries: ledger_of([(1, [5])]).entries + ledger_of([(1, [])]).entries }
 }
 
 // An entry for every caravan, of which only the last has true sums and pins.
