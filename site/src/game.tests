@@ -417,10 +417,12 @@ fn career_through(numbers: [CaravanNumber]) -> Career {
 }
 
 // Opens the first bundle of caravan 900, with this ledger from earlier.
-pub fn open_with_ledger(book: Ledger) -> BrowserTab {
+pub fn open_with_ledger(book: Ledger) -> BrowserTab { open_with_ledger_text(json.encode(book)) }
+
+pub fn open_with_ledger_text(text: Str) -> BrowserTab {
   tab = open_blank_tab()
   store_journey(tab, Journey(900))
-  store_ledger(tab, book)
+  tab.store(:local, ledger_slot, text)
   tab.visit("/")
   tab.set_frame_rate(10)
   tab

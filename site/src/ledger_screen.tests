@@ -1,3 +1,4 @@
+import json
 import test_tabs { BrowserTab, css, open_tab, wait }
 import ./caravan { CaravanNumber }
 import ./game { open_after, open_with_ledger, store_ledger }
@@ -237,6 +238,46 @@ test "a replay changes no entry or standing, and its caravan's entry is the firs
   tab.click(css("{reopened} button", text: "Copy my result"))
   expect (tab.copied() else "").lines()[0] == "Where the Load Balances, caravan 1"
   expect tab.is_visible("Copied. The link deals a friend the same twelve bundles.")
+}
+
+const part_lost = "Part of your saved ledger couldn’t be read."
+const all_lost = "Your saved ledger couldn’t be read."
+
+fn listed_caravans(tab: BrowserTab) -> List<Text> {
+  entries(tab).map(it => it.split(' ').list()[1])
+}
+
+fn warnings(tab: BrowserTab) -> List<Str> { [part_lost, all_lost].filter(it => tab.is_visible(it)) }
+
+// Caravans 5, 6, 7 and 8, of which the second has an average of -1.
+fn damaged_ledger() -> Text {
+  book = ledger_of([(5, []), (6, [4, 5, 6]), (7, []), (8, [])])
+  json.encode(book).replace(`"average":` + "{book.entries[1].average}", `"average":-1`)
+}
+
+test "one damaged entry loses no other, and the ledger says that it's missing" {
+  set_time_limit(120s)
+  tab = game.open_with_ledger_text(damaged_ledger())
+  tab.click("Ledger")
+  expect listed_caravans(tab) == ["8", "7", "5"] and warnings(tab) == [part_lost]
+  expect standings(tab) == List.filled(3, on_last_nine("No hold", 0))
+  expect tab.is_visible("3 entries") and tab.count(css(".trend circle")) == 3
+
+  tab.visit("/?caravan=1")
+  play(tab, 1, [])
+  tab.reload()
+  tab.click("Ledger")
+  expect listed_caravans(tab) == ["1", "8", "7", "5"]
+}
+
+test "a ledger that can't be read at all says so, and a fresh one doesn't" {
+  tab = game.open_with_ledger_text(`{"entries":[{"jour`)
+  tab.click("Ledger")
+  expect entries(tab).is_empty() and warnings(tab) == [all_lost]
+
+  fresh = open_tab("/", browser: "fresh")
+  fresh.click("Ledger")
+  expect fresh.is_visible("No entries yet") and warnings(fresh).is_empty()
 }
 
 test "the ledger and an entry fit the smallest screen, and the way out stays in reach" {
