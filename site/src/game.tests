@@ -80,7 +80,7 @@ test "a journey isn't thrown away without asking" {
 }
 
 // A journey that has left this many bundles behind.
-fn journey_after(number: CaravanNumber, bundles: Int) -> Journey {
+pub fn journey_after(number: CaravanNumber, bundles: Int) -> Journey {
   var so_far = Journey(number)
   for _ in 0..bundles {
     so_far.pin(Point {})
@@ -90,7 +90,7 @@ fn journey_after(number: CaravanNumber, bundles: Int) -> Journey {
   so_far
 }
 
-fn store_journey(tab: BrowserTab, kept: Journey) {
+pub fn store_journey(tab: BrowserTab, kept: Journey) {
   tab.store(:local, slot, json.encode(Saved { journey: kept }))
 }
 
@@ -422,7 +422,7 @@ pub fn open_with_ledger(book: Ledger) -> BrowserTab { open_with_ledger_text(json
 pub fn open_with_ledger_text(text: Str) -> BrowserTab {
   tab = open_blank_tab()
   store_journey(tab, Journey(900))
-  tab.store(:local, ledger_slot, text)
+  store_ledger_text(tab, text)
   tab.visit("/")
   tab.set_frame_rate(10)
   tab
@@ -431,6 +431,8 @@ pub fn open_with_ledger_text(text: Str) -> BrowserTab {
 pub fn store_ledger(tab: BrowserTab, book: Ledger, is_heard: Bool = true) {
   tab.store(:local, ledger_slot, json.encode(book), is_heard: is_heard)
 }
+
+pub fn store_ledger_text(tab: BrowserTab, text: Str) { tab.store(:local, ledger_slot, text) }
 
 pub fn store_practice(tab: BrowserTab, kept: Practice, is_heard: Bool = true) {
   tab.store(:local, drills_slot, json.encode(kept), is_heard: is_heard)

@@ -280,6 +280,53 @@ test "a ledger that can't be read at all says so, and a fresh one doesn't" {
   expect fresh.is_visible("No entries yet") and warnings(fresh).is_empty()
 }
 
+// An entry's text, damaged in each of its fields, in its shape, and so that it's no longer JSON.
+fn damaged_forms(sound: Str) -> List<Text> {
+  changes = [
+    (`"number":`, `"number":1000`),
+    (`"x":`, `"x":9999999,"was":`),
+    (`"pins":[`, `"pins":[{},`),
+    (`"loaded":12`, `"loaded":11`),
+    (`"average":0`, `"average":0.5`),
+    (`"average":0,`, ""),
+    (`"baits":[`, `"baits":["salt"`),
+    (`"journey"`, `"jour`),
+    (`{"journey"`, `"journey"`),
+    ("]}", "]"),
+  ]
+
+  changes.map(((from, to)) => sound.replace(from, to)) + ["null", `{}`, "", sound[..sound.size / 2]]
+}
+
+test "however an entry is damaged, the others are listed in order, and outlast the next save" {
+  set_time_limit(120s)
+  sound = ledger_of([(5, []), (6, []), (7, [])]).entries.map(entry => json.encode(entry))
+  position = each(0..3)
+  kept = List.filled_by(3, i => "{5 + i}").filter(it => it != "{5 + position}").reversed()
+  tab = open_with_ledger(ledger_of([]))
+  tab.click("Ledger")
+  for damaged in damaged_forms(sound[position]) {
+    var parts = copy sound
+    parts[position] = damaged
+    game.store_ledger_text(tab, `{"entries":[` + parts.join(",") + "]}")
+    expect listed_caravans(tab) == kept and warnings(tab) == [part_lost]
+    game.store_ledger_text(tab, `{"entries":[` + damaged + ",null]}")
+    expect entries(tab).is_empty() and warnings(tab) == [all_lost]
+  }
+
+  // This save is cut short just before the end of an entry.
+  others = sound[..position] + sound[position + 1..]
+  game.store_ledger_text(
+    tab,
+    `{"entries":[` + others.join(",") + "," + sound[position].replace("]}", ""),
+  )
+  expect listed_caravans(tab) == kept and warnings(tab) == [part_lost]
+  game.store_journey(tab, game.journey_after(1, 12))
+  tab.reload()
+  tab.click("Ledger")
+  expect listed_caravans(tab) == ["1"] + kept
+}
+
 test "the ledger and an entry fit the smallest screen, and the way out stays in reach" {
   set_time_limit(120s)
   (width, height) = each((320, 568), (568, 320))
