@@ -56,6 +56,7 @@ The brief left these open.
 - The ledger is saved apart from the journey, so a tab that still runs an older page can't wipe it. A ledger that already has two entries for one caravan keeps both.
 - If the browser has no room for a save, the page says so. It tries again when you pin, move on, change caravans, begin or end a drill, or open the ledger, and then saves the journey, the best and any drill along with the entry.
 - An entry that the browser never has room for is lost at a reload. The page's warnings are enough.
+- A damaged entry counts for nothing. The sound ones are listed in their order and outlast later saves, even if the save was cut short. The ledger says "Part of your saved ledger couldn’t be read.", or "Your saved ledger couldn’t be read." if none of it could be. The next save leaves the damage out, and the warning then goes at a reload.
 - With under three entries, a habit's card says "Too soon to say". After that it goes by the habit's nine trials in the latest three entries, and four baits or more is "Has hold of you", with the habit's advice.
 - With fewer, if any earlier three entries in a row had four or more, two or three is "Fading", and none or one is "Broken". Those three may overlap the latest three. Otherwise it's "No hold".
 
@@ -131,7 +132,7 @@ That another number deals other bundles is only tested. So is that a drill leave
 
 ## What's checked as it runs
 
-Bundles are made by trial and error. A shape that doesn't cover whole squares, a place that overlaps another piece and an unfair trial are each refused, and the search goes on. So the proofs say that a bad bundle is never dealt, and not that a good one is ever found. A save that breaks its rules is refused whole as it's read, with no warning, so one bad entry leaves the ledger empty.
+Bundles are made by trial and error. A shape that doesn't cover whole squares, a place that overlaps another piece and an unfair trial are each refused, and the search goes on. So the proofs say that a bad bundle is never dealt, and not that a good one is ever found. A saved journey or drill that breaks its rules is refused whole as it's read, with no warning. The ledger's entries are checked one by one. An entry is sound if it has a caravan's number, twelve pins, an average of 0 or more and a list of habits. Its sums aren't worked out again from its pins.
 
 ## What's only tested
 
@@ -141,7 +142,7 @@ Bundles are made by trial and error. A shape that doesn't cover whole squares, a
 - **That the weights can be read.** Page tests measure the text that Chromium draws, on four screens. slow/every_caravan.sh checks the places of the tags and labels for ten or more pins in every caravan's bundles, hung both ways. It isn't proved that every pin leaves them room.
 - **That two fingers never pin.** Page tests try the orders in which three fingers can come and go. test/pinch.py zooms the built page in Chromium's imitation of a phone, and then pins the true point with one finger.
 - **That a full ledger opens within a second.** test/full_ledger.py times the built page with 999 entries, which took 0.13 s.
-- The ledger's list and chart, double taps, the ranks' limits, each habit's advice, the rest of the wording, the swing, the pointer and the keys, saving, old saves, links, two tabs at once, and what fits on a small screen.
+- The ledger's list and chart, double taps, the ranks' limits, each habit's advice, the rest of the wording, the swing, the pointer and the keys, saving, old saves, damaged saves, full storage, links, two tabs at once, and what fits on a small screen.
 
 ## The code
 

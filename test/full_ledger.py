@@ -35,5 +35,14 @@ with open_site("/?caravan=1") as tab:
     assert tab.texts(".ledger .caption") == ["999 entries"]
     assert tab.texts(".standing + p") == ["You took the bait on 3 of your last 9."] * 3
 
+    # A damaged save is read the slow way, an entry at a time.
+    tab.press(".ledger .corner button")
+    damaged = ledger.replace('"average": 1,', '"average": -1,', 1)
+    tab.run("text => localStorage.setItem('where-the-load-balances-ledger', text)", damaged)
+    seconds = tab.run(TIME_PRESS, "Ledger", ".entries tbody tr")
+    print(f"a damaged ledger opened in {seconds:.2f} s")
+    assert seconds < 1
+    assert tab.texts(".ledger .caption") == ["998 entries"]
+
     print(f"an entry opened in {tab.run(TIME_PRESS, 'Caravan 999', '.gallery'):.2f} s")
     print(f"a drill began in {tab.run(TIME_PRESS, 'Practice', '.drill'):.2f} s")

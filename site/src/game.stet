@@ -16,13 +16,14 @@ var first_number: CaravanNumber = linked_number() else (1 + Random.below(caravan
 live saved = storage.slot("where-the-load-balances", Career(@first_number))
 
 // The ledger has its own slot, where a tab that still runs an older page can't save over it.
-live saved_ledger = storage.slot("where-the-load-balances-ledger", Ledger())
+live saved_ledger = storage.slot("where-the-load-balances-ledger", Ledger(), from_text: read_ledger)
 live saved_practice = storage.slot("where-the-load-balances-drills", Practice())
 
 pub live journey = @saved.value.journey
 pub live best = @saved.value.best
 pub live is_replay = @saved_ledger.value.is_replay(@saved.value)
 pub live entries = @saved_ledger.value.entries
+pub live ledger_loss = @saved_ledger.value.loss
 
 live number = @journey.number
 pub live rounds = List.filled_by(round_count, index => caravan.deal(@number, index))
@@ -36,6 +37,8 @@ pub live drill_rounds = match @drill_deal {
     List.filled_by(round_count, index => caravan.deal_drill(seed, habit, index))
   none => []
 }
+
+fn read_ledger(text: Str) -> Ledger? { Ledger.from_text(text) }
 
 // Each change is made to the newest save, which this tab may not have heard of. If the journey has
 // gone on meanwhile, or a drill has begun, the tab just catches up, so a pin never lands in another

@@ -53,8 +53,11 @@ pub fn Entry.times_baited(self, habit: Habit) -> Int { @baits.count(it => it == 
 
 pub fn Entry.has_habit(self, habit: Habit) -> Bool { @times_baited(habit) >= 2 }
 
+// How much of a saved ledger couldn't be read.
+pub type Loss = nothing | part | everything
+
 // The oldest entry is first.
-pub type Ledger { pub readonly entries: List<Entry> = [] }
+pub type Ledger { pub readonly entries: List<Entry> = [], pub readonly loss: Loss = :nothing }
   // An entry never changes or goes.
   claim every method {
     @entries.size >= old @entries.size and @entries[..old @entries.size] == old @entries
@@ -66,9 +69,28 @@ pub type Ledger { pub readonly entries: List<Entry> = [] }
     }
   }
 
-pub Ledger is Json
+pub Ledger is Json { skip loss }
 
 pub fn Ledger.new() -> Ledger { Ledger {} }
+
+// Reads a save, and leaves out any entry that's damaged.
+pub fn Ledger.from_text(text: Str) -> Ledger {
+  // An object that has lost its list of entries would decode as an empty ledger.
+  if json.try_decode<Ledger>(text) is some(whole) and not whole.entries.is_empty() { return whole }
+  if text.words().list().join("") == json.encode(Ledger()) { return Ledger() }
+
+  // The text may no longer be JSON, so each pair of braces is tried by itself.
+  var entries = List<Entry>(), starts = List<Int>()
+  for at, byte in text.bytes {
+    if byte == '{' { starts.push(at) }
+    if byte == '}' and starts.pop() is some(start) {
+      if json.try_decode<Entry>(text[start..=at]) is some(entry) { entries.push(entry) }
+    }
+  }
+
+  loss = if entries.is_empty() { Loss.everything } else { Loss.part }
+  Ledger { entries, loss }
+}
 
 pub spec fn entries_of_caravan(entries: [Entry], number: CaravanNumber) -> Int {
   entries.count(entry => entry.journey.number == number)

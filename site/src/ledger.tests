@@ -63,3 +63,33 @@ pub fn entry_with(baits: List<Habit>) -> Entry {
 
   Entry { journey, average: 0, baits }
 }
+
+test "whatever is written over part of a save, the entries that it misses are read in order" (
+  start: u16,
+  length: u8,
+  scrawl: Text,
+) {
+  book = Ledger { entries: List.filled_by(4, i => entry_with(List.filled(i, Habit.darkest))) }
+  text = json.encode(book)
+  expect Ledger.from_text(text) == book
+
+  from = Int(start) % text.size
+  to = min(from + Int(length), text.size)
+  missed = book.entries.filter(entry => {
+    text[..from].contains(json.encode(entry)) or text[to..].contains(json.encode(entry))
+  })
+
+  damaged = text[..from] + scrawl + text[to..]
+  found = Ledger.from_text(damaged)
+  expect found.entries.filter(entry => missed.has(entry)) == missed
+
+  // A cut can join two entries into one, and leave a save that shows no sign of it.
+  expect found.loss == :part or json.try_decode<Ledger>(damaged) == found
+}
+
+test "only a save that lists no entries is an empty ledger" {
+  for text in [`{"entries":[]}`, `{ "entries": [ ] }`] { expect Ledger.from_text(text) == Ledger() }
+  for text in ["", "salt", "null", "[]", `{"entries":null}`, `{"entries":5}`, `{"entrie":[7]}`] {
+    expect Ledger.from_text(text) == Ledger { loss: :everything }
+  }
+}

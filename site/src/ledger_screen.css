@@ -3,6 +3,8 @@
 /* The way out stays in reach, however long the ledger is. */
 .whole-screen :global(.report > .corner) { position: sticky; top: 0; }
 
+.loss { padding: 0.4rem 0.8rem; border-radius: 0.4rem; background: var(--night); color: #f5c452; font-weight: 600; }
+
 .habit p { margin: 0 0 0.3rem; }
 .passes { color: var(--muted-foreground); }
 .standing { font: 700 1.6rem/1.2 var(--font-heading); }

@@ -44,11 +44,18 @@ pub view LedgerScreen() {
 view Contents() {
   var opened: Int? = none
 
-  <Report class="ledger" caption={wording.journeys_kept(game.entries.size)} headline="The ledger">
+  <Report
+    class="ledger"
+    caption={wording.journeys_kept(game.entries.size, game.ledger_loss)}
+    headline="The ledger"
+  >
     view corner() {
       <button class="ghost" on.click={@is_open = false}>"Close"</button>
     }
     view summary() {
+      if wording.warning(game.ledger_loss) is some(words) {
+        <p class="loss" role="alert">{words}</p>
+      }
       if game.entries.is_empty() {
         <p>
           "Finish all twelve bundles of a caravan that’s new to you, and it gets an entry here."

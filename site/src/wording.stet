@@ -3,7 +3,7 @@ import ./bundle { Bundle }
 import ./caravan
 import ./geometry { Point }
 import ./habit { Habit }
-import ./ledger { Entry }
+import ./ledger { Entry, Loss }
 import ./piece { Piece }
 import ./round { Round }
 import ./standing { recent_baits, sample_size }
@@ -83,8 +83,14 @@ pub fn footnote(attempt: Attempt) -> Text {
   if attempt.is_baited() { "Drawn to {bait.habit.label}" } else { "Bait: {bait.habit.label}" }
 }
 
-pub fn journeys_kept(count: Int) -> Text {
-  if count == 0 { "No entries yet" } else { count.with_noun("entry", "entries") }
+pub fn journeys_kept(count: Int, loss: Loss) -> Text {
+  if count == 0 and loss == :nothing { "No entries yet" } else { count.with_noun("entry", "entries") }
+}
+
+pub table warning(loss: Loss) -> Str? {
+  :nothing => none
+  :part => "Part of your saved ledger couldn’t be read."
+  :everything => "Your saved ledger couldn’t be read."
 }
 
 pub fn habits_named(entry: Entry) -> Text {
