@@ -45,3 +45,55 @@ test "on a small phone the instructions are whole, and so is the answer to a tap
     expect tab.bounding_box(css(".net")) == rope
   }
 }
+
+// Phones, tablets and windows, and the sizes on each side of where the styles change.
+const screens: List<(Int, Int)> = [
+  (320, 568), (320, 641), (320, 833), (353, 568), (375, 600), (390, 664), (412, 915), (480, 568),
+  (481, 568), (568, 568), (569, 568), (600, 641), (641, 642), (800, 833), (834, 833), (768, 1024),
+  (800, 1280), (1080, 1920),
+]
+
+fn screens_both_ways_up() -> List<(Int, Int)> { screens + screens.map(((a, b)) => (b, a)) }
+
+// All of the page is on the screen, and turning the wheel moves none of it.
+fn expect_no_scrolling(tab: BrowserTab, width: Int, height: Int) {
+  everything = "main, header > *, .stage, .panel section, .panel :is(h2, p, li)"
+  expect_on_screen(tab, everything, width, height)
+  key = tab.bounding_box(css(".key"))
+  tab.scroll_by(css(".key"), 0.0, 200.0)
+  expect tab.bounding_box(css(".key")) == key
+}
+
+test "on any screen, all the words before a pin are whole, and a stray tap moves nothing" {
+  set_time_limit(120s)
+  (briefing, has_touch) = (each(0..briefing_count), each(true, false))
+  tab = open_briefing(briefing, has_touch)
+  words = tab.texts(css(".panel"))
+  ropes = screens_both_ways_up().map(((width, height)) => {
+    tab.resize(width, height)
+    expect tab.texts(css(".panel")) == words
+    expect_no_scrolling(tab, width, height)
+
+    // The words aren't made to fit by shrinking the bundle.
+    least = if width <= height { min(width, height * 52 / 100) } else { min(width, height) / 2 }
+    expect tab.bounding_box(css(stage)).width >= F64(least)
+    tab.bounding_box(css(".net"))
+  })
+
+  tap_sky(tab)
+  for i, (width, height) in screens_both_ways_up() {
+    tab.resize(width, height)
+    expect_no_scrolling(tab, width, height)
+    answer = tab.bounding_box(css(".stray"))
+    expect tab.bounding_boxes(css(".panel :is(h2, p, li)")).count(it => it.overlaps(answer)) == 1
+    expect tab.bounding_box(css(".net")) == ropes[i]
+  }
+}
+
+test "a tap on the sky is answered, however far from the bundle it is" {
+  tab = open_briefing(0, true)
+  tab.resize(600, 800)
+  tab.finger_down(css(".scene"), 10.0, 200.0)
+  tab.finger_up()
+  expect tab.is_visible(stray)
+}
