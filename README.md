@@ -46,7 +46,8 @@ The brief left these open.
 - "New caravan" and "Load another caravan" deal a caravan that's unseen, while there's any other that is.
 - Only this browser's play is known. Another browser, a private window or cleared storage starts with nothing seen. A save from before replays were told apart knows only its own caravan, and its journey isn't a replay.
 - A tab that has missed another's play catches up at the next press, which pins nothing.
-- The smallest screen that everything has to fit is 320 by 568, either way up.
+- The smallest screen that everything has to fit is 320 by 568, either way up. Before a pin, the bundle, the key and the instructions, with a drill's advice, are whole on the screen with no scrolling. The words are set smaller before the bundle is. A warning that a save failed can lie over them until it's dismissed.
+- A tap outside the rope, anywhere on the picture, is answered with "A pin needs something to hold. Put it inside the rope." On an upright or low screen that takes the instructions' place. The bundle doesn't move for it.
 
 ### The ledger
 
@@ -142,7 +143,9 @@ Bundles are made by trial and error. A shape that doesn't cover whole squares, a
 - **That the weights can be read.** Page tests measure the text that Chromium draws, on four screens. slow/every_caravan.sh checks the places of the tags and labels for ten or more pins in every caravan's bundles, hung both ways. It isn't proved that every pin leaves them room.
 - **That two fingers never pin.** Page tests try the orders in which three fingers can come and go. test/pinch.py zooms the built page in Chromium's imitation of a phone, and then pins the true point with one finger.
 - **That a full ledger opens within a second.** test/full_ledger.py times the built page with 999 entries, which took 0.13 s.
-- The ledger's list and chart, double taps, the ranks' limits, each habit's advice, the rest of the wording, the swing, the pointer and the keys, saving, old saves, damaged saves, full storage, links, two tabs at once, and what fits on a small screen.
+- **That a double press pins nothing and skips no verdict.** Page tests press each button of each screen, and then the bundle, and try doubles that begin on the bundle or end on "Next bundle".
+- **That the words before a pin fit.** Page tests measure each set of instructions on 38 screens, by touch and with a mouse, in Chromium's fonts.
+- The ledger's list and chart, double taps on a reckoning, the ranks' limits, each habit's advice, the rest of the wording, the swing, the pointer and the keys, saving, old saves, damaged saves, full storage, links, two tabs at once, and what else fits on a small screen.
 
 ## The code
 

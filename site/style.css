@@ -36,7 +36,6 @@ html:has(.whole-screen) { overflow: hidden; }
   --gutter: 1.6rem;
   --dune-height: 11rem;
   --route-height: 4.5rem;
-  --stage-size: min(100%, 100dvh - var(--route-height));
   display: grid;
   grid-template: "scene title" auto "scene panel" minmax(0, 1fr) / minmax(0, 1fr) var(--panel-width);
   height: 100dvh;
@@ -50,15 +49,20 @@ html:has(.whole-screen) { overflow: hidden; }
 
 @media (max-aspect-ratio: 1/1), (max-height: 30rem) {
   .yard { --gutter: 1rem; --dune-height: 6.5rem; --route-height: 3rem; }
-  .yard > header { padding: 0.2rem 0.5rem 0.2rem var(--gutter); }
+  .yard > header { padding: 0 0.5rem 0 var(--gutter); }
   .yard h1 { font-size: min(1.2rem, 5.3vmin); }
 }
 
 @media (max-aspect-ratio: 1/1) {
   .yard {
-    --stage-size: min(100%, 52svh);
-    grid-template: "title" auto "scene" auto "panel" 1fr / minmax(0, 1fr);
+    --scene-height: calc(min(100vw, 52svh) + var(--route-height));
+    grid-template: "title" auto "scene" minmax(14rem, var(--scene-height)) "panel" minmax(min-content, 1fr) / minmax(0, 1fr);
     height: auto;
     min-height: 100dvh;
   }
+
+  /* If wider or larger type needs more room before the pin, the picture gives it up. */
+  .yard:has(.aiming) { height: 100dvh; }
 }
+
+@media (max-aspect-ratio: 1/1) and (max-height: 40rem) { .yard { --route-height: 2rem; } }

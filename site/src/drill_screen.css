@@ -12,10 +12,3 @@ i { width: 0.85rem; height: 0.85rem; border: 2px solid #a78b9c; border-radius: 5
   .run { margin-bottom: 0.3rem; }
   .run span { font-size: 1rem; }
 }
-
-/* On the smallest screens, the advice has to fit beside the bundle and the key. */
-@media (max-height: 40rem) {
-  .drill :global(.aiming .key p) { display: none; }
-  .drill h2 { font-size: 1.15rem; }
-  .drill .advice { font-size: 0.875rem; line-height: 1.25; }
-}

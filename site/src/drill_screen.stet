@@ -50,8 +50,7 @@ view DrillYard(drill: Drill, round: Round, attempts: [Attempt]) {
       <h2>"Resist {drill.habit.label}"</h2>
       <p class="advice">{wording.advice(drill.habit)}</p>
       <p class="goal">
-        "Four clean pins in a row will pass. "
-        "A pin is clean if it doesn’t take the bait and the camel doesn’t object."
+        "Four clean pins in a row pass. A clean pin doesn’t take the bait or make the camel object."
       </p>
     </Yard>
     <p class="run" role="status">

@@ -49,8 +49,8 @@ test "on a small phone the instructions are whole, and so is the answer to a tap
 // Phones, tablets and windows, and the sizes on each side of where the styles change.
 const screens: List<(Int, Int)> = [
   (320, 568), (320, 641), (320, 833), (353, 568), (375, 600), (390, 664), (412, 915), (480, 568),
-  (481, 568), (568, 568), (569, 568), (600, 641), (641, 642), (800, 833), (834, 833), (768, 1024),
-  (800, 1280), (1080, 1920),
+  (481, 568), (568, 568), (569, 568), (600, 641), (641, 642), (481, 833), (800, 833), (834, 833),
+  (768, 1024), (800, 1280), (1080, 1920),
 ]
 
 fn screens_both_ways_up() -> List<(Int, Int)> { screens + screens.map(((a, b)) => (b, a)) }

@@ -1,5 +1,5 @@
 /* The drawing has to fill the element exactly, or the pointer would be misread. */
-.stage { position: relative; display: block; width: var(--stage-size); aspect-ratio: 1; margin: auto; overflow: visible; }
+.stage { position: relative; display: block; width: min(100cqw, 100cqh); aspect-ratio: 1; margin: auto; overflow: visible; }
 .stage { user-select: none; -webkit-user-select: none; -webkit-tap-highlight-color: transparent; animation: lower 0.6s ease-out; }
 .stage :global(*) { pointer-events: none; }
 .aiming { cursor: crosshair; touch-action: pinch-zoom; }

@@ -15,8 +15,8 @@ pub fn title(index: Int) -> Str {
 
 pub fn brief(index: Int) -> Text {
   match index {
-    0 => "Tap the one point where this bundle would balance, minding what each piece is made of. "
-      + "It will hang from your pin, and confess how far off you were."
+    0 => "Tap where this bundle would balance, minding what each piece is made of. "
+      + "It will hang from your pin."
     1 => "Salt that’s been bored out weighs nothing. "
       + "You can pin anywhere inside the rope, even on bare net."
     2 => "A jar is only its walls, and black straw is still straw. Tap where it all balances."
@@ -84,12 +84,16 @@ pub fn footnote(attempt: Attempt) -> Text {
 }
 
 pub fn journeys_kept(count: Int, loss: Loss) -> Text {
-  if count == 0 and loss == :nothing { "No entries yet" } else { count.with_noun("entry", "entries") }
+  if count == 0 and loss == :nothing {
+    "No entries yet"
+  } else {
+    count.with_noun("entry", "entries")
+  }
 }
 
 pub table warning(loss: Loss) -> Str? {
-  :nothing => none
-  :part => "Part of your saved ledger couldn’t be read."
+  :nothing    => none
+  :part       => "Part of your saved ledger couldn’t be read."
   :everything => "Your saved ledger couldn’t be read."
 }
 

@@ -1,5 +1,6 @@
 // The screen on which one bundle is pinned, hung and judged.
 import icons { Icon }
+import ./double_press
 import ./geometry { Point }
 import ./heaviness_key { HeavinessKey }
 import ./layout { Layout }
@@ -92,6 +93,11 @@ pub view Yard(
     @is_revealed = true
   }
 
+  // The picture's sky goes on beyond the stage.
+  fn stray_in_sky() {
+    if not double_press.is_second_half { @has_strayed = true }
+  }
+
   // With `autofocus`, a small screen would scroll the button to its middle, and the bundle away.
   task offer_next {
     run while @is_revealed
@@ -101,7 +107,7 @@ pub view Yard(
     Window.focus("next")
   }
 
-  <div class="scene">
+  <div class="scene" role="presentation" on.click={if event.target_is_self { stray_in_sky() }}>
     <Scenery/>
     <Stage
       round={round}
