@@ -147,6 +147,7 @@ The scripts go further than a page test can.
 
 - test/weigh_the_pixels.py weighs six bundles from pictures of the built page, on three screens. It compares that with their weights, true points and misses, and checks the reckoning's charts against the rule for a bait.
 - test/pinch.py zooms the built page on an imitation phone, and then pins with one finger.
+- test/refused_copy.py presses "Copy my result" in a browser that refuses to copy.
 - test/full_ledger.py checks that a ledger of 999 entries opens within a second.
 - slow/every_caravan.sh deals every caravan and 324 drills, which shows that the search for their bundles ends and that each habit gets three trials. It checks each bundle in thin strips and with a protractor, with none of the page's formulas, and looks for room for the tags and labels with ten or more pins on each caravan's bundles. `stet test` does the same for a few.
 

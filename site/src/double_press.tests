@@ -227,3 +227,12 @@ test "a double click skips no verdict, if \"Next bundle\" comes up under its sec
   tab.click("Next bundle")
   expect tab.is_visible("Bundle 2 of 12")
 }
+
+test "of three quick Enters, the first aims, the second does nothing and the third pins" {
+  tab = open_caravan()
+  for (crosshairs, pins) in [(1, 0), (1, 0), (0, 1)] {
+    tab.press("enter")
+    expect tab.count(css(".crosshair")) == crosshairs and tab.count(css(".pin")) == pins
+    wait(150ms)
+  }
+}

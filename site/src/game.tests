@@ -633,3 +633,12 @@ test "no order of clicks, keys and reloads breaks the page" {
   set_time_limit(120s)
   open_after(List.filled(11, 30), 10).run_random_steps(60)
 }
+
+test "the question says that the pins will be lost, and Escape keeps them" {
+  tab = open_after([10], 1)
+  tab.click("New caravan")
+  expect tab.is_visible("The pins that you’ve placed so far will be lost.")
+  tab.press("escape")
+  expect tab.count(css("dialog")) == 0 and tab.count(css(".stage.aiming")) == 1
+  expect tab.is_visible("Bundle 2 of 12") and tab.is_visible("Caravan 1")
+}

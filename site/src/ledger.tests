@@ -54,6 +54,9 @@ pub fn full_ledger() -> Ledger {
   Ledger { entries }
 }
 
+// The first entries of the full ledger.
+pub fn long_ledger(count: Int) -> Ledger { Ledger { entries: full_ledger().entries[..count] } }
+
 pub fn entry_with(baits: List<Habit>) -> Entry {
   var journey = Journey(1)
   for _ in 0..12 {

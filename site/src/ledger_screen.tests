@@ -341,3 +341,48 @@ test "the ledger and an entry fit the smallest screen, and the way out stays in 
   playing.expect_on_screen(tab, "{reopened} :is(h1, .corner button)", width, height)
   expect not tab.overflows_horizontally(css("dialog"))
 }
+
+test "a short ledger says how many entries it has, and how many more it takes to tell" {
+  (count, caption, wanted) =
+    each((1, "1 entry", "2 more entries"), (2, "2 entries", "1 more entry"))
+  tab = open_with_ledger(ledger_of(three_journeys[..count]))
+  tab.click("Ledger")
+  expect tab.texts(css(".ledger .caption")) == [caption]
+  expect standings(tab) == List.filled(3, "Too soon to say. It takes {wanted} to tell.")
+}
+
+test "the list has a second page after 25 entries, and the chart has no dots after 40" {
+  set_time_limit(120s)
+  (count, next_buttons, dots) = each((25, 0, 25), (26, 1, 26), (40, 1, 40), (41, 1, 0))
+  tab = open_with_ledger(ledger.long_ledger(count))
+  tab.click("Ledger")
+  expect entries(tab).size == 25 and tab.count("Next page") == next_buttons
+  expect tab.count(css(".trend circle")) == dots
+  expect playing.numbers_of(tab, ".trend polyline", "points").size == 2 * count
+}
+
+test "\"Practice\" in a reopened entry closes it and the ledger, and the journey waits" {
+  set_time_limit(120s)
+  tab = open_caravan()
+  store_ledger(tab, ledger_of([(23, [6])]))
+  tab.click("Ledger")
+  tab.click("Caravan 23")
+  tab.click(css("{reopened} article:nth-child(3) button"))
+  expect tab.count(css("dialog")) == 0
+  expect tab.is_visible("Resist the darkest piece") and tab.is_visible("Bundle 1 of up to 12")
+  tab.click("Back to the caravan")
+  expect tab.is_visible("Bundle 1 of 12") and tab.is_visible("Caravan 1")
+}
+
+test "a ledger that can't be read has 0 entries, and is sound again once it's been given one" {
+  set_time_limit(120s)
+  tab = game.open_with_ledger_text(`{"entries":[{"jour`)
+  tab.click("Ledger")
+  expect tab.texts(css(".ledger :is(.caption, .loss)")) == ["0 entries", all_lost]
+  tab.visit("/?caravan=1")
+  play(tab, 1, [])
+  tab.reload()
+  tab.click("Ledger")
+  expect tab.texts(css(".ledger :is(.caption, .loss)")) == ["1 entry"]
+  expect entries(tab) == ["Caravan 1 0.0 squares Master of the caravan no habit"]
+}

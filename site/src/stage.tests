@@ -119,3 +119,17 @@ test "the sky beside the bundle is part of the picture, and the words below it a
   for finger in [2, 1] { tab.finger_up(finger: finger) }
   expect tab.count(css(".pin")) == pins
 }
+
+test "the keys can steer the crosshair out of the rope, where it pins nothing" {
+  set_time_limit(120s)
+  tab = open_caravan()
+  expect tab.name_of(css(stage)) == "A bundle of white salt, straw, clay jar"
+  tab.press("ctrl+up")
+  expect tab.count(css(".crosshair")) == 0
+  tab.press("up")
+  expect tab.count(css(".crosshair:not(.outside)")) == 1
+  for _ in 1..60 { tab.press("up") }
+  tab.press("enter")
+  expect tab.count(css(".crosshair.outside")) == 1 and tab.count(css(".pin")) == 0
+  expect tab.is_visible("A pin needs something to hold. Put it inside the rope.")
+}

@@ -422,3 +422,14 @@ test "the longest verdicts don't scroll away the top of the bundle" {
     expect picture.y + top * picture.height / pose.stage_size >= 0.0
   }
 }
+
+test "README.md's example runs as shown" {
+  tab = open_caravan()
+  for key in ["left", "left", "enter"] { tab.press(key) }
+  wait(2s)
+  expect tab.texts(css(".words > *"))
+    == ["Lopsided", "Your pin was 2.3 squares from the true point."]
+  expect tab.texts(css(".bill td:last-child, .total b")) == ["180", "44", "36", "260"]
+  tab.click("Next bundle")
+  expect tab.is_visible("Bundle 2 of 12")
+}
