@@ -40,7 +40,7 @@ def slide(tab, starts, ends):
 
 with open_site("/?caravan=1") as tab:
     tab.set_screen(390, 800, "light", is_phone=True)
-    time.sleep(1)  # A bundle takes no presses while it's being lowered.
+    time.sleep(1)  # Waits out the guard against double presses.
 
     # Chromium takes no notice of a pinch until the fingers are well apart.
     truth = true_point(tab)

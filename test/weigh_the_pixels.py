@@ -157,7 +157,7 @@ with open_site("/?caravan=1") as tab:
     for index in range(12):
         print(f"bundle {index + 1}", flush=True)
         tab.set_screen(*SCREENS[index % len(SCREENS)])
-        time.sleep(0.5)  # A bundle takes no presses while it's being lowered.
+        time.sleep(0.5)  # Waits out the guard against double presses.
 
         # The first six are the three lessons, and a trial of each habit.
         if index < 6:

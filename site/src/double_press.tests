@@ -236,3 +236,12 @@ test "of three quick Enters, the first aims, the second does nothing and the thi
     wait(150ms)
   }
 }
+
+test "the ledger's \"Practice\" works at once, even over a reckoning that has just come" {
+  tab = open_after(List.filled(12, 0), 11)
+  wait(2s)
+  tab.click("The reckoning")
+  tab.click("Ledger")
+  tab.click(css(".ledger article:first-child button"))
+  expect tab.is_visible("Bundle 1 of up to 12")
+}

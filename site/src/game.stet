@@ -47,17 +47,17 @@ pub fn pin(point: Point) {
   shown = copy @journey
   if has_missed_drill() { return }
   @saved.change(career => if career.journey == shown { career.pin(point) })
-  linger()
+  double_press.note(:pinned)
 }
 
 pub fn move_on() {
-  if @is_lingering { return }
+  if not double_press.allows(:leave_verdict) { return }
   (shown, dealt) = (copy @journey, copy @rounds)
   if has_missed_drill() { return }
   book = copy @saved_ledger.value
   @saved.change(career => if career.journey == shown { career.move_on(dealt, book) })
   enter_journey()
-  arrive()
+  double_press.note(:moved_on)
 }
 
 fn has_missed_drill() -> Bool {
@@ -69,19 +69,19 @@ pub fn pin_in_drill(point: Point) {
   shown = copy @practice.drill
   catch_up()
   @saved_practice.change(it => if it.drill == shown { it.pin(point) })
-  linger()
+  double_press.note(:pinned)
 }
 
 pub fn move_on_in_drill() {
-  if @is_lingering { return }
+  if not double_press.allows(:leave_verdict) { return }
   (shown, dealt) = (copy @practice.drill, copy @drill_rounds)
   catch_up()
   @saved_practice.change(it => if it.drill == shown { it.move_on(dealt) })
-  arrive()
+  double_press.note(:moved_on)
 }
 
 pub fn begin_drill(habit: Habit) {
-  if @is_arriving { return }
+  if not double_press.allows(:leave_screen) { return }
   catch_up()
 
   // A newcomer's caravan isn't saved until now, and a reload would deal another.
@@ -91,32 +91,10 @@ pub fn begin_drill(habit: Habit) {
 }
 
 pub fn end_drill() {
-  if @is_arriving or @is_lingering { return }
+  if not (double_press.allows(:leave_verdict) and double_press.allows(:leave_screen)) { return }
   catch_up()
   @saved_practice.change(it => it.end())
-  arrive()
-}
-
-// Nothing moves on from a verdict for a moment after its pin, or with a double press's second half.
-action linger() {
-  restart if running
-
-  await sleep(double_press.longest_gap)
-}
-
-live is_lingering = linger.running or double_press.is_second_half
-
-// A reckoning or a drill's result can put a button under the second half of a double tap. So for a
-// moment after the press that brings one, the buttons that would leave it do nothing.
-action arrive() {
-  restart if running
-
-  await sleep(double_press.longest_gap)
-}
-
-live is_arriving = arrive.running and match @practice.drill {
-  some(under_way) => under_way.current() is none
-  none => @journey.current() is none
+  double_press.note(:moved_on)
 }
 
 // This also tries again to save any entry that the browser had no room for.
@@ -136,7 +114,7 @@ task enter_older_journey {
 // Takes in whatever other tabs have saved, which this one may not have heard of, and tries again to
 // save whatever the browser had no room for. The journey goes first, since a reload can make its
 // entry again, but not the other way round.
-fn catch_up() {
+pub fn catch_up() {
   @saved.read_again()
   @saved_ledger.read_again()
   @saved_practice.read_again()
@@ -150,16 +128,10 @@ fn catch_up() {
   }
 }
 
-// The ledger shows the newest saves, and its buttons work at once.
-pub fn prepare_ledger() {
-  catch_up()
-  arrive.stop()
-}
-
 pub action start_another() {
   skip if running
 
-  if @is_arriving or has_missed_drill() { return }
+  if not double_press.allows(:leave_screen) or has_missed_drill() { return }
   await start(none)
 }
 

@@ -2,6 +2,7 @@
 import icons { Icon }
 import widgets/dialog
 import ./caravan
+import ./double_press
 import ./entry_table { EntryTable }
 import ./game
 import ./habit { Habit }
@@ -16,7 +17,8 @@ var is_open = false
 
 pub view LedgerButton() {
   fn open() {
-    game.prepare_ledger()
+    game.catch_up()
+    double_press.note(:ledger_opened)
     @is_open = true
   }
 

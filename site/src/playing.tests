@@ -5,7 +5,7 @@ import ./sketch { Dot, squares_in }
 
 pub const stage = ".stage"
 
-// A bundle takes no presses while it's being lowered.
+// The guard against double presses keeps the pointer off a bundle that has only just come.
 pub fn wait_for_bundle() { wait(500ms) }
 
 pub fn open_caravan() -> BrowserTab {

@@ -31,21 +31,12 @@ fn is_on_picture(finger: Touch) -> Bool {
 pub view Stage(round: Round, pose: Pose, pin: Point?, answer: Layout?, on.pin: Point, on.stray) {
   var aim: Point? = none
   var pressing: Int? = none
-  var is_ready = false
   var has_steered = false
   var is_pinching = false
 
   live outline = round.bundle.outline()
 
-  // The pointer's presses are ignored for a moment after the bundle comes, and after any button,
-  // which may have uncovered it.
-  task get_ready {
-    restart on double_press.buttons_pressed
-
-    @is_ready = false
-    await sleep(double_press.longest_gap)
-    @is_ready = true
-  }
+  task announce { double_press.note(:bundle_came) }
 
   // Pointer events stop once the browser starts to zoom, but touch events go on to the last finger.
   task watch_fingers {
@@ -68,7 +59,7 @@ pub view Stage(round: Round, pose: Pose, pin: Point?, answer: Layout?, on.pin: P
   }
 
   fn press(event: PointerEvent) {
-    if not @is_ready or double_press.is_second_half { return }
+    if not double_press.allows(:aim_by_pointer) { return }
     if event.button != 0 or (@pressing is not none and event.touch) { return }
     @pressing = event.id
     follow(event)
@@ -91,7 +82,7 @@ pub view Stage(round: Round, pose: Pose, pin: Point?, answer: Layout?, on.pin: P
     if not is_pin_key and heading is none { return }
     event.prevent_default()
 
-    if is_pin_key and (event.repeat or double_press.is_second_half) { return }
+    if is_pin_key and (event.repeat or not double_press.allows(:pin_by_key)) { return }
     if is_pin_key and @has_steered and @aim is not none { return drive_pin() }
     @has_steered = true
     from = @aim.map(point => pose.to_stage(point)) else Dot { x: stage_size, y: stage_size } / 2.0

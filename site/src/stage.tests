@@ -87,7 +87,7 @@ test "however fingers come and go after a second, only a new touch aims and pins
   expect_tap_to_pin(tab)
 }
 
-test "a finger that came down while the bundle was being lowered counts toward a pinch" {
+test "a finger that came down too soon to aim still counts toward a pinch" {
   tab = open_on_phone()
   places = [beside_truth(tab, Dot { x: -40.0 }), beside_truth(tab, Dot { x: 40.0 })]
   tab.reload()

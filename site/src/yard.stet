@@ -95,7 +95,7 @@ pub view Yard(
 
   // The picture's sky goes on beyond the stage.
   fn stray_in_sky() {
-    if not double_press.is_second_half { @has_strayed = true }
+    if double_press.allows(:tap_sky) { @has_strayed = true }
   }
 
   // With `autofocus`, a small screen would scroll the button to its middle, and the bundle away.
