@@ -169,6 +169,7 @@ The page is all in site/src.
 | The ledger and drills | ledger, standing, drill |
 | Making bundles | sketch, cutting, packing, caravan |
 | Moving them | pose, swing, and layout for their tags and labels |
-| The page | game has the state, double_press says whether a press counts, and wording has the sentences. app draws yard, reckoning or drill_screen, with ledger_screen over it, and the rest are their parts |
+| The page's state | saves keeps it in the browser, game makes the player's moves, departure and link change caravans, and double_press says whether a press counts |
+| The screens | app draws yard, reckoning or drill_screen, with ledger_screen over it. wording has the sentences, and the rest are the screens' parts |
 
 The page uses Stet's look, icons, dialog, toasts and data_table. It leaves out widgets/shortcuts, since its only keys steer a crosshair and need no palette, and widgets/tooltips, since just one button has no words. It leaves out extra/zoomable, since a press and a drag already aim the pin, and a pinch zooms the whole page. Stet has no part for charts, so the ledger's is plain SVG.

@@ -3,27 +3,29 @@ import icons { Icon }
 import widgets/dialog
 import widgets/toasts
 import ./caravan { round_count }
+import ./departure
 import ./drill_screen { DrillScreen }
 import ./game
 import ./ledger_screen { LedgerButton, LedgerScreen }
 import ./reckoning { Arrival }
 import ./route { Route }
+import ./saves
 import ./wording
 import ./yard { Yard }
 
 view Page() {
   // A screen's way to the ledger, or back to the caravan, is at its top.
   task show_top {
-    restart on game.practice.drill?.seed,
-      game.practice.drill?.loaded,
-      game.journey.current() is none
+    restart on saves.practice.drill?.seed,
+      saves.practice.drill?.loaded,
+      saves.journey.current() is none
 
     Window.scroll("html", 0, 0)
   }
 
-  if game.practice.drill is some(drill) {
-    <DrillScreen drill={drill} rounds={game.drill_rounds}/>
-  } else if game.journey.current() is some(index) {
+  if saves.practice.drill is some(drill) {
+    <DrillScreen drill={drill} rounds={saves.drill_rounds}/>
+  } else if saves.journey.current() is some(index) {
     <main class="yard light">
       <header>
         <h1>"Where the Load Balances"</h1>
@@ -31,18 +33,18 @@ view Page() {
           class="ghost icon"
           aria-label="New caravan"
           title="New caravan"
-          on.click={game.start_another()}
+          on.click={departure.start_another()}
         >
           <Icon name={icons.rotate_ccw}/>
         </button>
         <LedgerButton/>
       </header>
       <Yard
-        key={(game.journey.number, index)}
-        round={game.rounds[index]}
-        pin={game.journey.current_pin()}
+        key={(saves.journey.number, index)}
+        round={saves.rounds[index]}
+        pin={saves.journey.current_pin()}
         progress="Bundle {index + 1} of {round_count}"
-        title="Caravan {game.journey.number}"
+        title="Caravan {saves.journey.number}"
         onward={if index + 1 < round_count { "Next bundle" } else { "The reckoning" }}
         on.pin={game.pin(value)}
         on.move_on={game.move_on()}
@@ -50,7 +52,7 @@ view Page() {
         <h2>{wording.title(index)}</h2>
         <p>{wording.brief(index)}</p>
       </Yard>
-      <Route loaded={game.loaded}/>
+      <Route attempts={game.attempts}/>
     </main>
   } else {
     <Arrival/>

@@ -2,7 +2,7 @@
 // first half has left there, and mustn't pin a bundle or skip something that the player hasn't
 // seen. This watches the whole page, so it covers every button, even those of a dialog or a toast.
 import browser
-import ./game
+import ./saves
 import ./sketch { Dot }
 
 const longest_gap = 500ms
@@ -26,9 +26,9 @@ pub fn allows(deed: Deed) -> Bool {
 }
 
 // Whether the screen is a reckoning or a drill's result.
-live is_on_summary = match game.practice.drill {
+live is_on_summary = match saves.practice.drill {
   some(drill) => drill.current() is none
-  none => game.journey.current() is none
+  none => saves.journey.current() is none
 }
 
 pub fn note(change: Change) {

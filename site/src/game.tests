@@ -1,7 +1,10 @@
 import json { Json }
 import test_tabs { BrowserTab, css, open_blank_tab, open_tab, wait }
-import ./career { seen_all_but }
+import ./caravan { CaravanNumber }
+import ./career { Career, seen_all_but }
+import ./drill { Practice }
 import ./journey { Journey }
+import ./ledger { Ledger }
 import ./ledger_screen
 import ./playing {
   aim_at, drawn_balance, drawn_pieces, on_stage, open_caravan, pin_and_move_on, pin_at,

@@ -9,6 +9,7 @@ import ./habit { Habit }
 import ./ledger { Entry }
 import ./reckoning { Reckoning }
 import ./report { Report }
+import ./saves
 import ./standing { standing_of }
 import ./trend { Trend }
 import ./wording
@@ -17,7 +18,7 @@ var is_open = false
 
 pub view LedgerButton() {
   fn open() {
-    game.catch_up()
+    saves.catch_up()
     double_press.note(:ledger_opened)
     @is_open = true
   }
@@ -48,17 +49,17 @@ view Contents() {
 
   <Report
     class="ledger"
-    caption={wording.journeys_kept(game.entries.size, game.ledger_loss)}
+    caption={wording.journeys_kept(saves.ledger.entries.size, saves.ledger.loss)}
     headline="The ledger"
   >
     view corner() {
       <button class="ghost" on.click={@is_open = false}>"Close"</button>
     }
     view summary() {
-      if wording.warning(game.ledger_loss) is some(words) {
+      if wording.warning(saves.ledger.loss) is some(words) {
         <p class="loss" role="alert">{words}</p>
       }
-      if game.entries.is_empty() {
+      if saves.ledger.entries.is_empty() {
         <p>
           "Finish all twelve bundles of a caravan that’s new to you, and it gets an entry here."
         </p>
@@ -74,36 +75,36 @@ view Contents() {
         for habit in Habit.all { <StandingCard habit={habit}/> }
       </div>
     </section>
-    if not game.entries.is_empty() {
+    if not saves.ledger.entries.is_empty() {
       <section>
         <h2>"Your average miss"</h2>
         <p>"In squares, journey by journey. Lower is better."</p>
-        <Trend entries={game.entries}/>
+        <Trend entries={saves.ledger.entries}/>
       </section>
       <section>
         <h2>"Your journeys"</h2>
         <p>"The newest is first. Pick one to see its reckoning again."</p>
-        <EntryTable entries={game.entries} on.open={@opened = value}/>
+        <EntryTable entries={saves.ledger.entries} on.open={@opened = value}/>
       </section>
     }
   </Report>
-  if @opened is some(position) and game.entries.get(position) is some(entry) {
+  if @opened is some(position) and saves.ledger.entries.get(position) is some(entry) {
     <Reopened entry={entry} on.close={@opened = none}/>
   }
 }
 
 view StandingCard(habit: Habit) {
-  live standing = standing_of(game.entries, habit)
+  live standing = standing_of(saves.ledger.entries, habit)
 
   <article class="habit {@standing.name}" class.found={@standing == :has_hold}>
     <h3>{habit.label}</h3>
     <p class="standing">{@standing.label}</p>
-    <p>{wording.evidence(game.entries, habit)}</p>
+    <p>{wording.evidence(saves.ledger.entries, habit)}</p>
     if @standing == :has_hold { <p>{wording.advice(habit)}</p> }
     <footer>
       <PracticeButton habit={habit}/>
       <span class="passes">
-        "{game.practice.times_passed(habit).with_noun("drill", "drills")} passed"
+        "{saves.practice.times_passed(habit).with_noun("drill", "drills")} passed"
       </span>
     </footer>
   </article>

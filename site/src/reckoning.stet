@@ -1,12 +1,14 @@
 // The screen at the end of a journey, which says what the player's pins gave away.
 import icons { Icon }
 import ./cargo { Cargo }
+import ./departure
 import ./game
 import ./habit { Habit }
 import ./ledger_screen { LedgerButton, PracticeButton }
 import ./marks { Pin, TruePoint }
 import ./pose { Pose, stage_size }
 import ./report { Report }
+import ./saves
 import ./sharing { ShareButton }
 import ./sketch { Dot }
 import ./tally { Attempt }
@@ -15,13 +17,13 @@ import ./wording
 // The reckoning of the journey that the player is on.
 pub view Arrival() {
   <Reckoning
-    number={game.journey.number}
-    attempts={game.loaded}
+    number={saves.journey.number}
+    attempts={game.attempts}
     is_replay={game.is_replay}
     first_serial={0}
   >
     view corner() { <LedgerButton/> }
-    <button class="primary" on.click={game.start_another()}>
+    <button class="primary" on.click={departure.start_another()}>
       "Load another caravan"
       <Icon name={icons.arrow_right}/>
     </button>
@@ -50,7 +52,7 @@ pub view Reckoning(
       <dl>
         <div><dt>"Average miss"</dt><dd>{wording.squares(average)}</dd></div>
         <div><dt>"You’re hired as"</dt><dd>{tally.rank_for(average)}</dd></div>
-        if game.best is some(best) {
+        if saves.career.best is some(best) {
           <div><dt>"Your best"</dt><dd>{wording.squares(best)}</dd></div>
         }
       </dl>

@@ -18,16 +18,16 @@ pub view Camel() {
   </svg>
 }
 
-pub view Route(loaded: [Attempt]) {
+pub view Route(attempts: [Attempt]) {
   <div class="route">
     <span class="town">"Taoudenni"</span>
     <div class="road">
-      <div class="walker" style.left="{100.0 * (F64(loaded.size) + 0.5) / F64(round_count)}%">
+      <div class="walker" style.left="{100.0 * (F64(attempts.size) + 0.5) / F64(round_count)}%">
         <Camel/>
       </div>
       <ol aria-label="Your misses so far, in squares">
         for stop in 0..round_count {
-          if loaded.get(stop) is some(attempt) {
+          if attempts.get(stop) is some(attempt) {
             <li class="passed {attempt.grade().name}">{wording.tenths(attempt.miss())}</li>
           } else {
             <li aria-hidden="true"></li>
