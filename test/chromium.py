@@ -15,6 +15,9 @@ import tempfile
 import threading
 import time
 
+CAREER_KEY = "where-the-load-balances"
+LEDGER_KEY = "where-the-load-balances-ledger"
+
 
 class Picture:
     """Part of the page. Every place and size here is in the page's own pixels, whatever the zoom."""
@@ -113,6 +116,9 @@ class Tab:
     def wait_for(self, selector):
         while not self.texts(selector):
             time.sleep(0.05)
+
+    def store(self, key, text):
+        self.run("(key, text) => localStorage.setItem(key, text)", key, text)
 
     def press(self, selector):
         self.run("s => document.querySelector(s).click()", selector)

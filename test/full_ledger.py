@@ -4,7 +4,7 @@ import json
 import sys
 
 sys.dont_write_bytecode = True
-from chromium import open_site
+from chromium import LEDGER_KEY, open_site
 
 HABITS = ["outline", "biggest", "darkest"]
 
@@ -27,7 +27,7 @@ def entry(number):
 with open_site("/?caravan=1") as tab:
     # A tab doesn't hear its own write, so reading it is part of what's timed.
     ledger = json.dumps(dict(entries=[entry(number) for number in range(1, 1000)]))
-    tab.run("text => localStorage.setItem('where-the-load-balances-ledger', text)", ledger)
+    tab.store(LEDGER_KEY, ledger)
 
     seconds = tab.run(TIME_PRESS, "Ledger", ".entries tbody tr")
     print(f"the ledger opened in {seconds:.2f} s")
@@ -38,7 +38,7 @@ with open_site("/?caravan=1") as tab:
     # A damaged save is read the slow way, an entry at a time.
     tab.press(".ledger .corner button")
     damaged = ledger.replace('"average": 1,', '"average": -1,', 1)
-    tab.run("text => localStorage.setItem('where-the-load-balances-ledger', text)", damaged)
+    tab.store(LEDGER_KEY, damaged)
     seconds = tab.run(TIME_PRESS, "Ledger", ".entries tbody tr")
     print(f"a damaged ledger opened in {seconds:.2f} s")
     assert seconds < 1

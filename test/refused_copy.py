@@ -5,7 +5,7 @@ import sys
 import time
 
 sys.dont_write_bytecode = True
-from chromium import open_site
+from chromium import CAREER_KEY, open_site
 
 ADVICE = "This browser wouldn’t copy it. Add ?caravan=1 to the address to share these bundles."
 
@@ -16,7 +16,7 @@ REFUSE_TO_COPY = """() => {
 
 with open_site("/?caravan=1") as tab:
     finished = dict(journey=dict(number=1, pins=[dict(x=0, y=0)] * 12, loaded=12))
-    tab.run("text => localStorage.setItem('where-the-load-balances', text)", json.dumps(finished))
+    tab.store(CAREER_KEY, json.dumps(finished))
     tab.call("Page.reload")
     time.sleep(1)
     tab.wait_for(".reckoning")

@@ -1,7 +1,7 @@
 import test_tabs { BrowserTab, css, wait }
 import ./drill { Aim, practiced }
-import ./game { open_after, store_practice }
 import ./playing { drawn_balance, open_caravan, pin_and_move_on, pin_at, stage, wait_for_bundle }
+import ./storing { open_after, store_practice, stored_career_text }
 
 with test_tabs
 
@@ -36,7 +36,7 @@ test "a slow double click on \"Load another caravan\" leaves the new one unseen"
   tab = open_after(List.filled(12, 0), 12)
   click_twice(tab, "Load another caravan", 450ms)
   expect tab.is_visible("Bundle 1 of 12") and is_waiting(tab)
-  kept = game.stored_career(tab).0 else panic("nothing is saved")
+  kept = stored_career_text(tab)
   expect kept.contains(`"pins":[]`) and kept.contains(`"seen_before":[1]`)
 }
 

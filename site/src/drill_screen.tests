@@ -1,10 +1,13 @@
 import test_tabs { BrowserTab, css, open_tab, wait }
 import ./drill { Aim, drill_of, pin_for, practiced }
-import ./game { open_after, store_practice, stored_career, stored_practice }
 import ./habit { Habit }
 import ./playing { drawn_balance, drawn_pieces, expect_on_screen, pin_at, stage, wait_for_bundle }
 import ./sketch { Dot }
 import ./ledger
+import ./storing {
+  open_after, store_ledger, store_practice, store_practice_text, stored_career_and_ledger,
+  stored_practice,
+}
 
 with test_tabs
 
@@ -55,7 +58,7 @@ test "a drill is passed while the journey waits, and only its count is kept" {
   set_time_limit(120s)
   tab = open_after(List.filled(5, 10), 5)
   practice_from_ledger(tab, :biggest)
-  before = stored_career(tab)
+  before = stored_career_and_ledger(tab)
   expect run(tab) == "0 clean in a row"
   play(tab, List.filled(3, Aim.true_point))
   expect run(tab) == "3 clean in a row" and tab.count(css(".lit")) == 3
@@ -78,7 +81,7 @@ test "a drill is passed while the journey waits, and only its count is kept" {
     == ["{((miss * 10.0 / 8.0).round() / 10.0).to_fixed(1)} squares", "4 clean in a row"]
   tab.click("Back to the caravan")
   expect tab.is_visible("Bundle 6 of 12") and tab.is_visible("Caravan 1")
-  expect stored_career(tab) == before
+  expect stored_career_and_ledger(tab) == before
 
   for _ in 0..2 {
     tab.click("Ledger")
@@ -227,11 +230,11 @@ test "a tab that has missed a drill catches up at the next press, and the journe
 
   tab = open_after(List.filled(pins, 20), left_behind)
   wait(2s)
-  before = stored_career(tab)
+  before = stored_career_and_ledger(tab)
   store_practice(tab, practiced(:darkest, [:true_point]), is_heard: false)
   tab.click(control)
   expect run(tab) == "1 clean in a row" and tab.count(css(".pin")) == 0
-  expect stored_career(tab) == before
+  expect stored_career_and_ledger(tab) == before
 }
 
 test "a drill's tab that's behind catches up too, and changes nothing" {
@@ -241,10 +244,10 @@ test "a drill's tab that's behind catches up too, and changes nothing" {
   if is_pinned { pin(tab, :true_point) }
   var newest = practiced(:darkest, [:true_point, :bait])
   if each(false, true) { newest.end() } else { newest.begin(:biggest, 0) }
-  before = stored_career(tab)
+  before = stored_career_and_ledger(tab)
   store_practice(tab, newest, is_heard: false)
   tab.click(css(if is_pinned { ".story .primary" } else { stage }))
-  expect stored_practice(tab) == newest and stored_career(tab) == before
+  expect stored_practice(tab) == newest and stored_career_and_ledger(tab) == before
   expect tab.is_visible(
     if newest.drill is none { "Bundle 2 of 12" } else { "Bundle 1 of up to 12" }
   )
@@ -275,7 +278,7 @@ test "a saved drill that makes no sense is dropped, and the journey isn't" {
   tab = open_after([10], 1)
   drill = each(`"seed":1`, `"seed":1000,"loaded":3`, `"seed":1000,"is_passed":true`)
   text = `{"last_seed":1000,"drill":{"habit":"darkest",` + drill + "}}"
-  tab.store(:local, "where-the-load-balances-drills", text)
+  store_practice_text(tab, text)
   tab.reload()
   expect tab.is_visible("Bundle 2 of 12")
 }
@@ -329,6 +332,6 @@ test "a drill can be begun, played and left with the keyboard alone" {
 test "no order of clicks, keys and reloads breaks a drill or the ledger" {
   set_time_limit(180s)
   tab = open_drill(List.filled(3, Aim.true_point))
-  game.store_ledger(tab, ledger.ledger_of([(23, [6]), (77, [])]))
+  store_ledger(tab, ledger.ledger_of([(23, [6]), (77, [])]))
   tab.run_random_steps(40)
 }

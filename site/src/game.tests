@@ -1,9 +1,8 @@
-import json { Json }
+import json
 import test_tabs { BrowserTab, css, open_blank_tab, open_tab, wait }
 import ./caravan { CaravanNumber }
 import ./career { Career, seen_all_but }
-import ./drill { Practice }
-import ./journey { Journey }
+import ./journey { Journey, journey_after }
 import ./ledger { Ledger }
 import ./ledger_screen
 import ./playing {
@@ -11,40 +10,12 @@ import ./playing {
   wait_for_bundle,
 }
 import ./sketch { Dot }
+import ./storing {
+  open_after, open_with, store_career, store_career_text, store_journey, store_ledger, store_replay,
+  stored_best, stored_career, stored_entries, stored_journey,
+}
 
 with test_tabs
-
-const slot = "where-the-load-balances"
-const ledger_slot = "where-the-load-balances-ledger"
-const drills_slot = "where-the-load-balances-drills"
-
-// What the first release saved, which has to go on opening.
-data Saved { journey: Journey, best: Size? = none }
-Saved is Json
-
-// Opens caravan 1, with each bundle so far pinned this many units to the right of its true point.
-pub fn open_after(offsets: [Int], loaded: Int, best: Size? = none) -> BrowserTab {
-  pins = List.filled_by(offsets.size, i => caravan.deal(1, i).balance.plus(Point { x: offsets[i] }))
-  open_pinned(pins, loaded, best: best)
-}
-
-pub fn open_pinned(pins: [Point], loaded: Int, best: Size? = none) -> BrowserTab {
-  var played = Journey(1)
-  for index, point in pins {
-    played.pin(point)
-    if index < loaded { played.move_on() }
-  }
-
-  open_saved(json.encode(Saved { journey: played, best }))
-}
-
-fn open_saved(text: Str) -> BrowserTab {
-  tab = open_blank_tab()
-  tab.store(:local, slot, text)
-  tab.visit("/")
-  tab.set_frame_rate(10)
-  tab
-}
 
 test "a reload keeps the journey, and doesn't take back a pin" {
   tab = open_caravan()
@@ -80,46 +51,6 @@ test "a journey isn't thrown away without asking" {
   expect tab.is_visible("Leave caravan 1 for caravan 5?")
   tab.click("Leave")
   expect tab.is_visible("Caravan 5") and tab.is_visible("Bundle 1 of 12")
-}
-
-// A journey that has left this many bundles behind.
-pub fn journey_after(number: CaravanNumber, bundles: Int) -> Journey {
-  var so_far = Journey(number)
-  for _ in 0..bundles {
-    so_far.pin(Point {})
-    so_far.move_on()
-  }
-
-  so_far
-}
-
-pub fn store_journey(tab: BrowserTab, kept: Journey) {
-  tab.store(:local, slot, json.encode(Saved { journey: kept }))
-}
-
-// Opens a replay of caravan 1 that has these pins, and has left every bundle behind.
-pub fn open_replayed(pins: [Point]) -> BrowserTab {
-  tab = open_blank_tab()
-  store_replay(tab, pins)
-  tab.visit("/")
-  tab
-}
-
-// The older page's save of a finished replay of caravan 1.
-pub fn store_replay(tab: BrowserTab, pins: [Point]) {
-  played = `{"number":1,"pins":` + json.encode(pins) + `,"loaded":12}`
-  tab.store(:local, slot, `{"journey":` + played + `,"best":5,"seen_before":[1]}`)
-}
-
-// Has another tab put this pin in a caravan's bundle.
-pub fn store_pinned(tab: BrowserTab, number: CaravanNumber, index: Int, point: Point) {
-  var kept = journey_after(number, index)
-  kept.pin(point)
-  store_journey(tab, kept)
-}
-
-fn stored_journey(tab: BrowserTab) -> Journey {
-  (json.try_decode<Saved>(tab.stored(:local, slot) else "") else panic("nothing is saved")).journey
 }
 
 test "pins are lost only by a yes to leaving their own caravan, whatever another tab does" {
@@ -176,7 +107,7 @@ test "a question that was left open doesn't wipe the caravan that another tab ha
 }
 
 test "a friend's link doesn't wipe a replay's reckoning without asking" {
-  tab = open_replayed(List.filled(12, Point {}))
+  tab = open_with(it => store_replay(it, List.filled(12, Point {})))
   tab.visit("/?caravan=5")
   expect tab.is_visible("Leave caravan 1 for caravan 5?")
   tab.click("Stay")
@@ -267,7 +198,7 @@ test "whichever press finds room again, a reload then takes nothing back" {
   tab.reload()
   wait(2s)
   expect tab.screen() == shown and stored_entries(tab) == [1]
-  expect json.try_decode<Career>(tab.stored(:local, slot) else "")?.best == 3
+  expect stored_career(tab).best == 3
 }
 
 test "finishing a caravan that has an entry is a replay, though the journey's save is behind" {
@@ -326,8 +257,7 @@ test "the best average is kept, and only a finished journey can beat it" {
   wait(500ms)
   tab.click("Load another caravan")
   expect tab.is_visible("Bundle 1 of 12")
-  kept = json.try_decode<Saved>(tab.stored(:local, slot) else "")
-  expect kept?.best == min(before, 6)
+  expect stored_best(tab) == min(before, 6)
 }
 
 // Pins these bundles, each this many units to the right of its true point, and moves on.
@@ -396,7 +326,8 @@ test "one pin makes a caravan seen, and its replay doesn't set even a first best
 test "a journey that was saved before replays were told apart goes on, and isn't one" {
   set_time_limit(120s)
   pins = json.encode(List.filled_by(5, index => caravan.deal(1, index).balance))
-  tab = open_saved(`{"journey":{"number":1,"pins":` + pins + `,"loaded":5},"best":10}`)
+  text = `{"journey":{"number":1,"pins":` + pins + `,"loaded":5},"best":10}`
+  tab = open_with(it => store_career_text(it, text))
   expect tab.is_visible("Bundle 6 of 12")
   play(tab, 1, 5, 12, 0)
   expect tab.texts(css("dd")) == ["0.0 squares", "Master of the caravan", "0.0 squares"]
@@ -417,44 +348,6 @@ fn career_through(numbers: [CaravanNumber]) -> Career {
   }
 
   career
-}
-
-// Opens the first bundle of caravan 900, with this ledger from earlier.
-pub fn open_with_ledger(book: Ledger) -> BrowserTab { open_with_ledger_text(json.encode(book)) }
-
-pub fn open_with_ledger_text(text: Str) -> BrowserTab {
-  tab = open_blank_tab()
-  store_journey(tab, Journey(900))
-  store_ledger_text(tab, text)
-  tab.visit("/")
-  tab.set_frame_rate(10)
-  tab
-}
-
-pub fn store_ledger(tab: BrowserTab, book: Ledger, is_heard: Bool = true) {
-  tab.store(:local, ledger_slot, json.encode(book), is_heard: is_heard)
-}
-
-pub fn store_ledger_text(tab: BrowserTab, text: Str) { tab.store(:local, ledger_slot, text) }
-
-pub fn store_practice(tab: BrowserTab, kept: Practice, is_heard: Bool = true) {
-  tab.store(:local, drills_slot, json.encode(kept), is_heard: is_heard)
-}
-
-pub fn stored_practice(tab: BrowserTab) -> Practice {
-  json.try_decode<Practice>(tab.stored(:local, drills_slot) else "") else panic("no drill is saved")
-}
-
-// All that's saved of the journey, the best, the seen caravans and the entries.
-pub fn stored_career(tab: BrowserTab) -> (Text?, Text?) {
-  (tab.stored(:local, slot), tab.stored(:local, ledger_slot))
-}
-
-// The caravan of each entry that's saved, oldest first.
-fn stored_entries(tab: BrowserTab) -> List<Int> {
-  text = tab.stored(:local, ledger_slot) else return []
-  book = json.try_decode<Ledger>(text) else panic("the ledger can't be read")
-  book.entries.map(entry => Int(entry.journey.number))
 }
 
 test "two tabs that finish a journey together give it one entry" {
@@ -485,7 +378,7 @@ test "a journey that was finished while the question was open is entered before 
   set_time_limit(120s)
   tab = open_after([10], 1)
   tab.visit("/?caravan=5")
-  tab.store(:local, slot, json.encode(Saved { journey: journey_after(1, 12) }), is_heard: false)
+  store_journey(tab, journey_after(1, 12), is_heard: false)
   tab.click("Leave")
   expect tab.is_visible("Caravan 5") and stored_entries(tab) == [1]
 }
@@ -499,14 +392,14 @@ test "whatever a tab does before it hears of another's play, that play isn't for
   if is_leaving { tab.visit("/?caravan=9") }
 
   newest = career_through([5, 9])
-  tab.store(:local, slot, json.encode(newest), is_heard: false)
+  store_career(tab, newest, is_heard: false)
   if is_leaving {
     tab.click("Leave")
   } else {
     tab.click(css(if pins == 0 { ".stage" } else { ".story .primary" }))
   }
 
-  expect json.try_decode<Career>(tab.stored(:local, slot) else "") == newest
+  expect stored_career(tab) == newest
   expect tab.is_visible("Caravan 9") and tab.is_visible("Bundle 1 of 12")
 }
 
@@ -522,7 +415,7 @@ test "either button deals the one caravan that's still unseen" {
     }
   }
 
-  tab = open_saved(json.encode(career))
+  tab = open_with(it => store_career(it, career))
   tab.click(button)
   if button == "New caravan" { tab.click("Leave") }
   expect tab.is_visible("Caravan 640")
@@ -530,12 +423,12 @@ test "either button deals the one caravan that's still unseen" {
 
 test "the caravan that was offered is dealt, unless another tab has seen it meanwhile" {
   set_time_limit(120s)
-  tab = open_saved(json.encode(seen_all_but([640])))
+  tab = open_with(it => store_career(it, seen_all_but([640])))
   tab.click("New caravan")
   expect tab.is_visible("Leave caravan 1 for caravan 640?")
   (newest, arrived) =
     each((seen_all_but([77]), 77), (seen_all_but(List.filled_by(998, i => i + 2)), 640))
-  tab.store(:local, slot, json.encode(newest), is_heard: false)
+  store_career(tab, newest, is_heard: false)
   tab.click("Leave")
   expect tab.is_visible("Caravan {arrived}")
 }
@@ -608,17 +501,13 @@ test "a tab that catches up with another's play shows what a new tab would" {
 }
 
 test "a save that makes no sense starts a new journey" {
-  tab = open_blank_tab()
-  tab.store(
-    :local,
-    slot,
-    each(
-      "salt",
-      `{"journey":{"number":1,"pins":[],"loaded":5}}`,
-      `{"journey":{"number":1,"pins":[{"x":9000000000000,"y":0}],"loaded":1}}`,
-    ),
+  text = each(
+    "salt",
+    `{"journey":{"number":1,"pins":[],"loaded":5}}`,
+    `{"journey":{"number":1,"pins":[{"x":9000000000000,"y":0}],"loaded":1}}`,
   )
-  tab.visit("/")
+
+  tab = open_with(it => store_career_text(it, text))
   expect tab.is_visible("Bundle 1 of 12")
 }
 

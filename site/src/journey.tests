@@ -1,3 +1,14 @@
+// A journey that has left this many bundles behind.
+pub fn journey_after(number: CaravanNumber, bundles: Int) -> Journey {
+  var so_far = Journey(number)
+  for _ in 0..bundles {
+    so_far.pin(Point {})
+    so_far.move_on()
+  }
+
+  so_far
+}
+
 test "a bundle takes one pin, and can't be left without it" {
   var journey = Journey(1)
   journey.move_on()

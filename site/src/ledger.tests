@@ -1,5 +1,6 @@
 import ./caravan
 import ./geometry { Point }
+import ./journey { journey_after }
 
 // Takes the bait on these bundles, which are counted from 1, and pins every other true point.
 pub fn pins_for(rounds: [Round], baited: [Int]) -> List<Point> {
@@ -58,13 +59,7 @@ pub fn full_ledger() -> Ledger {
 pub fn long_ledger(count: Int) -> Ledger { Ledger { entries: full_ledger().entries[..count] } }
 
 pub fn entry_with(baits: List<Habit>) -> Entry {
-  var journey = Journey(1)
-  for _ in 0..12 {
-    journey.pin(Point {})
-    journey.move_on()
-  }
-
-  Entry { journey, average: 0, baits }
+  Entry { journey: journey_after(1, 12), average: 0, baits }
 }
 
 test "whatever is written over part of a save, the entries that it misses are read in order" (

@@ -1,13 +1,17 @@
 import json
 import test_tabs { BrowserTab, css, open_tab, wait }
 import ./caravan { CaravanNumber }
-import ./game { open_after, open_with_ledger, store_ledger }
 import ./geometry { Point }
 import ./habit { Habit }
+import ./journey { journey_after }
 import ./ledger { ledger_of, pins_for }
 import ./playing { open_caravan, pin_and_move_on }
 import ./sketch { Dot }
 import ./round
+import ./storing {
+  open_after, open_pinned, open_with, open_with_ledger, open_with_ledger_text, store_journey,
+  store_ledger, store_ledger_text, store_replay, stored_career_text,
+}
 
 with test_tabs
 
@@ -84,11 +88,12 @@ test "an older save's finished journey gets its entry once, and keeps its best" 
     if step == 0 { tab.reload() } else if step == 1 { tab.click("Load another caravan") }
   }
 
-  expect (tab.stored(:local, "where-the-load-balances") else "").contains(`"best":5`)
+  expect stored_career_text(tab).contains(`"best":5`)
 }
 
 test "an older save's replay gets none" {
-  tab = game.open_replayed(rounds_of(1).map(it => it.balance.plus(Point { x: 20 })))
+  pins = rounds_of(1).map(it => it.balance.plus(Point { x: 20 }))
+  tab = open_with(it => store_replay(it, pins))
   tab.click("Ledger")
   expect entries(tab).is_empty() and tab.is_visible("No entries yet")
 }
@@ -163,7 +168,7 @@ test "an entry reopens its reckoning, and leaves the journey in hand alone" {
   tab = open_after([0, 30], 1)
   store_ledger(tab, ledger_of([(23, [6]), (77, [])]))
   wait(10s)
-  (before, saved) = (tab.screen(), tab.stored(:local, "where-the-load-balances"))
+  (before, saved) = (tab.screen(), stored_career_text(tab))
   tab.click("Ledger")
   tab.press_in("Caravan 23", "enter")
   expect tab.is_visible("Caravan 23 reaches Timbuktu") and tab.is_focused(css("{reopened} h1"))
@@ -182,7 +187,7 @@ test "an entry reopens its reckoning, and leaves the journey in hand alone" {
 
   expect tab.count(css(reopened)) == 0 and tab.is_focused("Caravan 23")
   tab.click("Close")
-  expect tab.screen() == before and tab.stored(:local, "where-the-load-balances") == saved
+  expect tab.screen() == before and stored_career_text(tab) == saved
 }
 
 const three_journeys: List<(CaravanNumber, List<Int>)> = [(1, [5, 7, 11]), (23, [6]), (77, [])]
@@ -220,7 +225,7 @@ test "a reckoning can name a habit that's fading, and the ledger goes on to call
 
 test "a replay changes no entry or standing, and its caravan's entry is the first journey" {
   set_time_limit(120s)
-  tab = game.open_pinned(pins_for(rounds_of(1), [5, 7, 11]), 12)
+  tab = open_pinned(pins_for(rounds_of(1), [5, 7, 11]), 12)
   store_ledger(tab, ledger_of(three_journeys))
   tab.visit("/?caravan=77")
   tab.visit("/?caravan=1")
@@ -257,7 +262,7 @@ fn damaged_ledger() -> Text {
 
 test "one damaged entry loses no other, and the ledger says that it's missing" {
   set_time_limit(120s)
-  tab = game.open_with_ledger_text(damaged_ledger())
+  tab = open_with_ledger_text(damaged_ledger())
   tab.click("Ledger")
   expect listed_caravans(tab) == ["8", "7", "5"] and warnings(tab) == [part_lost]
   expect standings(tab) == List.filled(3, on_last_nine("No hold", 0))
@@ -271,7 +276,7 @@ test "one damaged entry loses no other, and the ledger says that it's missing" {
 }
 
 test "a ledger that can't be read at all says so, and a fresh one doesn't" {
-  tab = game.open_with_ledger_text(`{"entries":[{"jour`)
+  tab = open_with_ledger_text(`{"entries":[{"jour`)
   tab.click("Ledger")
   expect entries(tab).is_empty() and warnings(tab) == [all_lost]
 
@@ -308,20 +313,20 @@ test "however an entry is damaged, the others are listed in order, and outlast t
   for damaged in damaged_forms(sound[position]) {
     var parts = copy sound
     parts[position] = damaged
-    game.store_ledger_text(tab, `{"entries":[` + parts.join(",") + "]}")
+    store_ledger_text(tab, `{"entries":[` + parts.join(",") + "]}")
     expect listed_caravans(tab) == kept and warnings(tab) == [part_lost]
-    game.store_ledger_text(tab, `{"entries":[` + damaged + ",null]}")
+    store_ledger_text(tab, `{"entries":[` + damaged + ",null]}")
     expect entries(tab).is_empty() and warnings(tab) == [all_lost]
   }
 
   // This save is cut short just before the end of an entry.
   others = sound[..position] + sound[position + 1..]
-  game.store_ledger_text(
+  store_ledger_text(
     tab,
     `{"entries":[` + others.join(",") + "," + sound[position].replace("]}", ""),
   )
   expect listed_caravans(tab) == kept and warnings(tab) == [part_lost]
-  game.store_journey(tab, game.journey_after(1, 12))
+  store_journey(tab, journey_after(1, 12))
   tab.reload()
   tab.click("Ledger")
   expect listed_caravans(tab) == ["1"] + kept
@@ -376,7 +381,7 @@ test "\"Practice\" in a reopened entry closes it and the ledger, and the journey
 
 test "a ledger that can't be read has 0 entries, and is sound again once it's been given one" {
   set_time_limit(120s)
-  tab = game.open_with_ledger_text(`{"entries":[{"jour`)
+  tab = open_with_ledger_text(`{"entries":[{"jour`)
   tab.click("Ledger")
   expect tab.texts(css(".ledger :is(.caption, .loss)")) == ["0 entries", all_lost]
   tab.visit("/?caravan=1")

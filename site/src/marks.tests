@@ -1,8 +1,8 @@
 import test_tabs { BoundingBox, BrowserTab, css, open_tab, wait }
-import ./game { store_pinned }
 import ./playing { drawn_balance, numbers_of, on_stage, pin_at, place_of, stage, wait_for_bundle }
 import ./pose { stage_size }
 import ./caravan
+import ./storing { store_pinned }
 
 with test_tabs
 

@@ -1,4 +1,5 @@
-// What the page tests share. These know a bundle only by what's drawn, as a player does.
+// What the page tests share for playing. These know a bundle only by what's drawn, as a player
+// does. storing.tests has what they share for saves.
 import test_tabs { BrowserTab, css, open_tab, wait }
 import ./caravan { Patch, weigh_in_strips }
 import ./sketch { Dot, squares_in }

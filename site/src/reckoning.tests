@@ -1,12 +1,12 @@
 import test_tabs { BrowserTab, css, wait }
 import ./caravan
-import ./game { open_after, open_pinned }
 import ./geometry { Point }
 import ./playing {
   biggest_middle, drawn_balance, numbers_of, open_caravan, pin_at, place_of, stage, wait_for_bundle,
 }
 import ./round { Round, degrees_between }
 import ./sketch { Dot }
+import ./storing { open_after, open_pinned }
 
 with test_tabs
 

@@ -1,5 +1,5 @@
 import test_tabs
-import ./game { open_after }
+import ./storing { open_after }
 
 test "the copied result has each bundle's grade, the average and a link" with test_tabs {
   tab = open_after([0, 6, 8, 20, 22, 50, 52, 0, 0, 0, 0, 10], 12)

@@ -1,9 +1,9 @@
 // What a player has to read before a pin, on screens from 320 by 568 up.
-import test_tabs { BrowserTab, css, open_blank_tab, wait }
+import test_tabs { BrowserTab, css, wait }
 import ./drill { practiced }
-import ./game { journey_after, store_journey, store_practice }
 import ./habit { Habit }
 import ./playing { expect_on_screen, stage }
+import ./storing { open_bundle, store_practice }
 
 with test_tabs
 
@@ -13,12 +13,8 @@ const stray = "A pin needs something to hold. Put it inside the rope."
 const briefing_count = 7
 
 fn open_briefing(briefing: Int, has_touch: Bool) -> BrowserTab {
-  tab = open_blank_tab()
-  if has_touch { tab.add_touch_screen() }
-  store_journey(tab, journey_after(1, min(briefing, 3)))
+  tab = open_bundle(min(briefing + 1, 4), has_touch: has_touch)
   if briefing >= 4 { store_practice(tab, practiced(Habit.all[briefing - 4], [])) }
-  tab.visit("/")
-  tab.set_frame_rate(10)
   wait(1s)
   tab
 }

@@ -1,6 +1,5 @@
 import test_tabs { css, in_row, wait }
 import ./caravan { weigh_in_strips }
-import ./game { open_after }
 import ./geometry { Point }
 import ./ledger_screen
 import ./playing {
@@ -10,6 +9,7 @@ import ./playing {
 }
 import ./pose
 import ./sketch { Dot, squares_in }
+import ./storing { open_after, open_bundle, store_pinned }
 
 with test_tabs
 
@@ -250,28 +250,27 @@ test "a verdict and its bill fit a small phone" {
 }
 
 // Pins a trial, which has the longest verdict, on a screen of this size.
-fn miss_on_screen(width: Int, height: Int, index: Int) -> test_tabs.BrowserTab {
-  tab = open_after(List.filled(index, 0), index)
+fn miss_on_screen(width: Int, height: Int, number: Int) -> test_tabs.BrowserTab {
+  tab = open_bundle(number)
   tab.resize(width, height)
-  wait_for_bundle()
   tab.click(css(stage))
   wait(10s)
   tab
 }
 
 test "on a small phone, the verdict doesn't scroll the bundle away" {
-  expect miss_on_screen(320, 568, 5).bounding_box(css(".pin .head")).y > 0.0
+  expect miss_on_screen(320, 568, 6).bounding_box(css(".pin .head")).y > 0.0
 }
 
 test "on a small phone that's on its side, the last button isn't cut off" {
-  button = miss_on_screen(568, 320, 11).bounding_box("The reckoning")
+  button = miss_on_screen(568, 320, 12).bounding_box("The reckoning")
   expect button.x + button.width <= 568.0
 }
 
 test "the hanging bundle, its verdict and both buttons are on the screen together" {
   set_time_limit(120s)
   (width, height) = each((320, 568), (360, 560), (375, 553), (568, 320), (640, 480))
-  tab = miss_on_screen(width, height, each(5, 11))
+  tab = miss_on_screen(width, height, each(6, 12))
   for box in tab.bounding_boxes(css(".pin .head, .true-point, .weight, .words, .choices button")) {
     expect 0.0 <= box.x and (box.x + box.width).floor() <= F64(width)
     expect 0.0 <= box.y and (box.y + box.height).floor() <= F64(height)
@@ -282,8 +281,7 @@ test "the hanging bundle, its verdict and both buttons are on the screen togethe
 
 test "the bait is marked at the middle of the rope, or of the darkest piece, as they're drawn" {
   set_time_limit(120s)
-  tab = open_after([0, 0, 0], 3)
-  wait_for_bundle()
+  tab = open_bundle(4)
   var baits = Set<Text>()
   for _ in 0..3 {
     pin_at(tab, drawn_balance(tab))
@@ -306,13 +304,6 @@ test "the bait is marked at the middle of the rope, or of the darkest piece, as 
 fn expect_bait_at(tab: test_tabs.BrowserTab, spot: Dot) {
   expect (place_of(tab, ".bait") - on_stage(tab, spot)).length() < 0.01
   expect (spot - drawn_balance(tab)).length() >= 60.0
-}
-
-// Opens this bundle of caravan 1, counting from 1, with every earlier pin on its true point.
-fn open_bundle(number: Int) -> test_tabs.BrowserTab {
-  tab = open_after(List.filled(number - 1, 0), number - 1)
-  wait_for_bundle()
-  tab
 }
 
 fn verdict_on(tab: test_tabs.BrowserTab, mark: Dot) -> List<Text> {
@@ -412,7 +403,7 @@ test "the longest verdicts don't scroll away the top of the bundle" {
   for (number, index, x, y) in [
     (21, 5, -90, 144), (47, 4, 151, 43), (5, 8, -124, 49), (650, 6, 0, 53), (145, 6, 87, -71),
   ] {
-    game.store_pinned(tab, number, index, Point { x, y })
+    store_pinned(tab, number, index, Point { x, y })
     wait(1s)
     expect tab.has_text(css(".diagnosis"), "instead.")
     expect_on_screen(tab, ".pin .head, .weight, .label, .words, .choices button", width, height)
