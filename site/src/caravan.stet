@@ -22,6 +22,10 @@ pub fn deal(number: CaravanNumber, index: RoundIndex) -> Round {
   deal_trial(edit rng, habit_tested(number, index - lesson_count))
 }
 
+pub fn deal_all(number: CaravanNumber) -> List<Round> {
+  List.filled_by(round_count, index => deal(number, index))
+}
+
 // A drill's bundles follow from its seed, which is never a caravan's number.
 pub type DrillSeed = Int where it > caravan_count
 

@@ -123,7 +123,7 @@ fn expect_fair_bait(round: Round) {
 }
 
 fn expect_fair_caravan(number: CaravanNumber) {
-  rounds = List.filled_by(12, index => deal(number, index))
+  rounds = deal_all(number)
   for round in rounds {
     expect_true_weights(round)
     expect_tight_rope(round)
@@ -177,11 +177,11 @@ test "wherever a pin goes, it's drawn to the one habit that a plain model says, 
 // A saved journey or a shared link has only the caravan's number. So a change that breaks this test
 // would put people's pins in other bundles, and needs a new name for the saved slot.
 test "the deal hasn't changed" {
-  expect List.filled_by(round_count, index => deal(1, index).bundle.weight())
+  expect deal_all(1).map(round => round.bundle.weight())
     == [260, 382, 184, 281, 325, 409, 292, 401, 314, 393, 249, 345]
 
   // The same pieces, packed another way, would weigh the same.
-  expect List.filled_by(round_count, index => deal(1, index).balance).map(it => (it.x, it.y)) == [
+  expect deal_all(1).map(round => (round.balance.x, round.balance.y)) == [
     (19, 20), (-22, -12), (45, 9), (12, -50), (-23, 46), (-50, -5), (9, 14), (-48, -10), (-30, 2),
     (-3, -54), (-1, 4), (-33, 14),
   ]

@@ -242,6 +242,6 @@ test "the ledger's \"Practice\" works at once, even over a reckoning that has ju
   wait(2s)
   tab.click("The reckoning")
   tab.click("Ledger")
-  tab.click(css(".ledger article:first-child button"))
+  tab.click(playing.practice_button(".ledger", :outline))
   expect tab.is_visible("Bundle 1 of up to 12")
 }

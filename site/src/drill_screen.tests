@@ -1,7 +1,11 @@
 import test_tabs { BrowserTab, css, open_tab, wait }
 import ./drill { Aim, drill_of, pin_for, practiced }
+import ./geometry { Point }
 import ./habit { Habit }
-import ./playing { drawn_balance, drawn_pieces, expect_on_screen, pin_at, stage, wait_for_bundle }
+import ./playing {
+  drawn_balance, drawn_pieces, expect_on_screen, move_on, pin_at, play, practice_button, stage,
+  wait_for_bundle,
+}
 import ./sketch { Dot }
 import ./ledger
 import ./storing {
@@ -11,45 +15,39 @@ import ./storing {
 
 with test_tabs
 
-fn practice_button(screen: Str, habit: Habit) -> Text {
-  css("{screen} article:nth-child({Int(habit) + 1}) button")
-}
-
 fn practice_from_ledger(tab: BrowserTab, habit: Habit) {
   tab.click("Ledger")
   tab.click(practice_button(".ledger", habit))
   wait_for_bundle()
 }
 
-// Pins the bundle in hand, and waits for the verdict. A wide pin goes to the rope's far side.
-fn pin(tab: BrowserTab, aim: Aim) {
+// The drill's next bundles, each with its pin. A wide pin goes to the rope's far side.
+fn aimed(tab: BrowserTab, aims: [Aim]) -> List<Attempt> {
   drill = drill_of(stored_practice(tab))
-  round = caravan.deal_drill(drill.seed, drill.habit, drill.current() else panic("it's over"))
-  expect drawn_balance(tab) == Dot.of(round.balance)
-  pin_at(tab, if aim == :spilled { wide_pin(round) } else { Dot.of(pin_for(round, aim)) })
+  first = drill.current() else panic("it's over")
+  List.filled_by(aims.size, i => {
+    round = caravan.deal_drill(drill.seed, drill.habit, first + i)
+    Attempt {
+      round,
+      pin: if aims[i] == :spilled { wide_pin(round) } else { pin_for(round, aims[i]) },
+    }
+  })
+}
+
+// Pins the bundle in hand, and waits for the verdict.
+fn pin(tab: BrowserTab, aim: Aim) {
+  attempt = aimed(tab, [aim])[0]
+  expect drawn_balance(tab) == Dot.of(attempt.round.balance)
+  pin_at(tab, Dot.of(attempt.pin))
   wait(2s)
 }
 
-fn wide_pin(round: Round) -> Dot {
+fn wide_pin(round: Round) -> Point {
   inside = round.bundle.outline().corners.map(corner => {
     (Dot.of(corner) * 0.9 + Dot.of(round.balance) * 0.1).rounded()
   })
 
-  Dot.of(
-    inside.first_where(it => round.miss(it) > 25 and not round.is_baited(it)) else panic("none")
-  )
-}
-
-fn move_on(tab: BrowserTab) {
-  tab.click(css(".story .primary"))
-  wait_for_bundle()
-}
-
-fn play(tab: BrowserTab, aims: [Aim]) {
-  for aim in aims {
-    pin(tab, aim)
-    move_on(tab)
-  }
+  inside.first_where(it => round.miss(it) > 25 and not round.is_baited(it)) else panic("none")
 }
 
 fn run(tab: BrowserTab) -> Text { tab.texts(css(".run")).join("") }
@@ -60,7 +58,7 @@ test "a drill is passed while the journey waits, and only its count is kept" {
   practice_from_ledger(tab, :biggest)
   before = stored_career_and_ledger(tab)
   expect run(tab) == "0 clean in a row"
-  play(tab, List.filled(3, Aim.true_point))
+  play(tab, aimed(tab, List.filled(3, Aim.true_point)))
   expect run(tab) == "3 clean in a row" and tab.count(css(".lit")) == 3
 
   pieces = drawn_pieces(tab)
@@ -74,7 +72,7 @@ test "a drill is passed while the journey waits, and only its count is kept" {
   expect tab.texts(css(".words > *")) == verdict
 
   move_on(tab)
-  play(tab, List.filled(4, Aim.true_point))
+  play(tab, aimed(tab, List.filled(4, Aim.true_point)))
   expect tab.texts(css("h1, .count")) == ["Drill passed", "You took the bait on 1 of 8 bundles."]
   miss = verdict[1].split(' ').list()[3].to_float() else panic("no miss")
   expect tab.texts(css("dd"))
@@ -98,14 +96,14 @@ test "wide pins end a drill with \"Not yet\", and the next has new bundles and p
   var seen = List<List<caravan.Patch>>()
   for number in 1..=12 {
     seen.push(drawn_pieces(tab))
-    play(tab, [if number % 4 == 0 { :spilled } else { :true_point }])
+    play(tab, aimed(tab, [if number % 4 == 0 { :spilled } else { :true_point }]))
   }
 
   expect tab.texts(css("h1, .count")) == ["Not yet", "You took the bait on 0 of 12 bundles."]
   tab.click("Drill again")
   wait_for_bundle()
   expect not seen.has(drawn_pieces(tab))
-  play(tab, List.filled(8, Aim.bait) + List.filled(4, Aim.true_point))
+  play(tab, aimed(tab, List.filled(8, Aim.bait) + List.filled(4, Aim.true_point)))
   expect tab.texts(css("h1, .count")) == ["Drill passed", "You took the bait on 8 of 12 bundles."]
 }
 
@@ -303,7 +301,7 @@ test "a drill fits the smallest screen, from a scrolled reckoning to its result"
 
   store_practice(tab, practiced(habit, List.filled(3, Aim.true_point)))
   wait(1s)
-  play(tab, [:true_point])
+  play(tab, aimed(tab, [:true_point]))
   expect_on_screen(tab, "h1, .count, .corner button", width, height)
 }
 

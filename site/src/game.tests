@@ -4,16 +4,16 @@ import ./caravan { CaravanNumber }
 import ./career { Career, seen_all_but }
 import ./journey { Journey, journey_after }
 import ./ledger { Ledger }
-import ./ledger_screen
 import ./playing {
-  aim_at, drawn_balance, drawn_pieces, on_stage, open_caravan, pin_and_move_on, pin_at,
-  wait_for_bundle,
+  aim_at, drawn_balance, drawn_pieces, on_stage, open_caravan, pin_and_move_on, pin_at, play,
+  practice_button, replay_note, wait_for_bundle,
 }
 import ./sketch { Dot }
 import ./storing {
   open_after, open_with, store_career, store_career_text, store_journey, store_ledger, store_replay,
   stored_best, stored_career, stored_entries, stored_journey,
 }
+import ./tally { missing_by, pins_of }
 
 with test_tabs
 
@@ -154,7 +154,7 @@ fn finish(tab: BrowserTab, height: F64) {
 
 fn listed_entries(tab: BrowserTab) -> List<Text> {
   tab.click("Ledger")
-  listed = ledger_screen.entries(tab)
+  listed = playing.entries(tab)
   tab.click("Close")
   listed
 }
@@ -182,10 +182,10 @@ test "whichever press finds room again, a reload then takes nothing back" {
   (first, then) = each(
     ("", "Ledger"),
     ("", "Load another caravan"),
-    ("", css("article:first-child button")),
-    (css("article:first-child button"), "Ledger"),
-    (css("article:first-child button"), css(".stage")),
-    (css("article:first-child button"), "Back to the caravan"),
+    ("", practice_button(".reckoning", :outline)),
+    (practice_button(".reckoning", :outline), "Ledger"),
+    (practice_button(".reckoning", :outline), css(".stage")),
+    (practice_button(".reckoning", :outline), "Back to the caravan"),
   )
 
   if not first.is_empty() { tab.click(first) }
@@ -260,22 +260,10 @@ test "the best average is kept, and only a finished journey can beat it" {
   expect stored_best(tab) == min(before, 6)
 }
 
-// Pins these bundles, each this many units to the right of its true point, and moves on.
-fn play(tab: BrowserTab, number: CaravanNumber, from: Int, to: Int, offset: Int) {
-  for index in from..to {
-    wait_for_bundle()
-    pin_at(tab, Dot.of(caravan.deal(number, index).balance.plus(Point { x: offset })))
-    wait(2s)
-    tab.click(css(".story .primary"))
-  }
-}
-
 fn leave_for(tab: BrowserTab, number: CaravanNumber) {
   tab.visit("/?caravan={number}")
   tab.click("Leave")
 }
-
-const replay_note = "A replay, so it doesn’t count toward your best."
 
 fn copied_title(tab: BrowserTab) -> Text {
   tab.click("Copy my result")
@@ -285,10 +273,10 @@ fn copied_title(tab: BrowserTab) -> Text {
 test "a reload or the journey's own link begins no replay" {
   set_time_limit(120s)
   tab = open_caravan()
-  play(tab, 1, 0, 5, 20)
+  play(tab, missing_by(1, 20)[..5])
   tab.reload()
   tab.visit("/?caravan=1")
-  play(tab, 1, 5, 12, 20)
+  play(tab, missing_by(1, 20)[5..])
   tab.visit("/?caravan=1")
   expect tab.texts(css("dd")) == ["1.0 squares", "Loader", "1.0 squares"]
   expect not tab.screen().contains("replay")
@@ -300,13 +288,13 @@ test "copying the answers sets no best, and a caravan that was only looked at st
   tab.visit("/?caravan=23")
   tab.reload()
   tab.visit("/?caravan=1")
-  play(tab, 1, 0, 12, 0)
+  play(tab, missing_by(1, 0))
   expect tab.texts(css("dd")) == ["0.0 squares", "Master of the caravan", "1.0 squares"]
   expect tab.is_visible(replay_note)
   expect copied_title(tab) == "Where the Load Balances, caravan 1 (a replay)"
 
   leave_for(tab, 23)
-  play(tab, 23, 0, 12, 10)
+  play(tab, missing_by(23, 10))
   expect tab.texts(css("dd")) == ["0.5 squares", "Head loader", "0.5 squares"]
   expect not tab.is_visible(replay_note)
   expect copied_title(tab) == "Where the Load Balances, caravan 23"
@@ -319,17 +307,17 @@ test "one pin makes a caravan seen, and its replay doesn't set even a first best
   leave_for(tab, 23)
   tab.visit("/?caravan=1")
   tab.reload()
-  play(tab, 1, 0, 12, 0)
+  play(tab, missing_by(1, 0))
   expect tab.texts(css("dt")) == ["Average miss", "You’re hired as"] and tab.is_visible(replay_note)
 }
 
 test "a journey that was saved before replays were told apart goes on, and isn't one" {
   set_time_limit(120s)
-  pins = json.encode(List.filled_by(5, index => caravan.deal(1, index).balance))
+  pins = json.encode(pins_of(missing_by(1, 0)[..5]))
   text = `{"journey":{"number":1,"pins":` + pins + `,"loaded":5},"best":10}`
   tab = open_with(it => store_career_text(it, text))
   expect tab.is_visible("Bundle 6 of 12")
-  play(tab, 1, 5, 12, 0)
+  play(tab, missing_by(1, 0)[5..])
   expect tab.texts(css("dd")) == ["0.0 squares", "Master of the caravan", "0.0 squares"]
   expect not tab.is_visible(replay_note)
 }
@@ -338,7 +326,7 @@ test "a journey that was saved before replays were told apart goes on, and isn't
 fn career_through(numbers: [CaravanNumber]) -> Career {
   var career = Career(numbers[0])
   for next in numbers[1..] {
-    dealt = List.filled_by(12, index => caravan.deal(career.journey.number, index))
+    dealt = caravan.deal_all(career.journey.number)
     for round in dealt {
       career.pin(round.balance)
       career.move_on(dealt, Ledger())
@@ -408,7 +396,7 @@ test "either button deals the one caravan that's still unseen" {
   var career = seen_all_but([640])
   button = each("New caravan", "Load another caravan")
   if button != "New caravan" {
-    dealt = List.filled_by(12, index => caravan.deal(1, index))
+    dealt = caravan.deal_all(1)
     for _ in 0..12 {
       career.pin(Point {})
       career.move_on(dealt, Ledger())

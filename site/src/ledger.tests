@@ -1,21 +1,14 @@
 import ./caravan
-import ./geometry { Point }
 import ./journey { journey_after }
-
-// Takes the bait on these bundles, which are counted from 1, and pins every other true point.
-pub fn pins_for(rounds: [Round], baited: [Int]) -> List<Point> {
-  List.filled_by(rounds.size, i => {
-    if baited.has(i + 1) { rounds[i].bait?.spot else panic("no bait") } else { rounds[i].balance }
-  })
-}
 
 // A ledger of these caravans, each with the bundles whose bait was taken.
 pub fn ledger_of(journeys: [(caravan.CaravanNumber, List<Int>)]) -> Ledger {
   var book = Ledger()
   for (number, baited) in journeys {
-    rounds = List.filled_by(12, index => caravan.deal(number, index))
+    attempts = tally.taking_baits(number, baited)
+    rounds = attempts.map(attempt => attempt.round)
     var career = Career(number)
-    for point in pins_for(rounds, baited) {
+    for point in tally.pins_of(attempts) {
       career.pin(point)
       career.move_on(rounds, book)
     }

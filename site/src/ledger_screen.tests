@@ -1,34 +1,20 @@
 import json
 import test_tabs { BrowserTab, css, open_tab, wait }
 import ./caravan { CaravanNumber }
-import ./geometry { Point }
 import ./habit { Habit }
 import ./journey { journey_after }
-import ./ledger { ledger_of, pins_for }
-import ./playing { open_caravan, pin_and_move_on }
-import ./sketch { Dot }
-import ./round
+import ./ledger { ledger_of }
+import ./playing { entries, open_caravan, play, practice_button }
 import ./storing {
   open_after, open_pinned, open_with, open_with_ledger, open_with_ledger_text, store_journey,
   store_ledger, store_ledger_text, store_replay, stored_career_text,
 }
+import ./tally { missing_by, pins_of, taking_baits }
 
 with test_tabs
 
-fn rounds_of(number: CaravanNumber) -> List<round.Round> {
-  List.filled_by(12, index => caravan.deal(number, index))
-}
-
-// Plays the whole caravan that's showing, and takes the bait on these bundles.
-fn play(tab: BrowserTab, number: CaravanNumber, baited: [Int]) {
-  playing.wait_for_bundle()
-  for point in pins_for(rounds_of(number), baited) { pin_and_move_on(tab, Dot.of(point)) }
-}
-
-pub fn entries(tab: BrowserTab) -> List<Text> { tab.texts(css(".entries tbody tr")) }
-
 // The first two lines of each habit's card: the outline's, the biggest piece's and the darkest's.
-pub fn standings(tab: BrowserTab) -> List<Text> {
+fn standings(tab: BrowserTab) -> List<Text> {
   (labels, counts) = (tab.texts(css(".standing")), tab.texts(css(".standing + p")))
   List.filled_by(labels.size, i => "{labels[i]}. {counts[i]}")
 }
@@ -49,7 +35,7 @@ test "a finished journey gets an entry, which outlasts a reload and the next car
     )
   expect standings(tab) == List.filled(3, Text("Too soon to say. It takes 3 more entries to tell."))
   tab.click("Close")
-  play(tab, 1, [5, 7, 11])
+  play(tab, taking_baits(1, [5, 7, 11]))
   for _ in 0..2 {
     tab.click("Ledger")
     expect entries(tab) == [first_entry]
@@ -92,7 +78,7 @@ test "an older save's finished journey gets its entry once, and keeps its best" 
 }
 
 test "an older save's replay gets none" {
-  pins = rounds_of(1).map(it => it.balance.plus(Point { x: 20 }))
+  pins = pins_of(missing_by(1, 20))
   tab = open_with(it => store_replay(it, pins))
   tab.click("Ledger")
   expect entries(tab).is_empty() and tab.is_visible("No entries yet")
@@ -196,7 +182,7 @@ test "the third entry shows which habit has hold, with its advice" {
   set_time_limit(120s)
   tab = open_with_ledger(ledger_of(three_journeys[..2]))
   tab.visit("/?caravan=77")
-  play(tab, 77, [])
+  play(tab, taking_baits(77, []))
   tab.click("Ledger")
   expect entries(tab).map(it => it.split(' ').list()[1]) == ["77", "23", "1"]
   expect standings(tab)
@@ -210,7 +196,7 @@ test "a reckoning can name a habit that's fading, and the ledger goes on to call
   set_time_limit(120s)
   tab = open_with_ledger(ledger_of(three_journeys))
   tab.visit("/?caravan=2")
-  play(tab, 2, [6, 8])
+  play(tab, taking_baits(2, [6, 8]))
   expect tab.is_visible("Your eye is drawn to the darkest piece")
   tab.click("Ledger")
   expect standings(tab)[2] == on_last_nine("Fading", 3)
@@ -225,11 +211,11 @@ test "a reckoning can name a habit that's fading, and the ledger goes on to call
 
 test "a replay changes no entry or standing, and its caravan's entry is the first journey" {
   set_time_limit(120s)
-  tab = open_pinned(pins_for(rounds_of(1), [5, 7, 11]), 12)
+  tab = open_pinned(pins_of(taking_baits(1, [5, 7, 11])), 12)
   store_ledger(tab, ledger_of(three_journeys))
   tab.visit("/?caravan=77")
   tab.visit("/?caravan=1")
-  play(tab, 1, [4, 9, 12])
+  play(tab, taking_baits(1, [4, 9, 12]))
   expect tab.is_visible("Your eye is drawn to the biggest piece")
     and tab.has_text(css(".reckoning"), "replay")
   tab.click("Load another caravan")
@@ -269,7 +255,7 @@ test "one damaged entry loses no other, and the ledger says that it's missing" {
   expect tab.is_visible("3 entries") and tab.count(css(".trend circle")) == 3
 
   tab.visit("/?caravan=1")
-  play(tab, 1, [])
+  play(tab, taking_baits(1, []))
   tab.reload()
   tab.click("Ledger")
   expect listed_caravans(tab) == ["1", "8", "7", "5"]
@@ -372,7 +358,7 @@ test "\"Practice\" in a reopened entry closes it and the ledger, and the journey
   store_ledger(tab, ledger_of([(23, [6])]))
   tab.click("Ledger")
   tab.click("Caravan 23")
-  tab.click(css("{reopened} article:nth-child(3) button"))
+  tab.click(practice_button(reopened, :darkest))
   expect tab.count(css("dialog")) == 0
   expect tab.is_visible("Resist the darkest piece") and tab.is_visible("Bundle 1 of up to 12")
   tab.click("Back to the caravan")
@@ -385,7 +371,7 @@ test "a ledger that can't be read has 0 entries, and is sound again once it's be
   tab.click("Ledger")
   expect tab.texts(css(".ledger :is(.caption, .loss)")) == ["0 entries", all_lost]
   tab.visit("/?caravan=1")
-  play(tab, 1, [])
+  play(tab, taking_baits(1, []))
   tab.reload()
   tab.click("Ledger")
   expect tab.texts(css(".ledger :is(.caption, .loss)")) == ["1 entry"]

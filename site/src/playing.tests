@@ -2,9 +2,13 @@
 // does. storing.tests has what they share for saves.
 import test_tabs { BrowserTab, css, open_tab, wait }
 import ./caravan { Patch, weigh_in_strips }
+import ./habit { Habit }
 import ./sketch { Dot, squares_in }
+import ./tally { Attempt }
 
 pub const stage = ".stage"
+pub const stray_answer = "A pin needs something to hold. Put it inside the rope."
+pub const replay_note = "A replay, so it doesn’t count toward your best."
 
 // The guard against double presses keeps the pointer off a bundle that has only just come.
 pub fn wait_for_bundle() { wait(500ms) }
@@ -112,11 +116,39 @@ pub fn pin_at(tab: BrowserTab, dot: Dot) {
   tab.pointer_up()
 }
 
+// Pins the bundle, and reads its verdict.
+pub fn verdict_on(tab: BrowserTab, dot: Dot) -> List<Text> {
+  pin_at(tab, dot)
+  wait(2s)
+  tab.texts(css(".words > *"))
+}
+
+pub fn move_on(tab: BrowserTab) {
+  tab.click(css(".story .primary"))
+  wait_for_bundle()
+}
+
 pub fn pin_and_move_on(tab: BrowserTab, dot: Dot) {
   pin_at(tab, dot)
   wait(2s)
-  tab.click(css(".story .primary"))
+  move_on(tab)
+}
+
+// Pins these bundles in turn, in a journey or a drill. Each has to be the one that's drawn.
+pub fn play(tab: BrowserTab, attempts: [Attempt]) {
   wait_for_bundle()
+  for attempt in attempts {
+    expect drawn_balance(tab) == Dot.of(attempt.round.balance)
+    pin_and_move_on(tab, Dot.of(attempt.pin))
+  }
+}
+
+// The rows of the ledger, which has to be open.
+pub fn entries(tab: BrowserTab) -> List<Text> { tab.texts(css(".entries tbody tr")) }
+
+// The "Practice" button on a habit's card. `screen` is a selector.
+pub fn practice_button(screen: Str, habit: Habit) -> Text {
+  css("{screen} article:nth-child({Int(habit) + 1}) button")
 }
 
 pub fn expect_on_screen(tab: BrowserTab, selector: Str, width: Int, height: Int) {

@@ -28,8 +28,7 @@ test "a player who always pins the biggest piece is told so" {
     }
 
     diagnoses.extend(tab.texts(css(".diagnosis")))
-    tab.click(css(".story .primary"))
-    wait_for_bundle()
+    playing.move_on(tab)
   }
 
   expect diagnoses.size == 9 and diagnoses.count(words => words.contains("drawn that way")) == 3
@@ -71,7 +70,7 @@ test "the gallery marks each pin and true point where they were" {
 
 // Opens the reckoning of a journey through caravan 1.
 fn open_reckoning(choose_pin: fn(Round) -> Point) -> BrowserTab {
-  open_pinned(List.filled_by(12, index => choose_pin(caravan.deal(1, index))), 12)
+  open_pinned(tally.pins_of(tally.attempts_on(1, choose_pin)), 12)
 }
 
 test "a habit that's found gets its own advice, and the others get none" {
@@ -101,12 +100,7 @@ test "a habit that's found gets its own advice, and the others get none" {
 
 test "taking every bait once is counted, and gets no habit and no advice" {
   // The first three trials test each habit once.
-  pins = List.filled_by(12, index => {
-    round = caravan.deal(1, index)
-    if index < 6 and round.bait is some(bait) { bait.spot } else { round.balance }
-  })
-
-  tab = open_pinned(pins, 12)
+  tab = open_pinned(tally.pins_of(tally.taking_baits(1, [4, 5, 6])), 12)
   expect tab.texts(css("h1")) == ["You wavered, but no habit has hold of you"]
   expect tab.texts(css(".count")) == List.filled(3, Text("You took the bait on 1 of 3 bundles."))
   expect tab.count(css(".found, .advice")) == 0

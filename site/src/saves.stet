@@ -28,7 +28,7 @@ pub live journey = @career.journey
 live number = @journey.number
 live drill_deal = @practice.drill.map(it => (it.seed, it.habit))
 
-pub live rounds = List.filled_by(round_count, index => caravan.deal(@number, index))
+pub live rounds = caravan.deal_all(@number)
 
 pub live drill_rounds = match @drill_deal {
   some((seed, habit)) =>

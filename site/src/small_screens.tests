@@ -2,12 +2,10 @@
 import test_tabs { BrowserTab, css, wait }
 import ./drill { practiced }
 import ./habit { Habit }
-import ./playing { expect_on_screen, stage }
+import ./playing { expect_on_screen, stage, stray_answer }
 import ./storing { open_bundle, store_practice }
 
 with test_tabs
-
-const stray = "A pin needs something to hold. Put it inside the rope."
 
 // Bundles 1 to 4 have all of a journey's instructions, and each habit's drill has its own.
 const briefing_count = 7
@@ -36,7 +34,7 @@ test "on a small phone the instructions are whole, and so is the answer to a tap
     expect_on_screen(tab, to_read, width, height)
     rope = tab.bounding_box(css(".net"))
     tap_sky(tab)
-    expect tab.texts(css(".stray")) == [stray] and tab.count(css(".pin")) == 0
+    expect tab.texts(css(".stray")) == [stray_answer] and tab.count(css(".pin")) == 0
     expect_on_screen(tab, to_read, width, height)
     expect tab.bounding_box(css(".net")) == rope
   }
@@ -91,5 +89,5 @@ test "a tap on the sky is answered, however far from the bundle it is" {
   tab.resize(600, 800)
   tab.finger_down(css(".scene"), 10.0, 200.0)
   tab.finger_up()
-  expect tab.is_visible(stray)
+  expect tab.is_visible(stray_answer)
 }

@@ -1,5 +1,5 @@
 import test_tabs { BrowserTab, css, wait }
-import ./playing { drawn_balance, on_stage, open_caravan, stage, wait_for_bundle }
+import ./playing { drawn_balance, on_stage, open_caravan, stage, stray_answer, wait_for_bundle }
 
 with test_tabs
 
@@ -131,5 +131,5 @@ test "the keys can steer the crosshair out of the rope, where it pins nothing" {
   for _ in 1..60 { tab.press("up") }
   tab.press("enter")
   expect tab.count(css(".crosshair.outside")) == 1 and tab.count(css(".pin")) == 0
-  expect tab.is_visible("A pin needs something to hold. Put it inside the rope.")
+  expect tab.is_visible(stray_answer)
 }

@@ -1,15 +1,30 @@
-import ./caravan { deal, round_count }
+import ./caravan { CaravanNumber, deal, deal_all }
 
-fn play(number: caravan.CaravanNumber, choose: fn(Round) -> Point) -> List<Attempt> {
-  List.filled_by(round_count, index => {
-    round = deal(number, index)
-    Attempt { round, pin: choose(round) }
-  })
+// A caravan's twelve bundles, each with the pin that's chosen for it.
+pub fn attempts_on(number: CaravanNumber, choose: fn(Round) -> Point) -> List<Attempt> {
+  deal_all(number).map(round => Attempt { round, pin: choose(round) })
 }
+
+// Each pin is this many units to the right of its true point.
+pub fn missing_by(number: CaravanNumber, offset: Int) -> List<Attempt> {
+  attempts_on(number, round => round.balance.plus(Point { x: offset }))
+}
+
+// Takes the bait on these bundles, which are counted from 1, and pins every other true point.
+pub fn taking_baits(number: CaravanNumber, baited: [Int]) -> List<Attempt> {
+  var attempts = missing_by(number, 0)
+  for nth in baited {
+    attempts[nth - 1].pin = attempts[nth - 1].round.bait?.spot else panic("no bait")
+  }
+
+  attempts
+}
+
+pub fn pins_of(attempts: [Attempt]) -> List<Point> { attempts.map(attempt => attempt.pin) }
 
 test "a player who always follows one habit is given that habit, and no other" {
   (number, habit) = (each(1, 40, 999), Habit.all[each(0..3)])
-  attempts = play(number, round => habit.spot(round.bundle) else round.balance)
+  attempts = attempts_on(number, round => habit.spot(round.bundle) else round.balance)
   for other in Habit.all {
     expect trials_of(attempts, other).size == 3
     expect times_baited(attempts, other) == if other == habit { 3 } else { 0 }
@@ -19,7 +34,7 @@ test "a player who always follows one habit is given that habit, and no other" {
 
 test "so is a player who is only drawn halfway" {
   (number, habit) = (each(2, 41, 998), Habit.all[each(0..3)])
-  attempts = play(number, round => {
+  attempts = attempts_on(number, round => {
     spot = habit.spot(round.bundle) else round.balance
     (Dot.of(spot.plus(round.balance)) / 2.0).rounded()
   })
@@ -28,7 +43,7 @@ test "so is a player who is only drawn halfway" {
 }
 
 test "one slip isn't a habit, and two are" {
-  var trials = trials_of(play(1, round => round.balance), :darkest)
+  var trials = trials_of(attempts_on(1, round => round.balance), :darkest)
   for slips in 1..=2 {
     trials[slips].pin = trials[slips].round.bait?.spot else panic("no bait")
     expect has_habit(trials, :darkest) == (slips == 2)

@@ -3,15 +3,8 @@ import ./piece { Material }
 
 // A journey that takes the bait for these habits, and is otherwise perfect.
 fn journey_with(habits: [Habit]) -> List<Attempt> {
-  List.filled_by(round_count, index => {
-    round = deal(3, index)
-    pin = if round.bait is some(bait) and habits.has(bait.habit) {
-      bait.spot
-    } else {
-      round.balance
-    }
-
-    Attempt { round, pin }
+  tally.attempts_on(3, round => {
+    if round.bait is some(bait) and habits.has(bait.habit) { bait.spot } else { round.balance }
   })
 }
 

@@ -1,11 +1,10 @@
 import test_tabs { css, in_row, wait }
 import ./caravan { weigh_in_strips }
 import ./geometry { Point }
-import ./ledger_screen
 import ./playing {
   aim_at, biggest_middle, darkest_middle, drawn_balance, drawn_lines, drawn_pieces,
   expect_on_screen, middle_of, numbers_of, on_stage, open_caravan, pin_and_move_on, pin_at,
-  place_of, stage, wait_for_bundle,
+  place_of, stage, stray_answer, verdict_on, wait_for_bundle,
 }
 import ./pose
 import ./sketch { Dot, squares_in }
@@ -77,7 +76,7 @@ test "a tap outside the rope is explained, and costs nothing" {
   tab.point_at(css(stage), 8.0, 590.0)
   tab.pointer_down()
   tab.pointer_up()
-  expect tab.is_visible("A pin needs something to hold. Put it inside the rope.")
+  expect tab.is_visible(stray_answer)
   pin_at(tab, drawn_balance(tab))
   wait(2s)
   expect tab.is_visible("Dead on")
@@ -306,12 +305,6 @@ fn expect_bait_at(tab: test_tabs.BrowserTab, spot: Dot) {
   expect (spot - drawn_balance(tab)).length() >= 60.0
 }
 
-fn verdict_on(tab: test_tabs.BrowserTab, mark: Dot) -> List<Text> {
-  pin_at(tab, mark)
-  wait(2s)
-  tab.texts(css(".words > *"))
-}
-
 const seventh_bait = "The bait was the darkest piece, 5.9 squares from the true point."
 
 test "a trial names the habit that drew the pin instead, and marks only the bait" {
@@ -372,8 +365,7 @@ test "a habit that's named when it wasn't the bait counts toward nothing" {
     is_drawn = number is 3 | 6 | 8 | 10 | 12
     verdict = verdict_on(tab, if is_drawn { darkest_middle(tab) } else { drawn_balance(tab) })
     expect verdict.any(it => it.contains("Your pin was drawn to the darkest piece")) == is_drawn
-    tab.click(css(".story .primary"))
-    wait_for_bundle()
+    playing.move_on(tab)
   }
 
   expect tab.texts(css("h1, dd"))
@@ -381,7 +373,7 @@ test "a habit that's named when it wasn't the bait counts toward nothing" {
   expect tab.texts(css(".count")) == List.filled(3, Text("You took the bait on 0 of 3 bundles."))
   expect tab.count(css(".gallery small")) == 12 and not tab.has_text(css(".gallery"), "Drawn to")
   tab.click("Ledger")
-  expect ledger_screen.entries(tab) == ["Caravan 1 2.0 squares Apprentice no habit"]
+  expect playing.entries(tab) == ["Caravan 1 2.0 squares Apprentice no habit"]
 }
 
 test "a verdict that names another habit is on the smallest screen with \"Next bundle\"" {
