@@ -172,4 +172,6 @@ The page is all in site/src.
 | The page's state | saves keeps it in the browser, game makes the player's moves, departure and link change caravans, and double_press says whether a press counts |
 | The screens | app draws yard, reckoning or drill_screen, with ledger_screen over it. wording has the sentences, and the rest are the screens' parts |
 
+Each file's tests are beside it, in a .tests file. The page tests share the helpers in playing.tests and storing.tests, and small_screens.tests checks what fits. The tests' diaries, strips and protractor, like ruler.stet and the `spec` functions, are kept apart from the code on purpose, so that one slip can't change both.
+
 The page uses Stet's look, icons, dialog, toasts and data_table. It leaves out widgets/shortcuts, since its only keys steer a crosshair and need no palette, and widgets/tooltips, since just one button has no words. It leaves out extra/zoomable, since a press and a drag already aim the pin, and a pinch zooms the whole page. Stet has no part for charts, so the ledger's is plain SVG.

@@ -140,3 +140,19 @@ test "the next caravan is an unseen one, or any other when this is the last" {
   last = reloaded(seen_all_but(each([1], [0])))
   expect last.next_caravans().size == 998 and not last.next_caravans().has(1)
 }
+
+// A career that has pinned every true point of each of these caravans but the last.
+pub fn career_through(numbers: [CaravanNumber]) -> Career {
+  var career = Career(numbers[0])
+  for next in numbers[1..] {
+    dealt = caravan.deal_all(career.journey.number)
+    for round in dealt {
+      career.pin(round.balance)
+      career.move_on(dealt, Ledger())
+    }
+
+    expect career.switch_to(next, career.journey.number)
+  }
+
+  career
+}

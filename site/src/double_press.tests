@@ -245,3 +245,14 @@ test "the ledger's \"Practice\" works at once, even over a reckoning that has ju
   tab.click(playing.practice_button(".ledger", :outline))
   expect tab.is_visible("Bundle 1 of up to 12")
 }
+
+test "a double tap on the last bundle's button doesn't wipe the reckoning unseen" {
+  tab = open_after(List.filled(12, 0), 11)
+  wait(2s)
+  tab.click("The reckoning")
+
+  // On a phone, this button can come up under the same finger.
+  wait(each(0ms, 400ms))
+  tab.click("Load another caravan")
+  expect tab.count(css(".reckoning")) == 1
+}

@@ -1,9 +1,15 @@
-// What a player has to read before a pin, on screens from 320 by 568 up.
+// What a player has to see of a bundle, before its pin and after, on screens from 320 by 568 up.
 import test_tabs { BrowserTab, css, wait }
 import ./drill { practiced }
+import ./geometry { Point }
 import ./habit { Habit }
-import ./playing { expect_on_screen, stage, stray_answer }
-import ./storing { open_bundle, store_practice }
+import ./playing {
+  biggest_middle, drawn_balance, drawn_lines, expect_on_screen, on_stage, open_caravan,
+  pin_and_move_on, pin_at, stage, stray_answer, verdict_on,
+}
+import ./pose
+import ./sketch { Dot }
+import ./storing { open_bundle, store_pinned, store_practice }
 
 with test_tabs
 
@@ -90,4 +96,71 @@ test "a tap on the sky is answered, however far from the bundle it is" {
   tab.finger_down(css(".scene"), 10.0, 200.0)
   tab.finger_up()
   expect tab.is_visible(stray_answer)
+}
+
+test "a verdict and its bill fit a small phone" {
+  tab = open_caravan()
+  tab.resize(340, 640)
+  for _ in 0..2 { pin_and_move_on(tab, drawn_balance(tab)) }
+  pin_at(tab, drawn_balance(tab) + Dot { x: 30.0 })
+  wait(2s)
+  last_cell = tab.bounding_box(css(".bill th:last-child"))
+  expect last_cell.x + last_cell.width <= 340.0 - 15.0
+  expect not tab.overflows_horizontally(css("html"))
+}
+
+// Pins a trial, which has the longest verdict, on a screen of this size.
+fn hang_on_screen(width: Int, height: Int, number: Int) -> BrowserTab {
+  tab = open_bundle(number)
+  tab.resize(width, height)
+  tab.click(css(stage))
+  wait(10s)
+  tab
+}
+
+test "on a small phone, the verdict doesn't scroll the bundle away" {
+  expect hang_on_screen(320, 568, 6).bounding_box(css(".pin .head")).y > 0.0
+}
+
+test "on a small phone that's on its side, the last button isn't cut off" {
+  button = hang_on_screen(568, 320, 12).bounding_box("The reckoning")
+  expect button.x + button.width <= 568.0
+}
+
+test "the hanging bundle, its verdict and both buttons are on the screen together" {
+  set_time_limit(120s)
+  (width, height) = each((320, 568), (360, 560), (375, 553), (568, 320), (640, 480))
+  tab = hang_on_screen(width, height, each(6, 12))
+  expect_on_screen(tab, ".pin .head, .true-point, .weight, .words, .choices button", width, height)
+  expect tab.is_focused(css(".story .primary"))
+}
+
+test "a verdict that names another habit is on the smallest screen with \"Next bundle\"" {
+  tab = open_bundle(7)
+  tab.resize(320, 568)
+  expect verdict_on(tab, biggest_middle(tab))[2].ends_with("drawn to the biggest piece instead.")
+  expect tab.is_visible("Next bundle")
+  expect_on_screen(tab, ".words, .choices button", 320, 568)
+}
+
+test "the longest verdicts don't scroll away the top of the bundle" {
+  set_time_limit(120s)
+  (width, height) = each((320, 568), (360, 560), (375, 553), (568, 320))
+  tab = open_caravan()
+  tab.set_reduced_motion(true)
+  tab.resize(width, height)
+
+  // Each has another pair of habits, and hangs up to the top of the picture.
+  for (number, index, x, y) in [
+    (21, 5, -90, 144), (47, 4, 151, 43), (5, 8, -124, 49), (650, 6, 0, 53), (145, 6, 87, -71),
+  ] {
+    store_pinned(tab, number, index, Point { x, y })
+    wait(1s)
+    expect tab.has_text(css(".diagnosis"), "instead.")
+    expect_on_screen(tab, ".pin .head, .weight, .label, .words, .choices button", width, height)
+    picture = tab.bounding_box(css(stage))
+    top = drawn_lines(tab, ".net")[0].map(corner => on_stage(tab, corner).y).min()
+      else panic("no rope")
+    expect picture.y + top * picture.height / pose.stage_size >= 0.0
+  }
 }

@@ -1,14 +1,12 @@
-import test_tabs { css, in_row, wait }
+import test_tabs { BrowserTab, css, in_row, wait }
 import ./caravan { weigh_in_strips }
-import ./geometry { Point }
 import ./playing {
-  aim_at, biggest_middle, darkest_middle, drawn_balance, drawn_lines, drawn_pieces,
-  expect_on_screen, middle_of, numbers_of, on_stage, open_caravan, pin_and_move_on, pin_at,
-  place_of, stage, stray_answer, verdict_on, wait_for_bundle,
+  aim_at, biggest_middle, darkest_middle, drawn_balance, drawn_lines, drawn_pieces, middle_of,
+  numbers_of, on_stage, open_caravan, pin_and_move_on, pin_at, place_of, stage, stray_answer,
+  verdict_on, wait_for_bundle,
 }
-import ./pose
 import ./sketch { Dot, squares_in }
-import ./storing { open_after, open_bundle, store_pinned }
+import ./storing { open_after, open_bundle }
 
 with test_tabs
 
@@ -237,47 +235,6 @@ test "hung from the true point the bundle is level, and the verdict stands" {
   expect place_of(tab, ".pin").x.is_near(place_of(tab, ".true-point").x, 0.01)
 }
 
-test "a verdict and its bill fit a small phone" {
-  tab = open_caravan()
-  tab.resize(340, 640)
-  for _ in 0..2 { pin_and_move_on(tab, drawn_balance(tab)) }
-  pin_at(tab, drawn_balance(tab) + Dot { x: 30.0 })
-  wait(2s)
-  last_cell = tab.bounding_box(css(".bill th:last-child"))
-  expect last_cell.x + last_cell.width <= 340.0 - 15.0
-  expect not tab.overflows_horizontally(css("html"))
-}
-
-// Pins a trial, which has the longest verdict, on a screen of this size.
-fn miss_on_screen(width: Int, height: Int, number: Int) -> test_tabs.BrowserTab {
-  tab = open_bundle(number)
-  tab.resize(width, height)
-  tab.click(css(stage))
-  wait(10s)
-  tab
-}
-
-test "on a small phone, the verdict doesn't scroll the bundle away" {
-  expect miss_on_screen(320, 568, 6).bounding_box(css(".pin .head")).y > 0.0
-}
-
-test "on a small phone that's on its side, the last button isn't cut off" {
-  button = miss_on_screen(568, 320, 12).bounding_box("The reckoning")
-  expect button.x + button.width <= 568.0
-}
-
-test "the hanging bundle, its verdict and both buttons are on the screen together" {
-  set_time_limit(120s)
-  (width, height) = each((320, 568), (360, 560), (375, 553), (568, 320), (640, 480))
-  tab = miss_on_screen(width, height, each(6, 12))
-  for box in tab.bounding_boxes(css(".pin .head, .true-point, .weight, .words, .choices button")) {
-    expect 0.0 <= box.x and (box.x + box.width).floor() <= F64(width)
-    expect 0.0 <= box.y and (box.y + box.height).floor() <= F64(height)
-  }
-
-  expect tab.is_focused(css(".story .primary"))
-}
-
 test "the bait is marked at the middle of the rope, or of the darkest piece, as they're drawn" {
   set_time_limit(120s)
   tab = open_bundle(4)
@@ -300,7 +257,7 @@ test "the bait is marked at the middle of the rope, or of the darkest piece, as 
   expect baits.size == 2
 }
 
-fn expect_bait_at(tab: test_tabs.BrowserTab, spot: Dot) {
+fn expect_bait_at(tab: BrowserTab, spot: Dot) {
   expect (place_of(tab, ".bait") - on_stage(tab, spot)).length() < 0.01
   expect (spot - drawn_balance(tab)).length() >= 60.0
 }
@@ -374,36 +331,6 @@ test "a habit that's named when it wasn't the bait counts toward nothing" {
   expect tab.count(css(".gallery small")) == 12 and not tab.has_text(css(".gallery"), "Drawn to")
   tab.click("Ledger")
   expect playing.entries(tab) == ["Caravan 1 2.0 squares Apprentice no habit"]
-}
-
-test "a verdict that names another habit is on the smallest screen with \"Next bundle\"" {
-  tab = open_bundle(7)
-  tab.resize(320, 568)
-  expect verdict_on(tab, biggest_middle(tab))[2].ends_with("drawn to the biggest piece instead.")
-  expect tab.is_visible("Next bundle")
-  expect_on_screen(tab, ".words, .choices button", 320, 568)
-}
-
-test "the longest verdicts don't scroll away the top of the bundle" {
-  set_time_limit(120s)
-  (width, height) = each((320, 568), (360, 560), (375, 553), (568, 320))
-  tab = open_caravan()
-  tab.set_reduced_motion(true)
-  tab.resize(width, height)
-
-  // Each has another pair of habits, and hangs up to the top of the picture.
-  for (number, index, x, y) in [
-    (21, 5, -90, 144), (47, 4, 151, 43), (5, 8, -124, 49), (650, 6, 0, 53), (145, 6, 87, -71),
-  ] {
-    store_pinned(tab, number, index, Point { x, y })
-    wait(1s)
-    expect tab.has_text(css(".diagnosis"), "instead.")
-    expect_on_screen(tab, ".pin .head, .weight, .label, .words, .choices button", width, height)
-    picture = tab.bounding_box(css(stage))
-    top = drawn_lines(tab, ".net")[0].map(corner => on_stage(tab, corner).y).min()
-      else panic("no rope")
-    expect picture.y + top * picture.height / pose.stage_size >= 0.0
-  }
 }
 
 test "README.md's example runs as shown" {
