@@ -130,7 +130,7 @@ A proof covers every input, where a test tries only some. These proofs are about
 - **Verdicts.** A miss, its grade and whether it takes the bait are just as the rules say. A pin is drawn to a habit just when the bundle could fairly test that habit and the pin would then take its bait, and rule 6 holds. A pin right on the bait always takes it. One that heads within 30° of another habit's spot never does, if that spot is over a square from the true point.
 - **Reckonings.** The average is the mean of the misses, to the nearest tenth. A habit is named just when its bait was taken at least twice, and so never without two misses of over a square. A player who pins one habit's spot on every trial is given that habit once it's been tested twice, and never another.
 - **Journeys.** Pinning never moves an earlier pin, and no bundle is left behind without one, in a drill too. Changing caravans never carries pins over, and drops them only with permission to leave that very caravan.
-- **Replays.** Only a pin makes a caravan seen, and it stays seen. A journey is a replay just when its caravan was seen as it began, or had an entry as it was finished. Opening the caravan that you're on begins nothing. The choices for the next caravan are just the other unseen ones, or all the others if there are none.
+- **Replays.** Only a pin makes a caravan seen, and it stays seen. A journey is a replay just when its caravan was seen as it began, had an entry as it was finished, or has another journey's entry. Opening the caravan that you're on begins nothing. The choices for the next caravan are just the other unseen ones, or all the others if there are none.
 - **The best.** It never rises. It changes only as a journey that isn't a replay is finished, and is then the lesser of that journey's average and the old best.
 - **The ledger.** Rule 4 holds for every journey that the ledger is given. An entry has its journey's pins, and the same average, baits and habits as its reckoning. Each standing, and the count on its card, is just as the rules say, so someone who never took a habit's bait is never told that they have it or had it.
 - **Drills.** The run is counted, and a drill is passed or ended, just as the rules say. A habit's count goes up by one as its drill is passed, and at no other time. A new drill has no pins, and is dealt from a number that no caravan or earlier drill in this browser had.
@@ -140,7 +140,7 @@ Bundles are made by trial and error, and each try is checked as the page runs. A
 ## What's only tested
 
 - **The geometry under the proofs is only tested.** That's the area and middle of one outline or hole, the check that a piece's lines never cross, finding the rope and its middle, a piece's middle, and that a material's darkness is that of its color.
-- **So is the page's use of the rules.** Tests check that a pin goes in when and where the player meant it, and is judged against its own bundle. They check that the page asks before dropping pins, picks one of the choices for the next caravan, gives every journey to the ledger, and reopens an entry. They check rule 5, that another number deals a drill other bundles, and that a journey that an older page finished is a replay if its caravan had an entry.
+- **So is the page's use of the rules.** Tests check that a pin goes in when and where the player meant it, and is judged against its own bundle. They check that the page asks before dropping pins, picks one of the choices for the next caravan, gives every journey to the ledger, and reopens an entry. They check rule 5, and that another number deals a drill other bundles.
 - **So is all that's drawn, written or saved.** Page tests cover the wording, the ranks, the swing, the pointer and the keys, double presses, pinches, the ledger's list and chart, and links. They cover old and damaged saves, full storage and two tabs at once. They measure the words before a pin on 38 screens, and the tags and labels on four, in Chromium's fonts.
 
 The scripts go further than a page test can.

@@ -10,14 +10,14 @@ pub type Career {
   pub readonly journey: Journey,
   // The least average miss of any journey that's been finished, apart from replays.
   pub readonly best: Size? = none,
-  // The caravans that had a pin put in them before this journey began.
+  // The caravans that earlier journeys put a pin in.
   seen_before: Set<CaravanNumber> = Set(),
 }
 
 pub Career is Json
 
 pub fn Career.new(first: CaravanNumber) -> Career {
-  claim result.best is none and not result.is_replay()
+  claim result.best is none and not result.knew_caravan()
   claim every number: CaravanNumber { not result.has_seen(number) }
 
   Career { journey: Journey(first) }
@@ -28,7 +28,9 @@ pub fn Career.has_seen(self, number: CaravanNumber) -> Bool {
   @seen_before.has(number) or (number == @journey.number and not @journey.pins.is_empty())
 }
 
-pub fn Career.is_replay(self) -> Bool { @seen_before.has(@journey.number) }
+// Whether an earlier journey pinned this one's caravan, as far as this save knows. To learn whether
+// the journey is a replay, ask `Ledger.status_of`, which knows the entries too.
+pub fn Career.knew_caravan(self) -> Bool { @seen_before.has(@journey.number) }
 
 // The bundles that have been left behind, with their pins. `rounds` are the caravan's twelve.
 pub fn Career.attempts(self, rounds: [Round]) -> List<Attempt> {
@@ -40,16 +42,16 @@ pub fn Career.pin(edit self, point: Mark) {
     @has_seen(number) == (old @has_seen(number) or number == old @journey.number)
   }
 
-  claim @best == old @best and @is_replay() == old @is_replay()
+  claim @best == old @best and @knew_caravan() == old @knew_caravan()
 
   @journey.pin(point)
 }
 
-// The ledger is saved apart, so it may know of an earlier journey that this save has missed.
+// Finishing a journey sets the best, unless it's a replay. `rounds` are the caravan's twelve.
 pub fn Career.move_on(edit self, rounds: [Round], book: Ledger) {
   spec finishes = old @journey.loaded < 12 and old @journey.pins.size == 12
   spec has_entry = entries_of_caravan(book.entries, old @journey.number) >= 1
-  claim if finishes and not old @is_replay() and not has_entry {
+  claim if finishes and not old @knew_caravan() and not has_entry {
     tally.average_miss(@attempts(rounds)) is some(average)
       and @best == some(min(average, old @best else average))
   } else {
@@ -59,13 +61,17 @@ pub fn Career.move_on(edit self, rounds: [Round], book: Ledger) {
   // The best never rises, and is never lost.
   claim if old @best is some(before) { @best is some(after) and after <= before }
   claim every number: CaravanNumber { @has_seen(number) == old @has_seen(number) }
-  claim @is_replay() == (old @is_replay() or (finishes and has_entry))
+  claim @knew_caravan() == (old @knew_caravan() or (finishes and has_entry))
 
   if @journey.current() is none { return }
   @journey.move_on()
   if @journey.current() is not none { return }
+
+  // This journey has no entry yet, so any for its caravan is from an earlier one that this save has
+  // missed. That has to be kept, or a replay with the very same pins would pass for the entry's
+  // own.
   if book.has_caravan(@journey.number) { @seen_before.add(@journey.number) }
-  if @is_replay() { return }
+  if @knew_caravan() { return }
   average = tally.average_miss(@attempts(rounds)) else panic("a finished journey has no pins")
   @best = min(average, @best else average)
 }
@@ -74,7 +80,7 @@ pub fn Career.move_on(edit self, rounds: [Round], book: Ledger) {
 pub fn Career.switch_to(edit self, wanted: CaravanNumber, given_up: CaravanNumber?) -> Bool {
   spec begins = wanted != old @journey.number
     and (old @journey.pins.is_empty() or given_up == some(old @journey.number))
-  claim @is_replay() == if begins { old @has_seen(wanted) } else { old @is_replay() }
+  claim @knew_caravan() == if begins { old @has_seen(wanted) } else { old @knew_caravan() }
   claim every number: CaravanNumber { @has_seen(number) == old @has_seen(number) }
   claim @best == old @best
 

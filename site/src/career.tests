@@ -74,7 +74,7 @@ test "the best is that of the journeys that began on unseen caravans" (steps: Li
   var career = Career(1), diary = Diary {}
   for step in steps {
     take_step(edit career, edit diary, step, rounds, Ledger())
-    expect career.best == diary.best and career.is_replay() == diary.is_replay
+    expect career.best == diary.best and career.knew_caravan() == diary.is_replay
     for number in 1..=3 { expect career.has_seen(number) == diary.seen.has(number) }
   }
 }
@@ -90,7 +90,8 @@ test "so are the entries, each once, however often the ledger is told" (steps: L
 
     book.enter(career, rounds)
     expect book.entries.map(it => (Int(it.journey.number), Int(it.average))) == diary.entries
-    expect book.has_entry_for(career) == diary.is_finished
+    expect (book.status_of(career) == :entered) == diary.is_finished
+    expect (book.status_of(career) == :replay) == diary.is_replay
   }
 }
 
@@ -104,7 +105,7 @@ test "a caravan that has an entry is a replay, whichever visits' journeys went u
     for step in steps {
       take_step(edit career, edit diary, step, rounds, book)
       book.enter(career, rounds)
-      expect career.best == diary.best and career.is_replay() == diary.is_replay
+      expect career.best == diary.best and career.knew_caravan() == diary.is_replay
       expect book.entries.map(it => (Int(it.journey.number), Int(it.average))) == diary.entries
     }
 
@@ -118,9 +119,9 @@ test "an old save's caravan is seen just if it has a pin, and its journey is no 
   (pins, is_seen) = each(("[]", false), (`[{"x":3,"y":4}]`, true))
   text = `{"journey":{"number":7,"pins":` + pins + `,"loaded":0},"best":10}`
   var career = json.try_decode<Career>(text) else panic("the save can't be read")
-  expect career.has_seen(7) == is_seen and not career.is_replay() and career.best == 10
+  expect career.has_seen(7) == is_seen and not career.knew_caravan() and career.best == 10
   expect career.switch_to(8, 7) and career.switch_to(7, none)
-  expect career.is_replay() == is_seen
+  expect career.knew_caravan() == is_seen
 }
 
 // A career that's on caravan 1, and has seen every caravan but these.

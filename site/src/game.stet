@@ -8,7 +8,6 @@ import ./saves
 
 // The journey's bundles that have been left behind, with their pins.
 pub live attempts = saves.career.attempts(saves.rounds)
-pub live is_replay = saves.ledger.is_replay(saves.career)
 
 // The journey waits while there's a drill, even one that's showing its result.
 pub live is_drilling = saves.practice.drill is not none

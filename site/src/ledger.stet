@@ -74,12 +74,22 @@ pub Ledger is Json { skip loss }
 pub fn Ledger.new() -> Ledger { Ledger {} }
 
 // Reads a save, and leaves out any entry that's damaged.
-pub fn Ledger.from_text(text: Str) -> Ledger {
-  // An object that has lost its list of entries would decode as an empty ledger.
-  if json.try_decode<Ledger>(text) is some(whole) and not whole.entries.is_empty() { return whole }
-  if text.words().list().join("") == json.encode(Ledger()) { return Ledger() }
+pub fn Ledger.from_text(text: Str) -> Ledger { read_sound_save(text) else salvage(text) }
 
-  // The text may no longer be JSON, so each pair of braces is tried by itself.
+fn read_sound_save(text: Str) -> Ledger? {
+  // `entries` has a default, so an object that has lost its list decodes as an empty ledger too.
+  // Only the text can tell that from one that really is empty.
+  if json.try_decode<Ledger>(text) is some(whole) and not whole.entries.is_empty() { return whole }
+  if is_empty_save(text) { Ledger() } else { none }
+}
+
+fn is_empty_save(text: Str) -> Bool {
+  without_spaces = text.words().list().join("")
+  without_spaces == `{"entries":[]}`
+}
+
+// A damaged save may no longer be JSON, so each pair of braces is tried as an entry by itself.
+fn salvage(text: Str) -> Ledger {
   var entries = List<Entry>(), starts = List<Int>()
   for at, byte in text.bytes {
     if byte == '{' { starts.push(at) }
@@ -100,35 +110,39 @@ spec fn entries_of(ledger: Ledger, journey: Journey) -> Int {
   ledger.entries.count(entry => entry.journey == journey)
 }
 
+// Whether any journey through this caravan has an entry.
 pub fn Ledger.has_caravan(self, number: CaravanNumber) -> Bool {
   claim result == (entries_of_caravan(@entries, number) >= 1)
 
   @entries.any(entry => entry.journey.number == number)
 }
 
-// A replay has no entry, even if its pins are just those of the journey that has one.
-pub fn Ledger.has_entry_for(self, career: Career) -> Bool {
-  claim result == (not career.is_replay() and entries_of(self, career.journey) >= 1)
-  claim if result { career.journey.loaded == 12 }
+// What the ledger makes of a journey. Each but a replay goes through the first three in turn.
+pub type Status = under_way | owed_entry | entered | replay
 
-  not career.is_replay() and @entries.any(entry => entry.journey == career.journey)
-}
+// The one answer to whether the career's journey is a replay, and whether it has its entry.
+pub fn Ledger.status_of(self, career: Career) -> Status {
+  spec is_first =
+    not career.knew_caravan() and entries_of_caravan(@entries, career.journey.number) == 0
+  claim (result == :under_way) == (is_first and career.journey.loaded < 12)
+  claim (result == :owed_entry) == (is_first and career.journey.loaded == 12)
+  claim (result == :entered)
+    == (not career.knew_caravan() and entries_of(self, career.journey) >= 1)
+  claim if result == :entered { career.journey.loaded == 12 }
 
-// An older page may have finished a journey without knowing that its caravan had another's entry.
-pub fn Ledger.is_replay(self, career: Career) -> Bool {
-  career.is_replay() or (@has_caravan(career.journey.number) and not @has_entry_for(career))
-}
+  if career.knew_caravan() { return :replay }
+  if not @has_caravan(career.journey.number) {
+    return if career.journey.current() is none { :owed_entry } else { :under_way }
+  }
 
-pub fn Ledger.owes_entry_to(self, career: Career) -> Bool {
-  career.journey.current() is none
-    and not career.is_replay()
-    and not @has_caravan(career.journey.number)
+  // An older page may have finished a journey without knowing that its caravan had another's entry.
+  if @entries.any(entry => entry.journey == career.journey) { :entered } else { :replay }
 }
 
 // Gives the career's journey its entry, if it's owed one. `rounds` are its caravan's twelve.
 pub fn Ledger.enter(edit self, career: Career, rounds: [Round]) {
   spec counts = career.journey.loaded == 12
-    and not career.is_replay()
+    and not career.knew_caravan()
     and entries_of_caravan(old @entries, career.journey.number) == 0
   claim if counts {
     @entries == old @entries + [Entry(career.journey, career.attempts(rounds))]
@@ -142,7 +156,7 @@ pub fn Ledger.enter(edit self, career: Career, rounds: [Round]) {
       == if counts and journey == career.journey { 1 } else { entries_of(old self, journey) }
   }
 
-  if @owes_entry_to(career) {
+  if @status_of(career) == :owed_entry {
     @entries.push(Entry(career.journey, career.attempts(rounds)))
   }
 }

@@ -79,6 +79,7 @@ test "whatever is written over part of a save, the entries that it misses are re
 }
 
 test "only a save that lists no entries is an empty ledger" {
+  expect Ledger.from_text(json.encode(Ledger())) == Ledger()
   for text in [`{"entries":[]}`, `{ "entries": [ ] }`] { expect Ledger.from_text(text) == Ledger() }
   for text in ["", "salt", "null", "[]", `{"entries":null}`, `{"entries":5}`, `{"entrie":[7]}`] {
     expect Ledger.from_text(text) == Ledger { loss: :everything }

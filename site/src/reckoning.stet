@@ -19,7 +19,7 @@ pub view Arrival() {
   <Reckoning
     number={saves.journey.number}
     attempts={game.attempts}
-    is_replay={game.is_replay}
+    is_replay={saves.status == :replay}
     first_serial={0}
   >
     view corner() { <LedgerButton/> }

@@ -23,6 +23,7 @@ pub live career = @career_slot.value
 pub live ledger = @ledger_slot.value
 pub live practice = @practice_slot.value
 pub live journey = @career.journey
+pub live status = @ledger.status_of(@career)
 
 // A save has no bundles, so they're dealt again whenever its caravan or its drill changes.
 live number = @journey.number
@@ -63,7 +64,7 @@ pub fn catch_up() {
 
 // Gives the journey any entry that it's owed, and saves any that the browser had no room for.
 pub fn enter_journey() {
-  if not @ledger.owes_entry_to(@career) and not @ledger_slot.has_failed { return }
+  if @status != :owed_entry and not @ledger_slot.has_failed { return }
   (played, dealt) = (copy @career, copy @rounds)
   @ledger_slot.change(book => book.enter(played, dealt))
 }
@@ -75,4 +76,4 @@ task enter_older_journey {
   enter_journey()
 }
 
-pub live is_entry_saved = @ledger.has_entry_for(@career) and not @ledger_slot.has_failed
+pub live is_entry_saved = @status == :entered and not @ledger_slot.has_failed
