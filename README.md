@@ -170,7 +170,7 @@ The page is all in site/src.
 | Making bundles | sketch, cutting, packing, caravan |
 | Moving them | pose, swing, and layout for their tags and labels |
 | The page's state | saves keeps it in the browser, game makes the player's moves, departure and link change caravans, and double_press says whether a press counts |
-| The screens | app draws yard, reckoning or drill_screen, with ledger_screen over it. wording has the sentences, and the rest are the screens' parts |
+| The screens | app draws yard, reckoning or drill_screen, with ledger_screen over it. wording has the sentences, and the rest are the screens' parts. yard.css lists the kinds of screen |
 
 Each file's tests are beside it, in a .tests file. The page tests share the helpers in playing.tests and storing.tests, and small_screens.tests checks what fits. The tests' diaries, strips and protractor, like ruler.stet and the `spec` functions, are kept apart from the code on purpose, so that one slip can't change both.
 

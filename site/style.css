@@ -30,39 +30,3 @@ html:has(.whole-screen) { overflow: hidden; }
 @media (prefers-reduced-motion: reduce) {
   * { animation: none !important; transition: none !important; }
 }
-
-.yard {
-  --panel-width: min(25rem, 48vw);
-  --gutter: 1.6rem;
-  --dune-height: 11rem;
-  --route-height: 4.5rem;
-  display: grid;
-  grid-template: "scene title" auto "scene panel" minmax(0, 1fr) / minmax(0, 1fr) var(--panel-width);
-  height: 100dvh;
-  background: var(--paper);
-}
-
-.yard > header { grid-area: title; display: flex; align-items: center; justify-content: space-between; padding: 1.1rem 1rem 0.9rem var(--gutter); }
-.yard h1 { flex: 1; margin: 0; font-size: 1.45rem; line-height: 1; }
-.yard > header button { flex: none; }
-.yard > header button:not(.icon) { padding-inline: 0.5rem; }
-
-@media (max-aspect-ratio: 1/1), (max-height: 30rem) {
-  .yard { --gutter: 1rem; --dune-height: 6.5rem; --route-height: 3rem; }
-  .yard > header { padding: 0 0.5rem 0 var(--gutter); }
-  .yard h1 { font-size: min(1.2rem, 5.3vmin); }
-}
-
-@media (max-aspect-ratio: 1/1) {
-  .yard {
-    --scene-height: calc(min(100vw, 52svh) + var(--route-height));
-    grid-template: "title" auto "scene" minmax(14rem, var(--scene-height)) "panel" minmax(min-content, 1fr) / minmax(0, 1fr);
-    height: auto;
-    min-height: 100dvh;
-  }
-
-  /* If wider or larger type needs more room before the pin, the picture gives it up. */
-  .yard:has(.aiming) { height: 100dvh; }
-}
-
-@media (max-aspect-ratio: 1/1) and (max-height: 40rem) { .yard { --route-height: 2rem; } }

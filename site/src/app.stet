@@ -11,7 +11,7 @@ import ./reckoning { Arrival }
 import ./route { Route }
 import ./saves
 import ./wording
-import ./yard { Yard }
+import ./yard { Yard, YardFrame }
 
 view Page() {
   // A screen's way to the ledger, or back to the caravan, is at its top.
@@ -26,8 +26,8 @@ view Page() {
   if saves.practice.drill is some(drill) {
     <DrillScreen drill={drill} rounds={saves.drill_rounds}/>
   } else if saves.journey.current() is some(index) {
-    <main class="yard light">
-      <header>
+    <YardFrame>
+      view heading() {
         <h1>"Where the Load Balances"</h1>
         <button
           class="ghost icon"
@@ -38,7 +38,7 @@ view Page() {
           <Icon name={icons.rotate_ccw}/>
         </button>
         <LedgerButton/>
-      </header>
+      }
       <Yard
         key={(saves.journey.number, index)}
         round={saves.rounds[index]}
@@ -53,7 +53,7 @@ view Page() {
         <p>{wording.brief(index)}</p>
       </Yard>
       <Route attempts={game.attempts}/>
-    </main>
+    </YardFrame>
   } else {
     <Arrival/>
   }

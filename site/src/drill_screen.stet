@@ -9,7 +9,7 @@ import ./report { Report }
 import ./round { Round }
 import ./tally { Attempt }
 import ./wording
-import ./yard { Yard }
+import ./yard { Yard, YardFrame }
 
 pub view DrillScreen(drill: Drill, rounds: [Round]) {
   live attempts = drill.attempts(rounds)
@@ -28,15 +28,15 @@ view DrillYard(drill: Drill, round: Round, attempts: [Attempt]) {
   live run = run_of(if @is_judged { attempts } else { attempts[..drill.loaded] })
   live is_last = run_of(attempts) >= run_to_pass or attempts.size == round_count
 
-  <main class="yard drill light">
-    <header>
+  <YardFrame class="drill">
+    view heading() {
       <h1 class="sr-only">"A drill against {drill.habit.label}"</h1>
       <button class="ghost back" on.click={game.end_drill()}>
         <Icon name={icons.arrow_left}/>
         "Back to the caravan"
       </button>
       <LedgerButton/>
-    </header>
+    }
     <Yard
       round={round}
       pin={drill.current_pin()}
@@ -57,7 +57,7 @@ view DrillYard(drill: Drill, round: Round, attempts: [Attempt]) {
       for i in 0..run_to_pass { <i class.lit={i < @run}></i> }
       <span>{wording.run(@run)}</span>
     </p>
-  </main>
+  </YardFrame>
 }
 
 view Result(drill: Drill, attempts: [Attempt]) {

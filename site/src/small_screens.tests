@@ -164,3 +164,16 @@ test "the longest verdicts don't scroll away the top of the bundle" {
     expect picture.y + top * picture.height / pose.stage_size >= 0.0
   }
 }
+
+test "the labels grow on just the screens where the verdict's heading shrinks" {
+  set_time_limit(120s)
+  tab = hang_on_screen(1280, 800, 1)
+  for (width, height, is_compact) in [
+    (800, 480, true), (800, 481, false), (600, 600, true), (601, 600, false),
+  ] {
+    tab.resize(width, height)
+    style = tab.attribute(css(".answer"), "style") else ""
+    expect style.contains(if is_compact { "21px" } else { "15px" })
+    expect (tab.bounding_box(css(".verdict")).height < 30.0) == is_compact
+  }
+}

@@ -15,10 +15,23 @@ import ./wording
 // The bundle gets this long to confess by itself, before the answer is shown.
 const suspense_seconds = 1.5
 
-// An upright or low screen has a small picture, which asks for larger words.
+// The 30rem that makes a screen low in yard.css, in pixels at a browser's usual size of type.
+const low_screen_height = 480
+
+// The screens that have compact spacing in yard.css have a small picture, which asks for larger
+// words.
 fn label_size_for_screen() -> F64 {
   (width, height) = Window.size()
-  if width <= height or height <= 480 { 21.0 } else { 15.0 }
+  if width <= height or height <= low_screen_height { 21.0 } else { 15.0 }
+}
+
+// What stays on the screen from one bundle to the next. `children` are a `Yard`, and whatever lies
+// on its dunes.
+pub view YardFrame(heading: view(), children: view(), ...main) {
+  <main class="yard light" ...>
+    <header>heading()</header>
+    children()
+  </main>
 }
 
 // Give this a key, so that it starts over for each bundle. `children` are the words that come
