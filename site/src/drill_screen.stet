@@ -86,7 +86,7 @@ view Result(drill: Drill, attempts: [Attempt]) {
     <section>
       <h2>"The drill’s bundles"</h2>
       <p>"You knew the bait, so these are no evidence for where you stand."</p>
-      <Gallery attempts={attempts} first_serial={0}/>
+      <Gallery attempts={attempts}/>
     </section>
   </Report>
 }

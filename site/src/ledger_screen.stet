@@ -1,7 +1,6 @@
 // The ledger, which opens over any screen and leaves that screen as it was.
 import icons { Icon }
 import widgets/dialog
-import ./caravan
 import ./double_press
 import ./entry_table { EntryTable }
 import ./game
@@ -110,17 +109,11 @@ view StandingCard(habit: Habit) {
   </article>
 }
 
-// The screen that's under the ledger may have a whole caravan's bundles, so these come after them.
 view Reopened(entry: Entry, on.close) {
   live attempts = entry.attempts()
 
   <dialog.Dialog class="whole-screen" aria-label="An entry’s reckoning" on.close={on.close()}>
-    <Reckoning
-      number={entry.journey.number}
-      attempts={@attempts}
-      is_replay={false}
-      first_serial={caravan.round_count}
-    >
+    <Reckoning number={entry.journey.number} attempts={@attempts} is_replay={false}>
       view corner() {
         <button class="ghost" on.click={on.close()}>"Ledger"</button>
       }

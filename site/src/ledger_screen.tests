@@ -149,6 +149,25 @@ test "a full ledger charts every entry, and lists them a page at a time" {
 
 const reopened = "dialog .reckoning"
 
+// A bundle finds its net's mesh and its pieces' clips by ids, which no other on the page may have.
+fn expect_own_ids(tab: BrowserTab, picture: Str) {
+  for (user, name) in [(".net", "fill"), (".piece:first-of-type > g", "clip-path")] {
+    address = tab.attribute(css("{picture} {user}"), name) else panic("there's no {name}")
+    id = address.replace("url(", "").replace(")", "")
+    expect tab.count(css(id)) == 1 and tab.count(css("{picture} {id}")) == 1
+  }
+}
+
+test "an entry that's reopened over a reckoning shares no id with its pictures" {
+  set_time_limit(120s)
+  tab = open_after(List.filled(12, 0), 12)
+  tab.click("Ledger")
+  tab.click("Caravan 1")
+  for screen in [reopened, ".reckoning:not(dialog *)"] {
+    for nth in 1..=12 { expect_own_ids(tab, "{screen} .gallery li:nth-child({nth})") }
+  }
+}
+
 test "an entry reopens its reckoning, and leaves the journey in hand alone" {
   set_time_limit(120s)
   tab = open_after([0, 30], 1)
@@ -162,8 +181,7 @@ test "an entry reopens its reckoning, and leaves the journey in hand alone" {
   expect tab.texts(css(".gallery small"))[5] == "Drawn to the darkest piece"
   expect tab.count("Load another caravan") == 0
 
-  // A bundle's picture is clipped by ids, which the one on the stage has too.
-  expect tab.count(css("#piece-0-0")) == 1
+  for picture in [".stage", ".gallery li:first-child"] { expect_own_ids(tab, picture) }
 
   match each(0..3) {
     0 => tab.press("escape")

@@ -20,7 +20,6 @@ pub view Arrival() {
     number={saves.journey.number}
     attempts={game.attempts}
     is_replay={saves.status == :replay}
-    first_serial={0}
   >
     view corner() { <LedgerButton/> }
     <button class="primary" on.click={departure.start_another()}>
@@ -30,13 +29,11 @@ pub view Arrival() {
   </Reckoning>
 }
 
-// `children` is the button that leads on. The bundles are numbered from `first_serial`, for
-// `Cargo`.
+// `children` is the button that leads on.
 pub view Reckoning(
   number: Int,
   attempts: [Attempt],
   is_replay: Bool,
-  first_serial: Int,
   corner: view(),
   children: view(),
 ) {
@@ -76,7 +73,7 @@ pub view Reckoning(
     </section>
     <section>
       <h2>"The twelve bundles"</h2>
-      <Gallery attempts={attempts} first_serial={first_serial}/>
+      <Gallery attempts={attempts}/>
     </section>
   </Report>
 }
@@ -116,13 +113,13 @@ view Finding(habit: Habit, attempts: [Attempt]) {
   </article>
 }
 
-pub view Gallery(attempts: [Attempt], first_serial: Int) {
+pub view Gallery(attempts: [Attempt]) {
   <ol class="gallery">
-    for i, attempt in attempts key i { <Keepsake attempt={attempt} serial={first_serial + i}/> }
+    for i, attempt in attempts key i { <Keepsake attempt={attempt}/> }
   </ol>
 }
 
-view Keepsake(attempt: Attempt, serial: Int) {
+view Keepsake(attempt: Attempt) {
   live pose = Pose.framing(attempt.round.bundle.outline())
 
   <li>
@@ -131,7 +128,7 @@ view Keepsake(attempt: Attempt, serial: Int) {
       role="img"
       aria-label={wording.contents(attempt.round.bundle)}
     >
-      <g transform={@pose.transform()}><Cargo bundle={attempt.round.bundle} serial={serial}/></g>
+      <g transform={@pose.transform()}><Cargo bundle={attempt.round.bundle}/></g>
       <TruePoint place={@pose.to_stage(attempt.round.balance)}/>
       <Pin place={@pose.to_stage(attempt.pin)}/>
     </svg>

@@ -114,7 +114,7 @@ pub view Stage(round: Round, pose: Pose, pin: Point?, answer: Layout?, on.pin: P
     on.pointerleave={if @pressing is none { let_go() }}
   >
     if pin is none { <Slings outline={@outline} pose={pose}/> }
-    <g class="bundle" transform={pose.transform()}><Cargo bundle={round.bundle} serial={0}/></g>
+    <g class="bundle" transform={pose.transform()}><Cargo bundle={round.bundle}/></g>
     if pin is some(point) {
       <Rope from={pose.place}/>
       if answer is some(layout) {
