@@ -50,7 +50,7 @@ This is the only place where the rules are written down. SPEC.md is the owner's 
 ### Putting in a pin
 
 - Only a bundle's first pin counts, in a journey or a drill, even after a reload.
-- A tap outside the rope, anywhere on the picture, is answered with "A pin needs something to hold. Put it inside the rope." On an upright or low screen, that takes the instructions' place. The bundle doesn't move for it.
+- A tap outside the rope, anywhere on the picture, is answered with "A pin needs something to hold. Put it inside the rope." On a screen that's upright or has little height, that takes the instructions' place. The bundle doesn't move for it.
 - A pinch zooms the page. Once a second finger is on the picture, sky and all, nothing is aimed or pinned by touch until every finger has lifted. One finger aims at any zoom, and doesn't scroll.
 - A double click, tap or Enter never pins a bundle with its second half, and never skips a verdict, a reckoning or a drill's result. A second half is a press that begins within half a second of the last one's end, either within 40 pixels of it or with Enter or Space again. A third press counts as a first. The page also waits half a second at three moments:
 
@@ -127,7 +127,7 @@ A proof covers every input, where a test tries only some. These proofs are about
 
 - **Weighing.** A piece's weight is a whole number of at least 1, and is exactly its heaviness times its area less its holes. A bundle weighs what its pieces do, any two of them have a straight line between them, and they balance at the true point, apart from its rounding.
 - **Fair bundles.** Lessons test no habit. Every trial and every bundle of a drill tests its habit as rule 3 says, and no bundle that meets that rule is turned away. The biggest piece has a spot just when it's a quarter bigger than all the rest, and the darkest just when it's 15 darker on a scale of 100. The spot is that piece's middle.
-- **Verdicts.** A miss, its grade and whether it takes the bait are just as the rules say. A pin is drawn to a habit just when the bundle could fairly test that habit and the pin would then take its bait, and rule 6 holds. A pin right on the bait always takes it. One that heads within 30° of another habit's spot never does, if that spot is over a square from the true point.
+- **Verdicts.** A miss, its grade and whether it takes the bait are just as the rules say. A pin is drawn to a habit just when the bundle could fairly test that habit and the pin would then take its bait. No pin is drawn to two habits, and one within a square of the true point is drawn to none. A pin right on the bait always takes it. One that heads within 30° of another habit's spot never does, if that spot is over a square from the true point.
 - **Reckonings.** The average is the mean of the misses, to the nearest tenth. A habit is named just when its bait was taken at least twice, and so never without two misses of over a square. A player who pins one habit's spot on every trial is given that habit once it's been tested twice, and never another.
 - **Journeys.** Pinning never moves an earlier pin, and no bundle is left behind without one, in a drill too. Changing caravans never carries pins over, and drops them only with permission to leave that very caravan.
 - **Replays.** Only a pin makes a caravan seen, and it stays seen. A journey is a replay just when its caravan was seen as it began, had an entry as it was finished, or has another journey's entry. Opening the caravan that you're on begins nothing. The choices for the next caravan are just the other unseen ones, or all the others if there are none.
@@ -172,6 +172,6 @@ The page is all in site/src.
 | The page's state | saves keeps it in the browser, game makes the player's moves, departure and link change caravans, and double_press says whether a press counts |
 | The screens | app draws yard, reckoning or drill_screen, with ledger_screen over it. wording has the sentences, and the rest are the screens' parts. yard.css lists the kinds of screen |
 
-Each file's tests are beside it, in a .tests file. The page tests share the helpers in playing.tests and storing.tests, and small_screens.tests checks what fits. The tests' diaries, strips and protractor, like ruler.stet and the `spec` functions, are kept apart from the code on purpose, so that one slip can't change both.
+A file's tests are beside it, in a .tests file. The page tests share the helpers in playing.tests and storing.tests, and small_screens.tests checks what fits. The tests' diaries, strips and protractor, like ruler.stet and the `spec` functions, are kept apart from the code on purpose, so that one slip can't change both.
 
 The page uses Stet's look, icons, dialog, toasts and data_table. It leaves out widgets/shortcuts, since its only keys steer a crosshair and need no palette, and widgets/tooltips, since just one button has no words. It leaves out extra/zoomable, since a press and a drag already aim the pin, and a pinch zooms the whole page. Stet has no part for charts, so the ledger's is plain SVG.

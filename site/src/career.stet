@@ -68,8 +68,7 @@ pub fn Career.move_on(edit self, rounds: [Round], book: Ledger) {
   if @journey.current() is not none { return }
 
   // This journey has no entry yet, so any for its caravan is from an earlier one that this save has
-  // missed. That has to be kept, or a replay with the very same pins would pass for the entry's
-  // own.
+  // missed. Unless that's recorded, a replay with the same pins would pass for the entry's journey.
   if book.has_caravan(@journey.number) { @seen_before.add(@journey.number) }
   if @knew_caravan() { return }
   average = tally.average_miss(@attempts(rounds)) else panic("a finished journey has no pins")

@@ -1,5 +1,5 @@
-// What the page tests share for playing. These know a bundle only by what's drawn, as a player
-// does. storing.tests has what they share for saves.
+// What the page tests share for playing, and storing.tests has what they share for saves. These
+// measure a bundle only by what's drawn, as a player does.
 import test_tabs { BrowserTab, css, open_tab, wait }
 import ./caravan { Patch, weigh_in_strips }
 import ./habit { Habit }

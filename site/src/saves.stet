@@ -51,8 +51,7 @@ fn save_now<T: Json + Copy + Owned>(slot: storage.slot<T>) {
 pub fn save_career() { save_now(@career_slot) }
 
 // Takes in whatever other tabs have saved, and tries again to save whatever the browser had no room
-// for. The journey goes first, since a reload can make its entry again, but not the other way
-// round.
+// for. The journey goes first, since a reload can make its entry again from it.
 pub fn catch_up() {
   @career_slot.read_again()
   @ledger_slot.read_again()
